@@ -1,0 +1,27 @@
+// These tests run the real main on a simulated machine.
+import server/scenarios { CommandResult, run_command }
+
+const pets = "name,age,mass\nAnn,1,2\nBo,2,2\nCy,9,\nDee,3,30\n"
+
+fn with_tool(scene: fn()) {
+  scenarios.run(main, autostart: false, files: [("pets.csv", pets)], scene)
+}
+
+fn refusal(exit_code: u8, message: Str) -> CommandResult {
+  CommandResult { exit_code, stderr: "ice-chart: {message}\n" }
+}
+
+test "a table is read from a file or from standard input" with scenarios {
+  with_tool(() => {
+    expect run_command("pets.csv") == CommandResult { stdout: "3 usable, 1 left out\n" }
+    expect run_command("-", input: pets) == run_command("pets.csv")
+  })
+}
+
+test "a table that can't be read or used is refused" with scenarios {
+  with_tool(() => {
+    expect run_command("x") == refusal(2, "\"x\": no such file or folder")
+    expect run_command("pets.csv --label pet") == refusal(1, "no column is called \"pet\"")
+    expect run_command("-", input: "x\n\"1\n") == refusal(1, "line 2: a quote isn't closed")
+  })
+}

@@ -1,0 +1,159 @@
+// Reads a CSV table, and sorts its rows into those that can be used and those that can't.
+import csv
+import unicode
+
+// `number` is the one that a spreadsheet shows beside the row, so the header is row 1.
+pub data Row { number: Int, name: Text, values: List<F64> }
+
+pub type Flaw = wrong_width | no_number(column: Text)
+pub data LeftOut { number: Int, name: Text, flaw: Flaw }
+
+pub data Sheet {
+  columns: List<Text>,   // The headings of each row's values.
+  unjudged: List<Text>,  // All the other headings.
+  rows: List<Row>,
+  left_out: List<LeftOut>,
+}
+
+// The columns that the user has named: one that labels the rows, and some to take no notice of.
+pub data Choices { label: Text? = none, ignored: List<Text> = [] }
+
+pub type Problem =
+  | not_utf8
+  | bad_csv(csv.ParseError)
+  | no_rows
+  | no_such_column(Text)
+  | no_numeric_column
+  | no_usable_row
+
+pub fn Problem.message(self) -> Text {
+  match self {
+    :not_utf8 => "the table isn't UTF-8 text"
+    :bad_csv(error) => "line {error.line}: {error.kind.message()}"
+    :no_rows => "the table needs a header, and rows under it"
+    :no_such_column(name) => "no column is called \"{name}\""
+    :no_numeric_column => "no column has numbers in at least half of its rows"
+    :no_usable_row => "no row has a number in every numeric column (try --ignore)"
+  }
+}
+
+data Record { number: Int, cells: List<Text> }
+
+fn read_records(bytes: [u8]) -> List<Record> {
+  text = bytes.utf8() else fail Problem.not_utf8
+  separator = csv.guess_separator(text)
+  leniency = csv.Leniency { quotes: :allow_stray, trim_around_quotes: true, allow_lone_cr: true }
+  repaired = csv.repair(text, separator, leniency)
+  var reader = csv.reader(repaired, separator), records = List<Record>()
+  while reader.next() catch error { fail Problem.bad_csv(error) } {
+    records.push(Record { number: reader.row_number, cells: reader.row.map(cell => tidy(cell)) })
+  }
+
+  records
+}
+
+// Trims a cell, and turns each run of spaces or line breaks in it into one space.
+fn tidy(cell: Str) -> Text { unicode.words(cell).join(" ") }
+
+// A row of another width may have had its cells shifted, unless it only adds empty ones.
+fn Record.fits(self, width: Size) -> Bool {
+  @cells.size >= width and @cells[width..].all(cell => cell.is_empty())
+}
+
+fn is_numeric(records: [Record], column: Size) -> Bool {
+  numbers = records.count(record => record.cells[column].to_float() is not none)
+  numbers > 0 and 2 * numbers >= records.size
+}
+
+fn count_distinct(records: [Record], column: Size) -> Int {
+  Set.of(records.map(record => record.cells[column]).filter(cell => not cell.is_empty())).size
+}
+
+fn columns_called(headings: [Text], name: Str) -> List<Size> {
+  var found = List<Size>()
+  for column, heading in headings {
+    if unicode.name_key(heading) == unicode.name_key(name) { found.push(column) }
+  }
+
+  if found.is_empty() { fail Problem.no_such_column(name) }
+  found
+}
+
+// What each column is for, by its position.
+data Roles { judged: List<Size>, unjudged: List<Size>, label: Size? }
+
+fn assign_roles(headings: [Text], records: [Record], choices: Choices) -> Roles {
+  whole = records.filter(record => record.fits(headings.size))
+  var ignored = List<Size>(), label: Size? = none
+  for name in choices.ignored { ignored.append(columns_called(headings, name)) }
+  if choices.label is some(name) { label = columns_called(headings, name)[0] }
+
+  var judged = List<Size>(), unjudged = List<Size>()
+  for column in 0..headings.size {
+    is_judged = label != column and not ignored.has(column) and is_numeric(whole, column)
+    if is_judged { judged.push(column) } else { unjudged.push(column) }
+  }
+
+  // The column that tells the most rows apart makes the best names.
+  candidates = unjudged.filter(column => not ignored.has(column))
+  if label is none and candidates.min_by(column => -count_distinct(whole, column)) is some(best) {
+    label = best
+  }
+
+  Roles { judged, unjudged, label }
+}
+
+fn Record.name(self, label: Size?) -> Text {
+  if label is some(column) and @cells.get(column) is some(cell) and not cell.is_empty() {
+    return cell
+  }
+
+  "Row {@number}"
+}
+
+fn Record.values(self, headings: [Text], judged: [Size]) -> List<F64> {
+  if not @fits(headings.size) { fail Flaw.wrong_width }
+  var values = List<F64>()
+  for column in judged {
+    values.push(@cells[column].to_float() else fail Flaw.no_number(headings[column]))
+  }
+
+  values
+}
+
+fn sort_out(headings: [Text], records: [Record], roles: Roles) -> (List<Row>, List<LeftOut>) {
+  var rows = List<Row>(), left_out = List<LeftOut>()
+  for record in records {
+    name = record.name(roles.label)
+    values = record.values(headings, roles.judged) catch flaw {
+      left_out.push(LeftOut { number: record.number, name, flaw })
+      continue
+    }
+
+    rows.push(Row { number: record.number, name, values })
+  }
+
+  (rows, left_out)
+}
+
+pub fn read(bytes: [u8], choices: Choices = Choices {}) -> Sheet {
+  records = read_records(bytes)
+  if records.size < 2 { fail Problem.no_rows }
+
+  var headings = List<Text>()
+  for column, cell in records[0].cells {
+    headings.push(if cell.is_empty() { "column {column + 1}" } else { cell })
+  }
+
+  roles = assign_roles(headings, records[1..], choices)
+  if roles.judged.is_empty() { fail Problem.no_numeric_column }
+  (rows, left_out) = sort_out(headings, records[1..], roles)
+  if rows.is_empty() { fail Problem.no_usable_row }
+
+  Sheet {
+    columns: roles.judged.map(column => headings[column]),
+    unjudged: roles.unjudged.map(column => headings[column]),
+    rows,
+    left_out,
+  }
+}

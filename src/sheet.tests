@@ -1,0 +1,69 @@
+fn names(sheet: Sheet) -> List<Text> { sheet.rows.map(row => row.name) }
+
+test "numeric columns are judged, and the most varied of the others names the rows" {
+  sheet = read("kind,name,age,mass\ncat, Tom ,3,4.5\ncat,\"Cy,\n Jr\",-1e2, 7\n")
+  expect sheet.columns == ["age", "mass"] and sheet.unjudged == ["kind", "name"]
+  expect sheet.rows == [
+    Row { number: 2, name: "Tom", values: [3.0, 4.5] },
+    Row { number: 3, name: "Cy, Jr", values: [-100.0, 7.0] },
+  ]
+}
+
+test "a row with a gap, a word or the wrong width is left out, with its reason" {
+  sheet = read("n,x,y\na,1,2\nb,,2\n\nc,1,NaN\nd,1\ne,1,2,3\nf,1,2,,\ng,1e999,2\n")
+  expect names(sheet) == ["a", "f"]
+  expect sheet.left_out == [
+    LeftOut { number: 3, name: "b", flaw: :no_number("x") },
+    LeftOut { number: 5, name: "c", flaw: :no_number("y") },
+    LeftOut { number: 6, name: "d", flaw: :wrong_width },
+    LeftOut { number: 7, name: "e", flaw: :wrong_width },
+    LeftOut { number: 9, name: "g", flaw: :no_number("x") },
+  ]
+}
+
+test "a column that's mostly empty doesn't cost the other rows their place" {
+  sheet = read("x,bonus\n1,\n2,\n3,5\n")
+  expect sheet.columns == ["x"] and sheet.rows.size == 3
+}
+
+test "rows and columns with no names are called by their numbers" {
+  expect names(read("x\n5\n6\n")) == ["Row 2", "Row 3"]
+  expect read(",x\n1,2\n").columns == ["column 1", "x"]
+}
+
+test "the user can choose the label, and ignore columns" {
+  sheet = read("id,who,x,y\n7,a,1,2\n", Choices { label: "ID", ignored: ["y"] })
+  expect names(sheet) == ["7"] and sheet.columns == ["x"]
+  expect read("x\n1\n", Choices { ignored: ["z"] }) fails :no_such_column("z")
+}
+
+test "other separators, line endings and stray quotes are read" {
+  text = each("n;x\r\n5\" nail;1\r\n", "\u{feff}n\tx\n5\" nail\t1", "n,x\r5\" nail,1\r")
+  expect read(text).rows == [Row { number: 2, name: "5\" nail", values: [1.0] }]
+}
+
+test "a table with nothing to freeze is refused" {
+  expect read(each("", "x,y\n")) fails :no_rows
+  expect read("n\nann\n") fails :no_numeric_column
+  expect read("x,y\n1,\n,2\n") fails :no_usable_row
+  expect read("x\n1\n\"2\n") fails :bad_csv(_)
+  expect read([0xff]) fails :not_utf8
+}
+
+table Cell | text: Str {
+  one      | "1"
+  half     | "0.5"
+  word     | "ice"
+  gap      | "NA"
+}
+
+test "every row is either used or left out, and never both" (body: List<List<Cell>>) {
+  lines = body.map(cells => "r," + cells.first_items(3).map(cell => cell.text).join(","))
+  sheet = read("n,x,y\n" + lines.join("\n")) catch problem {
+    expect problem is :no_rows | :no_numeric_column | :no_usable_row
+    return
+  }
+
+  numbers = sheet.rows.map(row => row.number) + sheet.left_out.map(row => row.number)
+  expect numbers.sorted() == List.filled_by(body.size, at => at + 2)
+}

@@ -1,0 +1,7 @@
+#!/bin/sh
+# Runs the built program, $PROGRAM, in an empty folder.
+set -eu
+
+printf 'name,age\nAnn,1\nBo,2\n' > pets.csv
+"$PROGRAM" pets.csv | grep -q '2 usable'
+"$PROGRAM" --help | grep -q usage
