@@ -1,0 +1,71 @@
+// Measures how unlike two rows are. Their gap is the straight-line distance between them, with each
+// column counted in its own standard deviations, so that no column's units matter.
+import math
+
+pub type Likeness { points: List<List<F64>>, weights: List<F64> }
+
+// Scaling by a power of two is exact, and keeps the squares of huge or tiny numbers in range.
+fn near_unit_size(column: [F64]) -> List<F64> {
+  largest = column.map(value => value.abs()).max() else return []
+  (_, exponent) = largest.frexp()
+  column.map(value => value.ldexp(-exponent))
+}
+
+// A column that never varies can't tell rows apart, and so has no weight.
+fn weight(column: [F64]) -> F64 {
+  if column.all(value => value == column[0]) { return 0 }
+  offsets = column.map(value => value - column[0])
+  mean = math.exact_sum(offsets) / F64(column.size)
+  variance = math.exact_sum(offsets.map(offset => (offset - mean).powi(2))) / F64(column.size)
+  1 / variance.sqrt()
+}
+
+pub fn Likeness.new(rows: [List<F64>]) -> Likeness {
+  require rows.size > 0 and rows.all(row => row.size == rows[0].size)
+
+  columns = List.filled_by(rows[0].size, column => near_unit_size(rows.map(row => row[column])))
+  Likeness {
+    points: List.filled_by(rows.size, row => columns.map(column => column[row])),
+    weights: columns.map(column => weight(column)),
+  }
+}
+
+pub fn Likeness.size(self) -> Size { @points.size }
+
+fn share(first: F64, second: F64, weight: F64) -> F64 {
+  difference = (first - second) * weight
+  difference * difference
+}
+
+// Returns each column's part of the squared gap between two rows.
+pub fn Likeness.shares(self, first: Size, second: Size) -> List<F64> {
+  List.filled_by(@weights.size, column => {
+    share(@points[first][column], @points[second][column], @weights[column])
+  })
+}
+
+fn Likeness.squared_gap(self, first: Size, second: Size) -> F64 {
+  here = @points[first]
+  there = @points[second]
+  var total = 0.0
+  for column, weight in @weights { total += share(here[column], there[column], weight) }
+  total
+}
+
+// A pair of rows, and how unlike they are. `strain` is the bits of their squared gap, which sort as
+// the gaps do, since none is negative.
+pub data Bond { strain: u64, low: Size, high: Size }
+
+pub fn Likeness.bond(self, first: Size, second: Size) -> Bond {
+  (low, high) = (min(first, second), max(first, second))
+  Bond { strain: @squared_gap(low, high).bits(), low, high }
+}
+
+pub fn Bond.gap(self) -> F64 { F64.from_bits(@strain).sqrt() }
+
+// Equal gaps go by the rows' places in the table, and never by which froze first. That's what keeps
+// the same rows joined whichever is tapped.
+pub fn Bond.is_closer_than(self, other: Bond) -> Bool {
+  if @strain != other.strain { return @strain < other.strain }
+  if @low != other.low { @low < other.low } else { @high < other.high }
+}
