@@ -25,3 +25,11 @@ test "a table that can't be read or used is refused" with scenarios {
     expect run_command("-", input: "x\n\"1\n") == refusal(1, "line 2: a quote isn't closed")
   })
 }
+
+test "with no file, the table that --sample prints performs" with scenarios {
+  with_tool(() => {
+    expect run_command("-", input: run_command("--sample").stdout) == run_command("")
+    expect run_command("").exit_code == 0
+    expect run_command("--sample pets.csv").exit_code == 2
+  })
+}
