@@ -3,19 +3,22 @@ import random
 
 pub const star = "Madame Zero"
 
-const header = "performer,troupe,height in cm,daring,decibels,sequins,custard pies\n"
+const header =
+  "performer,troupe,somersaults,custard pies,plates spun,anvils lifted,hours silent,torches eaten\n"
 
-// A troupe's members scatter around its typical performer, in the order of the header's columns.
-table Troupe  | size: Int | families: Str                        | typical: [F64; 5] {
-  acrobats    | 150       | "Volante Flipps Zampa Lark Somers"   | [160.0, 84.0, 52.0, 700.0, 12.0]
-  clowns      | 130       | "Noodle Honk Bumble Pratfall Wobble" | [166.0, 34.0, 92.0, 380.0, 58.0]
-  jugglers    | 120       | "Dropwell Cascade Skittle Lobb"      | [175.0, 48.0, 60.0, 430.0, 20.0]
-  giants      | 80        | "Anvil Boulder Stilton"              | [222.0, 56.0, 84.0, 150.0, 14.0]
-  mimes       | 70        | "Hush Sotto Tacet"                   | [170.0, 20.0, 16.0, 110.0, 30.0]
-  fire_eaters | 60        | "Cinder Scorch"                      | [186.0, 90.0, 98.0, 900.0, 34.0]
+// Each troupe excels in one column, in the order of the header, and dabbles in the rest.
+table Troupe  | size: Int | families: Str                        | excellence: F64 {
+  acrobats    | 130       | "Volante Flipps Zampa Lark Somers"   | 9.5
+  clowns      | 130       | "Noodle Honk Bumble Pratfall Wobble" | 10.0
+  jugglers    | 120       | "Dropwell Cascade Skittle Lobb"      | 9.0
+  giants      | 90        | "Anvil Boulder Stilton"              | 11.0
+  mimes       | 90        | "Hush Sotto Tacet"                   | 9.5
+  fire_eaters | 90        | "Cinder Scorch Ember"                | 10.0
+  stagehands  | 60        | "Tentpeg Sawdust"                    | 0.0
 }
 
-const spreads = [4.5, 5.0, 5.0, 50.0, 2.5]
+// A standard deviation within one troupe, for each column.
+const spreads = [12.0, 18.0, 8.0, 6.0, 10.0, 6.0]
 
 const first_names = """
   Ada Bruno Cleo Dario Edie Felix Gigi Hugo Ines Jasper Kiki Lazlo Mabel Nico Olga Percy Queenie
@@ -24,22 +27,26 @@ const first_names = """
 
 // The last two have no usable numbers, so that the small print has something to admit.
 const guests = """
-  {star},management,176,50,61,440,21
-  Pip Tuppence,acrobats,151.2,91,48,790,9
-  Pop Tuppence,acrobats,151.4,91,48,792,9
-  Baron von Splat,clowns,171,41,96,420,108
-  The Invisible Man,mimes,,12,0,0,3
-  Houdini's Cousin,escapologists,172,99,escaped,310,0
+  {star},management,48,72,32,24,40,24
+  Pip Tuppence,acrobats,176,64,30,21,44,22
+  Pop Tuppence,acrobats,176,65,30,21,44,22
+  Baron von Splat,clowns,42,412,36,22,31,26
+  The Invisible Man,mimes,3,0,2,1,,0
+  Houdini's Cousin,escapologists,31,8,escaped,14,40,2
 
   """
 
 fn performer(edit rng: random.Rng, troupe: Troupe, name: Str) -> Text {
-  // Talent moves every column at once, which draws a troupe out into a plume.
-  talent = rng.normal()
   var line = "{name},{troupe.name}"
   for column, spread in spreads {
-    value = troupe.typical[column] + spread * (0.8 * rng.normal() + 0.8 * talent)
-    line.add(",{value.abs().round_to(if column == 0 { 1 } else { 0 })}")
+    scatter = rng.normal()
+    level = if column == Int(troupe) {
+      4 + troupe.excellence + 4.5 * (rng.float() - 0.5)
+    } else {
+      4 + 0.55 * scatter
+    }
+
+    line.add(",{(spread * level).round()}")
   }
 
   line + "\n"
