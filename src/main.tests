@@ -13,7 +13,7 @@ fn refusal(exit_code: u8, message: Str) -> CommandResult {
 
 test "a table is read from a file or from standard input" with scenarios {
   with_tool(() => {
-    expect run_command("pets.csv") == CommandResult { stdout: "3 usable, 1 left out\n" }
+    expect run_command("pets.csv") == CommandResult { stdout: "Ann\nBo\nDee\n" }
     expect run_command("-", input: pets) == run_command("pets.csv")
   })
 }
@@ -31,5 +31,17 @@ test "with no file, the table that --sample prints performs" with scenarios {
     expect run_command("-", input: run_command("--sample").stdout) == run_command("")
     expect run_command("").exit_code == 0
     expect run_command("--sample pets.csv").exit_code == 2
+  })
+}
+
+test "a tap that doesn't name one usable row is refused" with scenarios {
+  with_tool(() => {
+    expect run_command("pets.csv --tap Zed")
+      == refusal(1, "no row is called \"Zed\" (try --label or --row)")
+    expect run_command("pets.csv --tap Cy")
+      == refusal(1, "row 4 can't be tapped, since it has no number for mass")
+    expect run_command("pets.csv --row 1")
+      == refusal(1, "there's no row 1 to tap (the header is row 1)")
+    expect run_command("pets.csv --row 2 --tap Ann").exit_code == 2
   })
 }

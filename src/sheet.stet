@@ -6,6 +6,14 @@ import unicode
 pub data Row { number: Int, name: Text, values: List<F64> }
 
 pub type Flaw = wrong_width | no_number(column: Text)
+
+pub fn Flaw.description(self) -> Text {
+  match self {
+    :wrong_width => "the wrong number of cells"
+    :no_number(column) => "no number for {column}"
+  }
+}
+
 pub data LeftOut { number: Int, name: Text, flaw: Flaw }
 
 pub data Sheet {
@@ -55,6 +63,9 @@ fn read_records(bytes: [u8]) -> List<Record> {
 // Trims a cell, and turns each run of spaces or line breaks in it into one space.
 fn tidy(cell: Str) -> Text { unicode.words(cell).join(" ") }
 
+// Names that differ only in case or spacing have the same key.
+pub fn name_key(name: Str) -> Text { unicode.name_key(tidy(name)) }
+
 // A row of another width may have had its cells shifted, unless it only adds empty ones.
 fn Record.fits(self, width: Size) -> Bool {
   @cells.size >= width and @cells[width..].all(cell => cell.is_empty())
@@ -72,7 +83,7 @@ fn count_distinct(records: [Record], column: Size) -> Int {
 fn columns_called(headings: [Text], name: Str) -> List<Size> {
   var found = List<Size>()
   for column, heading in headings {
-    if unicode.name_key(heading) == unicode.name_key(name) { found.push(column) }
+    if name_key(heading) == name_key(name) { found.push(column) }
   }
 
   if found.is_empty() { fail Problem.no_such_column(name) }

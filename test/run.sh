@@ -3,5 +3,5 @@
 set -eu
 
 printf 'name,age\nAnn,1\nBo,2\n' > pets.csv
-"$PROGRAM" pets.csv | grep -q '2 usable'
+"$PROGRAM" pets.csv | grep -q Bo
 "$PROGRAM" --help | grep -q usage
