@@ -1,16 +1,19 @@
-// The command: it reads a table, and lists its rows in the order that they freeze.
+// The command: it reads a table, and prints or saves its poster.
 import cli
 import io
 import system
+import ./poster
 import ./sample
 import ./sheet
 import ./show
 
-// Reads a CSV table. With no FILE, a made-up circus company performs.
+// Freezes a CSV table into a crystal on a circus poster, as SVG. With no FILE, a made-up circus
+// company performs.
 data Options {
   file: cli.FileOrDash?,  // a CSV table with a header, or - for standard input
   tap: Text?,             // the name of the row to tap (by default, the first usable row)
   row: Int?,              // tap by number instead, as in a spreadsheet, where the header is row 1
+  out: cli.File?,         // save to this file, instead of printing
   label: Text?,           // the column that names the rows
   ignore: List<Text>,     // a column to leave out of the judging (may be repeated)
   sample: Bool,           // print the made-up table as CSV
@@ -19,11 +22,8 @@ data Options {
     tap is none or row is none, "give --tap or --row, but not both"
 
 Options is cli.Cli {
-  file as "FILE",
-  tap as "-t --tap NAME",
-  row as "--row N",
-  label as "--label COLUMN",
-  ignore as "--ignore COLUMN"
+  file as "FILE", tap as "-t --tap NAME", row as "--row N", out as "-o --out FILE"
+  label as "--label COLUMN", ignore as "--ignore COLUMN"
 }
 
 fn Options.chosen_tap(self) -> show.Tap {
@@ -37,15 +37,21 @@ fn read_table(file: cli.FileOrDash?) -> List<u8> {
   input.read_all()
 }
 
+fn perform(options: Options) -> Text {
+  choices = sheet.Choices { label: options.label, ignored: options.ignore }
+  cast = sheet.read(read_table(options.file), choices)
+  poster.draw(show.Show(cast, options.chosen_tap()))
+}
+
+type WouldOverwrite {}
+
 fn run(options: Options) {
-  if options.sample {
-    io.write_stdout(sample.table_text())
-    return
+  if options.file?.path() is some(input) and options.out is some(out) {
+    if io.is_same_file(input, out.path()) { fail WouldOverwrite {} }
   }
 
-  choices = sheet.Choices { label: options.label, ignored: options.ignore }
-  performance = show.Show(sheet.read(read_table(options.file), choices), options.chosen_tap())
-  for turn in 0..performance.drops.size { Console.print(performance.row(turn).name) }
+  output = if options.sample { sample.table_text() } else { perform(options) }
+  io.save_or_print(options.out?.path(), add => add(output))
 }
 
 fn report(exit_code: u8, message: Str) -> u8 {
@@ -58,6 +64,7 @@ fn main() -> u8 {
     return match failure {
       sheet.Problem(problem) => report(1, problem.message())
       show.BadTap(problem) => report(1, problem.message())
+      WouldOverwrite(_) => report(2, "--out is the table itself")
       io.Error(error) => report(2, "{error}")
     }
   }

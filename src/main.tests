@@ -1,5 +1,5 @@
 // These tests run the real main on a simulated machine.
-import server/scenarios { CommandResult, run_command }
+import server/scenarios { CommandResult, read_file, run_command }
 
 const pets = "name,age,mass\nAnn,1,2\nBo,2,2\nCy,9,\nDee,3,30\n"
 
@@ -7,13 +7,15 @@ fn with_tool(scene: fn()) {
   scenarios.run(main, autostart: false, files: [("pets.csv", pets)], scene)
 }
 
+fn pets_poster(tap: show.Tap) -> Text { poster.draw(show.Show(sheet.read(pets), tap)) }
+
 fn refusal(exit_code: u8, message: Str) -> CommandResult {
   CommandResult { exit_code, stderr: "ice-chart: {message}\n" }
 }
 
 test "a table is read from a file or from standard input" with scenarios {
   with_tool(() => {
-    expect run_command("pets.csv") == CommandResult { stdout: "Ann\nBo\nDee\n" }
+    expect run_command("pets.csv") == CommandResult { stdout: pets_poster(:first) }
     expect run_command("-", input: pets) == run_command("pets.csv")
   })
 }
@@ -43,5 +45,14 @@ test "a tap that doesn't name one usable row is refused" with scenarios {
     expect run_command("pets.csv --row 1")
       == refusal(1, "there's no row 1 to tap (the header is row 1)")
     expect run_command("pets.csv --row 2 --tap Ann").exit_code == 2
+  })
+}
+
+test "a poster can be saved, but never over its own table" with scenarios {
+  with_tool(() => {
+    expect run_command("pets.csv --tap dee -o dee.svg") == CommandResult {}
+    expect read_file("dee.svg") == pets_poster(:number(5))
+    expect run_command("pets.csv -o ./pets.csv") == refusal(2, "--out is the table itself")
+    expect read_file("pets.csv") == pets
   })
 }

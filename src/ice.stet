@@ -1,0 +1,131 @@
+// Draws the crystal. Every mark made here is a row or the needle that seized one, and nothing else
+// in the ring may have these colours.
+import markup
+import math { pi }
+import ./geometry { Circle, Point, distance, point, step }
+import ./pose { pose }
+import ./show { Show }
+import ./svg
+
+pub data Colour { red: u8, green: u8, blue: u8 }
+
+pub fn Colour.hex(self) -> Text { "#{@red.hex(2)}{@green.hex(2)}{@blue.hex(2)}" }
+
+// The side of a needle that faces away from the light.
+fn Colour.shaded(self) -> Colour {
+  Colour { red: @red - @red / 3, green: @green - @green / 3, blue: @blue - @blue / 5 }
+}
+
+// From the first drop to the last: white, aqua, sky, blue, violet and orchid.
+const ramp = [
+  Colour { red: 255, green: 255, blue: 255 },
+  Colour { red: 140, green: 255, blue: 235 },
+  Colour { red: 50, green: 205, blue: 255 },
+  Colour { red: 80, green: 140, blue: 255 },
+  Colour { red: 150, green: 110, blue: 255 },
+  Colour { red: 225, green: 110, blue: 255 },
+]
+
+fn blend(from: u8, to: u8, part: u8) -> u8 {
+  u8((Int(from) * (256 - Int(part)) + Int(to) * part) / 256)
+}
+
+pub fn colour(turn: Size, count: Size) -> Colour {
+  require turn < count
+
+  if turn + 1 == count and turn > 0 { return ramp[ramp.size - 1] }
+  progress = if turn == 0 { 0 } else { turn * (ramp.size - 1) * 256 / (count - 1) }
+  (from, to, part) = (ramp[progress / 256], ramp[progress / 256 + 1], u8(progress % 256))
+  Colour {
+    red: blend(from.red, to.red, part),
+    green: blend(from.green, to.green, part),
+    blue: blend(from.blue, to.blue, part),
+  }
+}
+
+// The crystal on the page: where each drop lies by its turn, and the pixels in a gap of 1.
+pub data Chart { spots: List<Point>, scale: F64, drop_radius: F64 }
+
+pub fn Chart.new(show: Show, ring: Circle) -> Chart {
+  posed = pose(show.drops)
+  bounds = geometry.enclose(posed)
+
+  // If all the rows are the same, there's no length to fit, and any scale is honest.
+  scale = if bounds.radius > 0 { ring.radius / bounds.radius } else { ring.radius }
+  gaps = show.drops.map(drop => drop.bond.gap()).filter(gap => gap > 0).sorted()
+  typical_length = scale * (gaps.get(gaps.size / 2) else 1)
+  least_radius = (75 / F64(posed.size).sqrt()).clamp(0.7, 7)
+  Chart {
+    spots: posed.map(spot => ring.center + (spot - bounds.center).scale(scale)),
+    scale,
+    drop_radius: (0.14 * typical_length).clamp(least_radius, 11),
+  }
+}
+
+// A needle is a shard with two facets, whose points are at the centers of its two drops.
+fn needle(from: Point, to: Point, half_width: F64, tint: Colour) -> Html {
+  length = distance(from, to)
+  across = (to - from).perpendicular().scale(min(half_width / length, 0.25))
+  shoulder = from.mix(to, 0.3)
+  outline = svg.polygon([from, shoulder + across, to, shoulder - across], tint.hex())
+  dark_side = if across.x + across.y > 0 { shoulder + across } else { shoulder - across }
+  shade = svg.polygon([from, dark_side, to], tint.shaded().hex())
+  "<g class='needle' stroke='{tint.hex()}'>{outline}{shade}</g>"
+}
+
+fn hexagon(center: Point, radius: F64) -> List<Point> {
+  List.filled_by(6, corner => step(center, F64(corner) * pi / 3, radius))
+}
+
+// Twins have no gap, and so share a spot. Each is drawn inside the one before it, so that none is
+// hidden. This returns how many times the usual size each drop is, by its turn.
+fn nesting(show: Show) -> List<F64> {
+  var eldest = List<Size>(), remaining = List.filled(show.drops.size, 0)
+  for turn, drop in show.drops {
+    eldest.push(if turn > 0 and drop.bond.gap() == 0 { eldest[drop.anchor] } else { turn })
+    remaining[eldest[turn]] += 1
+  }
+
+  family_sizes = copy remaining
+  var sizes = List<F64>()
+  for family in eldest {
+    remaining[family] -= 1
+    spacing = min(0.7, 2.5 / F64(family_sizes[family]))
+    sizes.push(1 + spacing * F64(remaining[family]))
+  }
+
+  sizes
+}
+
+fn caption(show: Show, turn: Size) -> Text {
+  (row, drop) = (show.row(turn), show.drops[turn])
+  if turn == 0 { return "{row.name} (row {row.number}): tapped" }
+  seizer = show.row(drop.anchor)
+  "{row.name} (row {row.number}): drop {turn + 1}, seized by {seizer.name} (row {seizer.number})"
+}
+
+// `floor` is the colour behind the crystal.
+pub fn draw(show: Show, chart: Chart, floor: Str) -> Html {
+  var needles = List<Html>(), drops = List<Html>()
+  for turn, size in nesting(show) {
+    (from, to) = (chart.spots[show.drops[turn].anchor], chart.spots[turn])
+    tint = colour(turn, show.drops.size)
+    if from != to {
+      needles.push(needle(from, to, 0.85 * chart.drop_radius, tint))
+    }
+
+    mark = svg.polygon(hexagon(to, size * chart.drop_radius), tint.hex())
+    drops.push("<g class='drop'><title>{caption(show, turn)}</title>{mark}</g>")
+  }
+
+  edge = svg.number(0.16 * chart.drop_radius)
+  """
+    <g id='ice' stroke-width='{edge}' stroke-linejoin='round'>
+    <filter id='glow' filterUnits='userSpaceOnUse'><feGaussianBlur stdDeviation='7'/><feMerge><feMergeNode/><feMergeNode in='SourceGraphic'/></feMerge></filter>
+    <g filter='url(#glow)'>
+    {svg.lines(needles)}</g>
+    <g stroke='{floor}'>
+    {svg.lines(drops)}</g>
+    </g>
+    """
+}

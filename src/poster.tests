@@ -1,0 +1,66 @@
+import ./audience { elements, within }
+import ./geometry { distance }
+import ./sheet
+import ./specimens { Points, show_of }
+
+test "every row is drawn once, on the stage, in the colour of its turn" (
+  points: Points,
+  choice: u8,
+) {
+  show = show_of(points, choice)
+  page = elements(draw(show))
+  (captions, marks) = (within(page, "drop", "title"), within(page, "drop", "polygon"))
+  expect captions.size == points.size and marks.size == points.size
+  for row in 0..points.size {
+    expect captions.count(caption => caption.text.starts_with("drop{row} ")) == 1
+  }
+
+  for turn, mark in marks {
+    expect captions[turn].text.starts_with("{show.row(turn).name} ")
+    expect mark.fill() == ice.colour(turn, points.size).hex()
+    expect distance(mark.center(), stage.center) < stage.radius + 0.02
+  }
+}
+
+test "each needle runs from a drop to the one it seized, on one scale" (
+  points: Points,
+  choice: u8,
+) {
+  show = show_of(points, choice)
+  page = elements(draw(show))
+  scale = Chart(show, stage).scale
+  spots = within(page, "drop", "polygon").map(mark => mark.center())
+  needles =
+    within(page, "needle", "polygon").map(shard => shard.corners()).filter(ends => ends.size == 4)
+  var drawn = 0
+  for turn, drop in show.drops {
+    if drop.bond.gap() == 0 { continue }
+    (from, to) = (needles[drawn][0], needles[drawn][2])
+    expect distance(from, spots[drop.anchor]) < 0.02 and distance(to, spots[turn]) < 0.02
+    expect distance(from, to).is_near(scale * drop.bond.gap(), 0.02)
+    drawn += 1
+  }
+
+  expect drawn == needles.size
+}
+
+test "twins are nested, so that none hides another" {
+  page = elements(draw(Show(sheet.read("x\n1\n5\n5\n5\n"), :first)))
+  radii = within(page, "drop", "polygon").map(mark => distance(mark.center(), mark.corners()[0]))
+  expect radii[1] > radii[2] + 1 and radii[2] > radii[3] + 1 and radii[3].is_near(radii[0], 0.02)
+}
+
+test "another tap gives another pose" {
+  points: Points = [(0, 0), (1, 1), (2, 1), (4, 4)]
+  poses = [0, 1].map(choice => {
+    within(elements(draw(show_of(points, u8(choice)))), "drop", "polygon")
+      .map(mark => mark.center())
+  })
+
+  expect poses[0].any(spot => poses[1].all(other => distance(spot, other) > 50))
+}
+
+test "a name can't inject markup" {
+  image = draw(Show(sheet.read("n,<i>\n<script>&'\u{1},1\nb,2\n"), :first))
+  expect not image.contains("<script") and not image.contains("<i>") and not image.contains("\u{1}")
+}
