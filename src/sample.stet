@@ -7,14 +7,14 @@ const header =
   "performer,troupe,somersaults,custard pies,plates spun,anvils lifted,hours silent,torches eaten\n"
 
 // Each troupe excels in one column, in the order of the header, and dabbles in the rest.
-table Troupe  | size: Int | families: Str                        | excellence: F64 {
-  acrobats    | 130       | "Volante Flipps Zampa Lark Somers"   | 9.5
-  clowns      | 130       | "Noodle Honk Bumble Pratfall Wobble" | 10.0
-  jugglers    | 120       | "Dropwell Cascade Skittle Lobb"      | 9.0
-  giants      | 90        | "Anvil Boulder Stilton"              | 11.0
-  mimes       | 90        | "Hush Sotto Tacet"                   | 9.5
-  fire_eaters | 90        | "Cinder Scorch Ember"                | 10.0
-  stagehands  | 60        | "Tentpeg Sawdust"                    | 0.0
+table Troupe  | size: Int | families: Str                      | excellence: F64 {
+  acrobats    | 130       | "Volante Flipps Zampa Lark Somers" | 9.5
+  clowns      | 75        | "Noodle Honk Bumble Pratfall"      | 12.5
+  jugglers    | 120       | "Dropwell Cascade Skittle Lobb"    | 9.0
+  giants      | 110       | "Anvil Boulder Stilton Ox"         | 11.0
+  mimes       | 105       | "Hush Sotto Tacet Mum"             | 9.5
+  fire_eaters | 110       | "Cinder Scorch Ember Wick"         | 10.0
+  stagehands  | 60        | "Tentpeg Sawdust"                  | 0.0
 }
 
 // A standard deviation within one troupe, for each column.
@@ -30,7 +30,7 @@ const guests = """
   {star},management,48,72,32,24,40,24
   Pip Tuppence,acrobats,176,64,30,21,44,22
   Pop Tuppence,acrobats,176,65,30,21,44,22
-  Baron von Splat,clowns,42,412,36,22,31,26
+  Baron von Splat,clowns,42,488,36,22,31,26
   The Invisible Man,mimes,3,0,2,1,,0
   Houdini's Cousin,escapologists,31,8,escaped,14,40,2
 

@@ -1,0 +1,57 @@
+// Finds the discoveries that the poster bills.
+import ./freeze { Drop }
+import ./show { Show }
+
+// What set the last drop apart from its `rival`, the most alike row that isn't its twin. `share` is
+// the column's part of their squared gap, from 0 to 1.
+pub data Oddity { rival: Size, column: Size, share: F64 }
+
+// Drops are given by their turns, and a needle by the turn of the drop that it seized.
+pub data Acts { pair: Size, leap: Size, last: Size, oddity: Oddity? }
+
+fn shortest_needle(drops: [Drop]) -> Size {
+  require drops.size > 1
+
+  var shortest: Size = 1
+  for turn in 2..drops.size {
+    if drops[turn].bond.is_closer_than(drops[shortest].bond) { shortest = turn }
+  }
+
+  shortest
+}
+
+fn longest_needle(drops: [Drop]) -> Size {
+  require drops.size > 1
+
+  var longest: Size = 1
+  for turn in 2..drops.size {
+    if drops[longest].bond.is_closer_than(drops[turn].bond) { longest = turn }
+  }
+
+  longest
+}
+
+// Returns none if every row is the same.
+fn find_oddity(show: Show, last: Size) -> Oddity? {
+  // Twins freeze straight after each other, so the first of them has the needle that they share.
+  var turn = last
+  while turn > 0 and show.drops[turn].bond.gap() == 0 { turn = show.drops[turn].anchor }
+  if turn == 0 { return none }
+
+  rival = show.drops[turn].anchor
+  shares = show.likeness.shares(show.drops[last].row, show.drops[rival].row)
+  column = shares.find_max_by(share => share) else panic("a gap has a column")
+  Oddity { rival, column, share: shares[column] / shares.sum() }
+}
+
+// Returns none for a table of one row, which has no needles.
+pub fn find(show: Show) -> Acts? {
+  if show.drops.size < 2 { return none }
+  last = show.drops.size - 1
+  Acts {
+    pair: shortest_needle(show.drops),
+    leap: longest_needle(show.drops),
+    last,
+    oddity: find_oddity(show, last),
+  }
+}
