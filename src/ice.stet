@@ -20,10 +20,10 @@ fn Colour.shaded(self) -> Colour {
 const ramp = [
   Colour { red: 255, green: 255, blue: 255 },
   Colour { red: 140, green: 255, blue: 235 },
-  Colour { red: 50, green: 205, blue: 255 },
-  Colour { red: 80, green: 140, blue: 255 },
-  Colour { red: 150, green: 110, blue: 255 },
-  Colour { red: 225, green: 110, blue: 255 },
+  Colour { red: 70, green: 215, blue: 255 },
+  Colour { red: 100, green: 155, blue: 255 },
+  Colour { red: 170, green: 135, blue: 255 },
+  Colour { red: 235, green: 125, blue: 255 },
 ]
 
 fn blend(from: u8, to: u8, part: u8) -> u8 {

@@ -1,6 +1,6 @@
 test "colour runs from white for the tapped drop to orchid for the last" {
   count = each(2, 7, 100_000)
-  expect colour(0, count).hex() == "#ffffff" and colour(count - 1, count).hex() == "#e16eff"
+  expect colour(0, count).hex() == "#ffffff" and colour(count - 1, count).hex() == "#eb7dff"
   expect colour(0, 1).hex() == "#ffffff"
 }
 

@@ -1,19 +1,56 @@
 // Puts the poster together.
-import ./geometry { Circle, point }
+import markup
+import math { pi }
+import ./geometry { Circle, Point, point }
 import ./ice { Chart }
+import ./lettering
+import ./ornament
+import ./paint
 import ./show { Show }
-import ./svg
+import ./svg { Area }
 
 const width = 1600.0
-const night = "#0a1030"
+const floor = Circle { center: point(800, 1020), radius: 640 }
 
-// The crystal's drops stay within `stage`.
-const stage = Circle { center: point(800, 800), radius: 590 }
+// The centers of the drops stay within this.
+const stage = Circle { ..floor, radius: 600 }
+
+fn boast(center: Point, above: Str, figure: Str, below: Str) -> Html {
+  svg.lines([
+    ornament.rosette(center, 128),
+    lettering.line(above, :cream, 20, center + point(0, -44), 130),
+    lettering.line(figure, :gold_wood, 66, center + point(0, 24), 165),
+    lettering.line(below, :cream, 20, center + point(0, 60), 130),
+  ])
+}
+
+fn masthead(show: Show) -> Html {
+  count = show.drops.size
+  svg.lines([
+    lettering.arch("THE ASTOUNDING", :gold_wood, 66, floor.center, 838),
+    lettering.arch("INSTANT ICE CHART", :red_wood, 104, floor.center, 724),
+    boast(
+      point(180, 262),
+      "STARRING",
+      count.with_commas(),
+      if count == 1 { "DROP" } else { "DROPS" },
+    ),
+    boast(point(width - 180, 262), "WITH BUT", "ONE", "TAP!"),
+  ])
+}
 
 pub fn draw(show: Show) -> Text {
   chart = Chart(show, stage)
-  svg.document(width, width, "The Astounding Instant Ice Chart", [
-    svg.disc(stage.center, stage.radius + 45, night),
-    ice.draw(show, chart, night),
+  page = Area { left: 0, top: 0, width, height: 1800 }
+  curb = Circle { ..floor, radius: floor.radius + 80 }
+  svg.document(page, "The Astounding Instant Ice Chart", lettering.fonts, [
+    ornament.sunburst(page, floor.center),
+    ornament.valance(width),
+    ornament.frame(page),
+    ornament.ring(floor),
+    ornament.spray(curb, 0.22 * pi),
+    ornament.spray(curb, 0.78 * pi),
+    masthead(show),
+    ice.draw(show, chart, paint.night),
   ])
 }

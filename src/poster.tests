@@ -64,3 +64,18 @@ test "a name can't inject markup" {
   image = draw(Show(sheet.read("n,<i>\n<script>&'\u{1},1\nb,2\n"), :first))
   expect not image.contains("<script") and not image.contains("<i>") and not image.contains("\u{1}")
 }
+
+fn is_cold(colour: Str) -> Bool {
+  if colour == "none" { return false }
+  rgb = colour[1..].parse_digits(16) else panic("that should be a colour")
+  rgb % 256 >= rgb / 65536
+}
+
+test "ice is cold, and all the ornament is warm" (points: Points, choice: u8) {
+  for element in elements(draw(show_of(points, choice))) {
+    for (name, colour) in element.tag.attributes {
+      if name != "fill" and name != "stroke" or colour == paint.night { continue }
+      expect is_cold(colour) == element.groups.has("ice")
+    }
+  }
+}
