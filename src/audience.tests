@@ -27,6 +27,13 @@ pub fn within(page: [Element], group: Str, name: Str) -> List<Element> {
   page.filter(element => element.tag.name == name and element.groups.any(each => each == group))
 }
 
+// Returns the lines of lettering in a group, without the copies that make their shadows.
+pub fn words(page: [Element], group: Str) -> List<Text> {
+  var lines = within(page, group, "text").map(element => element.text)
+  lines.dedup()
+  lines
+}
+
 fn float(text: Str?) -> F64 { text?.to_float() else panic("that should be a number") }
 
 pub fn Element.number(self, attribute: Str) -> F64 { float(@tag.get(attribute)) }

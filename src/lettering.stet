@@ -45,6 +45,7 @@ pub fn shorten(text: Str, size: F64, room: F64) -> Text {
 pub table Face | fill: Str   | outline: Str   | is_wood: Bool {
   red_wood     | paint.red   | paint.gold     | true
   gold_wood    | paint.gold  | paint.deep_red | true
+  cream_wood   | paint.cream | paint.deep_red | true
   red          | paint.red   | "none"         | false
   gold         | paint.gold  | "none"         | false
   cream        | paint.cream | "none"         | false

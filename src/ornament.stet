@@ -107,3 +107,35 @@ pub fn spray(circle: Circle, angle: F64) -> Html {
 
   svg.lines(parts)
 }
+
+// A board with scooped corners and an inset rule.
+pub fn placard(area: Area, fill: Str, trim: Str) -> Html {
+  shadow = Area { ..area, left: area.left + 6, top: area.top + 7 }
+  svg.lines([
+    "<path d='{scooped(shadow)}' fill='{paint.ink}'/>",
+    "<path d='{scooped(area)}' fill='{fill}' stroke='{paint.deep_red}' stroke-width='5'/>",
+    "<path d='{scooped(area.inset(12))}' fill='none' stroke='{trim}' stroke-width='3'/>",
+  ])
+}
+
+fn scooped(area: Area) -> Text {
+  (across, down, scoop) = (number(area.width - 44), number(area.height - 44), "a22,22 0 0 0")
+  "M{pair(point(area.left + 22, area.top))}h{across}{scoop} 22,22v{down}{scoop} -22,22"
+    + "h-{across}{scoop} -22,-22v-{down}{scoop} 22,-22z"
+}
+
+// A banner whose swallow tails stick out on both sides of `area`.
+pub fn ribbon(area: Area) -> Html {
+  var parts = List<Html>()
+  for side in [-1.0, 1.0] {
+    end = area.middle(18) + point(side * area.width / 2, 0)
+    tail = [(-50.0, 0.0), (110.0, 0.0), (72.0, 0.5), (110.0, 1.0), (-50.0, 1.0)]
+    parts.push(
+      svg.polygon(tail.map(((out, down)) => end + point(side * out, down * area.height)), paint.red)
+    )
+  }
+
+  parts.push(svg.rectangle(area, paint.deep_red))
+  parts.push(svg.border(area.inset(6), paint.gold, 2))
+  svg.lines(parts)
+}

@@ -1,6 +1,8 @@
 // Puts the poster together.
 import markup
 import math { pi }
+import ./acts
+import ./bills
 import ./geometry { Circle, Point, point }
 import ./ice { Chart }
 import ./lettering
@@ -14,6 +16,9 @@ const floor = Circle { center: point(800, 1020), radius: 640 }
 
 // The centers of the drops stay within this.
 const stage = Circle { ..floor, radius: 600 }
+
+const ribbon = Area { left: 250, top: 1676, width: 1100, height: 74 }
+const billboard = Area { left: 60, top: 1794, width: width - 120, height: bills.height }
 
 fn boast(center: Point, above: Str, figure: Str, below: Str) -> Html {
   svg.lines([
@@ -41,7 +46,7 @@ fn masthead(show: Show) -> Html {
 
 pub fn draw(show: Show) -> Text {
   chart = Chart(show, stage)
-  page = Area { left: 0, top: 0, width, height: 1800 }
+  page = Area { left: 0, top: 0, width, height: billboard.top + billboard.height + 60 }
   curb = Circle { ..floor, radius: floor.radius + 80 }
   svg.document(page, "The Astounding Instant Ice Chart", lettering.fonts, [
     ornament.sunburst(page, floor.center),
@@ -51,6 +56,8 @@ pub fn draw(show: Show) -> Text {
     ornament.spray(curb, 0.22 * pi),
     ornament.spray(curb, 0.78 * pi),
     masthead(show),
+    bills.tapped(show, ribbon),
+    bills.draw(show, acts.find(show), billboard),
     ice.draw(show, chart, paint.night),
   ])
 }

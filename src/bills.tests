@@ -1,0 +1,49 @@
+import ./audience { elements, within, words }
+import ./poster
+import ./sheet
+
+fn page_for(text: Str) -> List<audience.Element> {
+  elements(poster.draw(Show(sheet.read(text), :first)))
+}
+
+test "gaps are written to three figures" {
+  expect [0.0, 123.4, 2.418, 0.01234, 3e-9].map(gap => figure(gap))
+    == ["0", "123", "2.42", "0.0123", "3.00e-9"]
+}
+
+test "each act is billed with its rows and its evidence" {
+  page = page_for("n,same,pies\nAl,7,0\nBo,7,1\nCy,7,50\nDi,7,53\nEd,7,60\n")
+  expect words(page, "pair") == [
+    "THE INSEPARABLE PAIR",
+    "Al",
+    "& Bo",
+    "Rows 2 and 3: a gap of only 0.0376. No two are closer!",
+  ]
+  expect words(page, "leap") == [
+    "THE DEATH-DEFYING LEAP",
+    "from Bo",
+    "to Cy",
+    "Row 3 to row 4: a gap of 1.84, without a net!",
+  ]
+  expect words(page, "last") == [
+    "AND FINALLY, ALL THE WAY FROM ROW 6",
+    "THE LAST DROP TO FREEZE",
+    "ED",
+    "MADE STRANGE BY PIES",
+    "It has 60, against 53 for the most alike of all, Di (row 5). That's 100% of their difference!",
+  ]
+}
+
+test "a last drop that has a twin is compared with the nearest row that differs" {
+  expect words(page_for("x\n1\n2\n9\n9\n"), "last")[4]
+    .starts_with("It has 9, against 2 for the most alike but its twins")
+  expect words(page_for("x\n1\n1\n"), "last").has("NOT STRANGE IN THE LEAST")
+}
+
+test "the Last Drop has the largest type, however long its name" {
+  name = "W".repeat(each(1, 20, 500))
+  page = page_for(each("n,x\n{name},1\n", "n,x\nA,1\nB,2\n{name},9\n"))
+  sized = page.filter(element => element.tag.get("font-size") is not none)
+  largest = within(sized, "last", "g").map(line => line.number("font-size")).max() else 0
+  expect sized.all(line => line.groups.has("last") or line.number("font-size") < largest)
+}
