@@ -9,6 +9,7 @@ import ./lettering
 import ./ornament
 import ./paint
 import ./show { Show }
+import ./small_print { Notice }
 import ./svg { Area }
 
 const width = 1600.0
@@ -46,7 +47,10 @@ fn masthead(show: Show) -> Html {
 
 pub fn draw(show: Show) -> Text {
   chart = Chart(show, stage)
-  page = Area { left: 0, top: 0, width, height: billboard.top + billboard.height + 60 }
+  notice = Notice(show, billboard.width)
+  key = Area { ..billboard, top: billboard.bottom() + 28, height: small_print.key_height }
+  footer = Area { ..key, top: key.bottom(), height: notice.height() }
+  page = Area { left: 0, top: 0, width, height: footer.bottom() + 56 }
   curb = Circle { ..floor, radius: floor.radius + 80 }
   svg.document(page, "The Astounding Instant Ice Chart", lettering.fonts, [
     ornament.sunburst(page, floor.center),
@@ -58,6 +62,8 @@ pub fn draw(show: Show) -> Text {
     masthead(show),
     bills.tapped(show, ribbon),
     bills.draw(show, acts.find(show), billboard),
+    small_print.key(show.drops.size, chart.scale, key),
+    notice.draw(footer),
     ice.draw(show, chart, paint.night),
   ])
 }

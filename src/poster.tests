@@ -71,11 +71,11 @@ fn is_cold(colour: Str) -> Bool {
   rgb % 256 >= rgb / 65536
 }
 
-test "ice is cold, and all the ornament is warm" (points: Points, choice: u8) {
+test "the ice and its key are cold, and all the ornament is warm" (points: Points, choice: u8) {
   for element in elements(draw(show_of(points, choice))) {
     for (name, colour) in element.tag.attributes {
       if name != "fill" and name != "stroke" or colour == paint.night { continue }
-      expect is_cold(colour) == element.groups.has("ice")
+      expect is_cold(colour) == (element.groups.has("ice") or element.groups.has("colour-key"))
     }
   }
 }

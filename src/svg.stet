@@ -18,6 +18,8 @@ pub fn disc(center: Point, radius: F64, fill: Str) -> Html {
 
 pub data Area { left: F64, top: F64, width: F64, height: F64 }
 
+pub fn Area.bottom(self) -> F64 { @top + @height }
+
 pub fn Area.inset(self, by: F64) -> Area {
   Area { left: @left + by, top: @top + by, width: @width - 2 * by, height: @height - 2 * by }
 }

@@ -1,0 +1,153 @@
+// The key and the small print, which say how to read the crystal and what isn't in it.
+import markup
+import unicode/wrapping
+import ./bills
+import ./geometry { point }
+import ./ice
+import ./lettering { line }
+import ./paint
+import ./sheet { LeftOut, Sheet }
+import ./show { Show }
+import ./svg { Area, number }
+
+// Returns the largest of 1, 2 or 5 times a power of ten that's at most `limit`.
+fn round_gap(limit: F64) -> F64 {
+  power = 10.0.pow(limit.log10().floor())
+  power * if 5 * power <= limit { 5.0 } else if 2 * power <= limit { 2.0 } else { 1.0 }
+}
+
+// `scale` is the pixels in a gap of 1.
+fn ruler(scale: F64, area: Area) -> Html {
+  gap = round_gap(area.width / scale)
+  left = area.middle(16) - point(gap * scale / 2, 0)
+  bar = Area { left: left.x, top: left.y, width: gap * scale, height: 8 }
+  parts = [
+    svg.rectangle(bar, paint.gold),
+    line(
+      "A NEEDLE THIS LONG IS A GAP OF {bills.figure(gap)}",
+      :gold,
+      18,
+      area.middle(56),
+      area.width,
+    ),
+  ]
+
+  "<g id='ruler'>{svg.lines(parts)}</g>"
+}
+
+fn colour_key(count: Size, area: Area) -> Html {
+  swatches = min(count, 60)
+  width = area.width / F64(swatches)
+  parts = List.filled_by(swatches, swatch => {
+    turn = if swatch == 0 { 0 } else { swatch * (count - 1) / (swatches - 1) }
+    patch = Area { left: area.left + width * F64(swatch), top: area.top + 10, width, height: 20 }
+    svg.rectangle(patch, ice.colour(turn, count).hex())
+  })
+
+  label =
+    line("COLOUR IS THE ORDER OF FREEZING, FIRST TO LAST", :gold, 18, area.middle(56), area.width)
+  "<g id='colour-key' shape-rendering='crispEdges'>{parts}</g>{label}"
+}
+
+pub const key_height = 96.0
+
+pub fn key(count: Size, scale: F64, area: Area) -> Html {
+  left = Area { ..area, left: area.left + 60, top: area.top + 16, width: area.width / 2 - 120 }
+  svg.lines([
+    svg.rectangle(area, paint.night),
+    svg.border(area, paint.old_gold, 4),
+    ruler(scale, left),
+    colour_key(count, Area { ..left, left: left.left + area.width / 2 }),
+  ])
+}
+
+// Writes rising numbers with their runs joined, as in "2, 5–9".
+fn runs(numbers: [Int]) -> Text {
+  var parts = List<Text>(), first = 0
+  for at, last in numbers {
+    if numbers.get(at + 1) == last + 1 { continue }
+    parts.push(if at == first { "{last}" } else { "{numbers[first]}–{last}" })
+    first = at + 1
+  }
+
+  parts.join(", ")
+}
+
+// No word may be too long for a line.
+fn brief(name: Str) -> Text { lettering.shorten(name, 1, 40) }
+
+// Beyond this many, the rows that are left out are given by number alone.
+const most_named = 30
+
+fn admissions(left_out: [LeftOut]) -> List<Text> {
+  if left_out.is_empty() { return ["No row was left out."] }
+  var paragraphs: List<Text> = [
+    "THE MANAGEMENT REGRETS that it left out {left_out.size.with_noun("row", "rows")}.",
+  ]
+  for reason, rows in left_out.group_by(row => row.flaw.description()) {
+    listed = if left_out.size <= most_named {
+      rows.map(row => "{brief(row.name)} (row {row.number})").join(", ")
+    } else {
+      "{if rows.size == 1 { "row" } else { "rows" }} {runs(rows.map(row => row.number))}"
+    }
+
+    paragraphs.push("With {brief(reason)}: {listed}.")
+  }
+
+  paragraphs
+}
+
+fn method(cast: Sheet) -> Text {
+  var text = "A gap is the straight-line distance between two rows, in standard deviations, across "
+    + "{cast.columns.map(name => brief(name)).join(", ")}."
+  if not cast.unjudged.is_empty() {
+    text.add(" Not judged: {cast.unjudged.map(name => brief(name)).join(", ")}.")
+  }
+
+  text
+}
+
+fn reading(show: Show) -> Text {
+  var text = "Each hexagon is one row, and each needle is as long as the gap between its two rows. "
+    + "Angles, widths and the spaces between branches mean nothing. Red and gold are only ballyhoo."
+  twins = show.drops[1..].count(drop => drop.bond.gap() == 0)
+  if twins > 0 {
+    text.add(
+      " Twins have no gap, so {twins.with_noun("drop is", "drops are")} nested inside another."
+    )
+  }
+
+  text
+}
+
+const type_size = 17.0
+const leading = 25.0
+const margin = 30.0
+
+// The small print takes as many lines as it needs, and the poster grows to hold them.
+pub data Notice { lines: List<Text> }
+
+pub fn Notice.new(show: Show, width: F64) -> Notice {
+  paragraphs = [reading(show), method(show.cast), admissions(show.cast.left_out).join(" ")]
+  Notice {
+    lines: paragraphs.flat_map(paragraph => {
+      wrapping.at_spaces(paragraph, width - 2 * margin, word => lettering.width(word, type_size))
+    }),
+  }
+}
+
+pub fn Notice.height(self) -> F64 { leading * F64(@lines.size) + margin }
+
+pub fn Notice.draw(self, area: Area) -> Html {
+  var parts = List<Html>()
+  for at, text in @lines {
+    baseline = area.middle(leading * F64(at + 1) + 8)
+    parts.push("<text x='{number(baseline.x)}' y='{number(baseline.y)}'>{text}</text>")
+  }
+
+  """
+    {svg.rectangle(area, paint.cream)}{svg.border(area, paint.old_gold, 4)}
+    <g id='small-print' fill='{paint.ink}' font-size='{number(type_size)}' font-weight='normal' text-anchor='middle'>
+    {svg.lines(parts)}</g>
+    """
+}

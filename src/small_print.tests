@@ -1,0 +1,43 @@
+import ./audience { elements, within, words }
+import ./geometry { distance }
+import ./poster
+import ./specimens { Points, show_of }
+
+fn printed(text: Str) -> Text {
+  words(elements(poster.draw(Show(sheet.read(text), :first))), "small-print").join(" ")
+}
+
+test "the small print names the columns, the twins and the rows that were left out" {
+  text = printed("n,x,y\nAl,1,2\nBo,,2\nCy,1\nDi,1,2\nEd,?,3\n")
+  expect text.contains("in standard deviations, across x, y. Not judged: n.")
+  expect text.contains("so 1 drop is nested inside another.")
+  expect text.ends_with(
+    "left out 3 rows. With no number for x: Bo (row 3), Ed (row 6). "
+      + "With the wrong number of cells: Cy (row 4)."
+  )
+  expect printed("x\n1\n2\n").ends_with("No row was left out.")
+}
+
+test "however many rows are left out, each is admitted" {
+  var text = "x,y\n"
+  for at in 0..400 { text.add("{at},1\n{at},\n") }
+  expected = List.filled_by(400, at => "{2 * at + 3}").join(", ")
+  expect printed(text).ends_with("left out 400 rows. With no number for y: rows {expected}.")
+}
+
+test "runs of numbers are joined" { expect runs([2, 5, 6, 7, 9, 10]) == "2, 5–7, 9–10" }
+
+test "the ruler measures every needle truly" (points: Points, choice: u8) {
+  show = show_of(points, choice)
+  page = elements(poster.draw(show))
+  gap = words(page, "ruler")[0].words().last()?.to_float() else panic("the label ends in a gap")
+  outline = within(page, "ruler", "path")[0].tag.get("d") else ""
+  length = outline.cut('h').1?.cut('v').0.to_float() else panic("the ruler has a length")
+  expect 240 < length <= 620
+
+  spots = within(page, "drop", "polygon").map(mark => mark.center())
+  for turn, drop in show.drops {
+    measured = distance(spots[turn], spots[drop.anchor])
+    expect measured.is_near(drop.bond.gap() * length / gap, 0.05)
+  }
+}
