@@ -3,6 +3,7 @@ import markup
 import math { pi }
 import ./acts
 import ./bills
+import ./callouts
 import ./geometry { Circle, Point, point }
 import ./ice { Chart }
 import ./lettering
@@ -47,6 +48,7 @@ fn masthead(show: Show) -> Html {
 
 pub fn draw(show: Show) -> Text {
   chart = Chart(show, stage)
+  found = acts.find(show)
   notice = Notice(show, billboard.width)
   key = Area { ..billboard, top: billboard.bottom() + 28, height: small_print.key_height }
   footer = Area { ..key, top: key.bottom(), height: notice.height() }
@@ -61,9 +63,10 @@ pub fn draw(show: Show) -> Text {
     ornament.spray(curb, 0.78 * pi),
     masthead(show),
     bills.tapped(show, ribbon),
-    bills.draw(show, acts.find(show), billboard),
+    bills.draw(show, found, billboard),
     small_print.key(show.drops.size, chart.scale, key),
     notice.draw(footer),
     ice.draw(show, chart, paint.night),
+    callouts.draw(show, chart, found, floor),
   ])
 }
