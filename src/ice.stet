@@ -54,11 +54,16 @@ pub fn Chart.new(show: Show, ring: Circle) -> Chart {
   scale = if bounds.radius > 0 { ring.radius / bounds.radius } else { ring.radius }
   gaps = show.drops.map(drop => drop.bond.gap()).filter(gap => gap > 0).sorted()
   typical_length = scale * (gaps.get(gaps.size / 2) else 1)
-  least_radius = (75 / F64(posed.size).sqrt()).clamp(0.7, 7)
+
+  // Drops are sized to suit their needles, but a crowd needs smaller ones.
+  elbow_room = 75 / F64(posed.size).sqrt()
   Chart {
     spots: posed.map(spot => ring.center + (spot - bounds.center).scale(scale)),
     scale,
-    drop_radius: (0.14 * typical_length).clamp(least_radius, 11),
+    drop_radius: (0.14 * typical_length).clamp(
+      elbow_room.clamp(0.7, 7),
+      (1.5 * elbow_room).clamp(0.7, 11),
+    ),
   }
 }
 
@@ -77,12 +82,14 @@ fn hexagon(center: Point, radius: F64) -> List<Point> {
   List.filled_by(6, corner => step(center, F64(corner) * pi / 3, radius))
 }
 
-// Twins have no gap, and so share a spot. Each is drawn inside the one before it, so that none is
+// Twins and near twins share a spot. Each is drawn inside the one before it, so that none is
 // hidden. This returns how many times the usual size each drop is, by its turn.
-fn nesting(show: Show) -> List<F64> {
+fn nesting(show: Show, chart: Chart) -> List<F64> {
   var eldest = List<Size>(), remaining = List.filled(show.drops.size, 0)
   for turn, drop in show.drops {
-    eldest.push(if turn > 0 and drop.bond.gap() == 0 { eldest[drop.anchor] } else { turn })
+    elder = if turn == 0 { turn } else { eldest[drop.anchor] }
+    would_hide = distance(chart.spots[turn], chart.spots[elder]) < 0.5 * chart.drop_radius
+    eldest.push(if would_hide { elder } else { turn })
     remaining[eldest[turn]] += 1
   }
 
@@ -107,7 +114,7 @@ fn caption(show: Show, turn: Size) -> Text {
 // `floor` is the colour behind the crystal.
 pub fn draw(show: Show, chart: Chart, floor: Str) -> Html {
   var needles = List<Html>(), drops = List<Html>()
-  for turn, size in nesting(show) {
+  for turn, size in nesting(show, chart) {
     (from, to) = (chart.spots[show.drops[turn].anchor], chart.spots[turn])
     tint = colour(turn, show.drops.size)
     if from != to {

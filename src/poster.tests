@@ -44,8 +44,8 @@ test "each needle runs from a drop to the one it seized, on one scale" (
   expect drawn == needles.size
 }
 
-test "twins are nested, so that none hides another" {
-  page = elements(draw(Show(sheet.read("x\n1\n5\n5\n5\n"), :first)))
+test "twins and near twins are nested, so that none hides another" {
+  page = elements(draw(Show(sheet.read("x\n1\n5\n5\n{each("5", "5.001")}\n"), :first)))
   radii = within(page, "drop", "polygon").map(mark => distance(mark.center(), mark.corners()[0]))
   expect radii[1] > radii[2] + 1 and radii[2] > radii[3] + 1 and radii[3].is_near(radii[0], 0.02)
 }

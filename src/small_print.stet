@@ -1,7 +1,6 @@
 // The key and the small print, which say how to read the crystal and what isn't in it.
 import markup
 import unicode/wrapping
-import ./bills
 import ./geometry { point }
 import ./ice
 import ./lettering { line }
@@ -24,7 +23,7 @@ fn ruler(scale: F64, area: Area) -> Html {
   parts = [
     svg.rectangle(bar, paint.gold),
     line(
-      "A NEEDLE THIS LONG IS A GAP OF {bills.figure(gap)}",
+      "A NEEDLE THIS LONG IS A GAP OF {gap.round_to(12)}",
       :gold,
       18,
       area.middle(56),
@@ -109,12 +108,11 @@ fn method(cast: Sheet) -> Text {
 
 fn reading(show: Show) -> Text {
   var text = "Each hexagon is one row, and each needle is as long as the gap between its two rows. "
-    + "Angles, widths and the spaces between branches mean nothing. Red and gold are only ballyhoo."
+    + "Angles, widths, the spaces between branches and all gold in the ring are only for show. "
+    + "Drops that share a spot are nested."
   twins = show.drops[1..].count(drop => drop.bond.gap() == 0)
   if twins > 0 {
-    text.add(
-      " Twins have no gap, so {twins.with_noun("drop is", "drops are")} nested inside another."
-    )
+    text.add(" {twins.with_noun("row repeats", "rows repeat")} another's numbers.")
   }
 
   text

@@ -10,7 +10,7 @@ fn printed(text: Str) -> Text {
 test "the small print names the columns, the twins and the rows that were left out" {
   text = printed("n,x,y\nAl,1,2\nBo,,2\nCy,1\nDi,1,2\nEd,?,3\n")
   expect text.contains("in standard deviations, across x, y. Not judged: n.")
-  expect text.contains("so 1 drop is nested inside another.")
+  expect text.contains("1 row repeats another's numbers.")
   expect text.ends_with(
     "left out 3 rows. With no number for x: Bo (row 3), Ed (row 6). "
       + "With the wrong number of cells: Cy (row 4)."
