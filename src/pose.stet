@@ -120,12 +120,19 @@ fn Frond.widen(self, circle: Circle, path: [Placement]) -> Circle {
 const crossing_cost = 300.0
 const hiding_cost = 3000.0
 
+// A stroke that's been placed, and how far it is from the base of the frond that's being tried.
+data Neighbor { away: F64, stroke: Segment }
+
 // Compares how far a stroke is from its frond's base with how close it comes to other ice. It's 1
-// in the open, and it doesn't depend on the frond's size.
-fn pinch(base: Point, stroke: Segment, neighbors: [Segment]) -> F64 {
+// in the open, and it doesn't depend on the frond's size. The neighbors come nearest first, and the
+// search stops once the pinch is over `limit`.
+fn pinch(base: Point, stroke: Segment, neighbors: [Neighbor], limit: F64) -> F64 {
   var worst = 1.0
   out = distance(base, stroke.to)
-  for other in neighbors {
+  farthest = max(out, distance(base, stroke.from))
+  for neighbor in neighbors {
+    if worst > limit or neighbor.away > farthest + out / worst { break }
+    other = neighbor.stroke
     if stroke.crosses(other) { worst = max(worst, crossing_cost) }
     clearance = other.distance_to(stroke.to)
     if out > worst * clearance { worst = out / clearance }
@@ -138,12 +145,12 @@ fn pinch(base: Point, stroke: Segment, neighbors: [Segment]) -> F64 {
 }
 
 // Returns a frond's mean pinch, or some number over `limit` as soon as it's known to be over.
-fn Frond.crowding(self, strokes: [Segment], neighbors: [Segment], limit: F64) -> F64 {
+fn Frond.crowding(self, strokes: [Segment], neighbors: [Neighbor], limit: F64) -> F64 {
   var total = 0.0
   for stroke in strokes {
     if total > limit { break }
-    pinched = pinch(strokes[0].from, stroke, neighbors)
     share = distance(stroke.from, stroke.to) / @reach()
+    pinched = pinch(strokes[0].from, stroke, neighbors, (limit - total) / share)
     total += if pinched >= crossing_cost { pinched } else { pinched * share }
   }
 
@@ -175,7 +182,7 @@ fn Layout.new(drops: [Drop], ring_radius: F64) -> Layout {
 data Trial { shape: Shape, cost: F64 = F64.infinity(), crowding: F64 = 0 }
 
 // Tries a shape for a frond, and keeps it in `best` if it's better.
-fn Layout.audition(self, frond: Frond, shape: Shape, neighbors: [Segment], edit best: Trial) {
+fn Layout.audition(self, frond: Frond, shape: Shape, neighbors: [Neighbor], edit best: Trial) {
   // A bushy frond cares more about room than a bare one does.
   bushiness = (frond.bulk() / frond.reach()).sqrt()
   var cost = shape.ugliness(frond)
@@ -200,7 +207,13 @@ fn Layout.choose_shape(self, frond: Frond) -> Trial {
   if frond.reach() == 0 { return best }
 
   base = @placements[frond.base].spot
-  neighbors = @strokes.filter(stroke => stroke.distance_to(base) < 2 * frond.reach())
+  var neighbors = List<Neighbor>()
+  for stroke in @strokes {
+    away = stroke.distance_to(base)
+    if away < 2 * frond.reach() { neighbors.push(Neighbor { away, stroke }) }
+  }
+
+  neighbors.sort_by(neighbor => neighbor.away)
   for curl in curls.first_items(4 * frond.turns.size - 3) {
     for degrees in fork_degrees {
       for side in [1.0, -1.0] {
