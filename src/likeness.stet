@@ -3,6 +3,7 @@
 import math
 
 pub type Likeness { points: List<List<F64>>, weights: List<F64> }
+  where every point in points { point.size == weights.size }
 
 // Scaling by a power of two is exact, and keeps the squares of huge or tiny numbers in range.
 fn near_unit_size(column: [F64]) -> List<F64> {
@@ -45,6 +46,9 @@ pub fn Likeness.shares(self, first: Size, second: Size) -> List<F64> {
 }
 
 fn Likeness.squared_gap(self, first: Size, second: Size) -> F64 {
+  require first < @size() and second < @size()
+  claim never panics
+
   here = @points[first]
   there = @points[second]
   var total = 0.0
@@ -57,6 +61,10 @@ fn Likeness.squared_gap(self, first: Size, second: Size) -> F64 {
 pub data Bond { strain: u64, low: Size, high: Size }
 
 pub fn Likeness.bond(self, first: Size, second: Size) -> Bond {
+  require first < @size() and second < @size()
+  claim never panics
+  claim result.low == min(first, second) and result.high == max(first, second)
+
   (low, high) = (min(first, second), max(first, second))
   Bond { strain: @squared_gap(low, high).bits(), low, high }
 }
@@ -68,4 +76,9 @@ pub fn Bond.gap(self) -> F64 { F64.from_bits(@strain).sqrt() }
 pub fn Bond.is_closer_than(self, other: Bond) -> Bool {
   if @strain != other.strain { return @strain < other.strain }
   if @low != other.low { @low < other.low } else { @high < other.high }
+}
+
+pub proof fn bonds_are_mutual(likeness: Likeness, first: Size, second: Size) {
+  require first < likeness.size() and second < likeness.size()
+  claim likeness.bond(first, second) == likeness.bond(second, first)
 }
