@@ -1,5 +1,5 @@
 // Finds the discoveries that the poster bills.
-import ./freeze { Drop }
+import ./freeze { Drop, between }
 import ./show { Show }
 
 // What set the last drop apart from its `rival`, the most alike row that isn't its twin. `share` is
@@ -11,6 +11,8 @@ pub data Acts { pair: Size, leap: Size, last: Size, oddity: Oddity? }
 
 fn shortest_needle(drops: [Drop]) -> Size {
   require drops.size > 1
+  claim 1 <= result < drops.size
+  claim every turn in 1..drops.size { drops[result].bond.strain <= drops[turn].bond.strain }
 
   var shortest: Size = 1
   for turn in 2..drops.size {
@@ -22,6 +24,8 @@ fn shortest_needle(drops: [Drop]) -> Size {
 
 fn longest_needle(drops: [Drop]) -> Size {
   require drops.size > 1
+  claim 1 <= result < drops.size
+  claim every turn in 1..drops.size { drops[result].bond.strain >= drops[turn].bond.strain }
 
   var longest: Size = 1
   for turn in 2..drops.size {
@@ -46,6 +50,28 @@ fn find_oddity(show: Show, last: Size) -> Oddity? {
 
 // Returns none for a table of one row, which has no needles.
 pub fn find(show: Show) -> Acts? {
+  claim (result is none) == (show.drops.size < 2)
+  claim if result is some(acts) {
+    1 <= acts.pair < show.drops.size
+      and 1 <= acts.leap < show.drops.size
+      and acts.last == show.drops.size - 1
+  }
+
+  // No two rows are more alike than the Pair, whether or not a needle joins them.
+  claim if result is some(acts) {
+    every later in 1..show.drops.size {
+      every earlier in 0..later {
+        show.drops[acts.pair].bond.strain
+          <= between(show.likeness, show.drops, earlier, later).strain
+      }
+    }
+  }
+
+  // No needle is longer than the Leap.
+  claim if result is some(acts) {
+    every drop in show.drops[1..] { drop.bond.strain <= show.drops[acts.leap].bond.strain }
+  }
+
   if show.drops.size < 2 { return none }
   last = show.drops.size - 1
   Acts {

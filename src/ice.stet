@@ -33,6 +33,9 @@ fn blend(from: u8, to: u8, part: u8) -> u8 {
 pub fn colour(turn: Size, count: Size) -> Colour {
   require turn < count
 
+  // Ice is never red or gold.
+  claim result.blue >= 235 and result.blue >= result.red
+
   if turn + 1 == count and turn > 0 { return ramp[ramp.size - 1] }
   progress = if turn == 0 { 0 } else { turn * (ramp.size - 1) * 256 / (count - 1) }
   (from, to, part) = (ramp[progress / 256], ramp[progress / 256 + 1], u8(progress % 256))

@@ -23,6 +23,7 @@ fn weight(column: [F64]) -> F64 {
 
 pub fn Likeness.new(rows: [List<F64>]) -> Likeness {
   require rows.size > 0 and rows.all(row => row.size == rows[0].size)
+  claim result.size() == rows.size
 
   columns = List.filled_by(rows[0].size, column => near_unit_size(rows.map(row => row[column])))
   Likeness {

@@ -133,6 +133,12 @@ fn Record.values(self, headings: [Text], judged: [Size]) -> List<F64> {
 }
 
 fn sort_out(headings: [Text], records: [Record], roles: Roles) -> (List<Row>, List<LeftOut>) {
+  // Each record ends up in one list or the other, and nothing else does.
+  claim every number: Int {
+    result.0.count(row => row.number == number) + result.1.count(row => row.number == number)
+      == records.count(record => record.number == number)
+  }
+
   var rows = List<Row>(), left_out = List<LeftOut>()
   for record in records {
     name = record.name(roles.label)

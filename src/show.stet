@@ -1,5 +1,5 @@
 // One performance: a table, and the crystal that grew from the row that was tapped.
-import ./freeze { Drop, freeze }
+import ./freeze { Drop, freeze, froze_closest_first, has_each_row_once }
 import ./likeness { Likeness }
 import ./sheet { Row, Sheet }
 
@@ -53,6 +53,8 @@ pub type Show {
   pub readonly likeness: Likeness,
   pub readonly drops: List<Drop>,
 }
+  claim @likeness.size() == @cast.rows.size and has_each_row_once(@likeness, @drops)
+  claim froze_closest_first(@likeness, @drops, @drops.size)
 
 pub fn Show.new(take cast: Sheet, tap: Tap) -> Show {
   tapped = find_tapped(cast, tap)
