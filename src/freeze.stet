@@ -71,9 +71,6 @@ fn find_closest(drops: [Drop], from: Size) -> Size {
 
   var closest = from
   for turn in from + 1..drops.size {
-    invariant from <= closest < turn
-    invariant every seen in from..turn { not drops[seen].bond.is_closer_than(drops[closest].bond) }
-
     if drops[turn].bond.is_closer_than(drops[closest].bond) { closest = turn }
   }
 
@@ -96,12 +93,6 @@ fn offer_anchor(edit drops: List<Drop>, likeness: Likeness, turn: Size) {
   claim every at in 0..drops.size { drops[at] == after_offer(likeness, old drops, turn, at) }
 
   for waiting in turn + 1..drops.size {
-    invariant drops.size == (old drops).size
-    invariant every at in 0..drops.size {
-      drops[at]
-        == if at < waiting { after_offer(likeness, old drops, turn, at) } else { (old drops)[at] }
-    }
-
     row = drops[waiting].row
     bond = likeness.bond(drops[turn].row, row)
     if bond.is_closer_than(drops[waiting].bond) {

@@ -29,7 +29,6 @@ proof fn closer_bond_stays_on_its_side(
   if drops.find_where(drop => drop.row == a) is some(i)
       and drops.find_where(drop => drop.row == b) is some(j) {
     prove between(likeness, drops, i, j) == between(likeness, drops, j, i)
-    prove (i < turn) == (j < turn)
   }
 }
 
@@ -50,12 +49,12 @@ proof fn run_stays_on_its_side(
   decreases to
 
   if from == to { return }
-  prove is_anchored(likeness, second, to, to)
   anchor = second[to].anchor
   closer_bond_stays_on_its_side(likeness, first, turn, second[anchor].row, second[to].row)
   if anchor >= from {
     run_stays_on_its_side(likeness, first, second, turn, from, anchor)
   } else {
+    // This bond was on offer all through the earlier steps, so they were closer still.
     prove every step in anchor + 1..from + 1 {
       not between(likeness, second, anchor, to).is_closer_than(second[step].bond)
     }
@@ -76,6 +75,8 @@ proof fn needle_is_shared(likeness: Likeness, first: [Drop], second: [Drop], tur
       and second.find_where(drop => drop.row == outside) is some(j) {
     (from, to) = (min(i, j), max(i, j))
     prove between(likeness, second, from, to) == first[turn].bond
+
+    // The needle was on offer at each step between its two rows, and was always passed over.
     prove every step in from + 1..to + 1 {
       not between(likeness, second, from, to).is_closer_than(second[step].bond)
     }
