@@ -56,3 +56,12 @@ test "a poster can be saved, but never over its own table" with scenarios {
     expect read_file("pets.csv") == pets
   })
 }
+
+test "a damaged table gets a poster or a refusal" (position: u8, new_byte: u8?) {
+  var input = copy "n,x,y\n\"A, B\",1,2e3\nCy,-2,\nDi,.5,7\nEd,.5,7\n".bytes
+  at = Int(position) % input.size
+  if new_byte is some(byte) { input[at] = byte } else { input.truncate(at) }
+  cast = sheet.read(input) catch _ { return }
+  image = poster.draw(show.Show(cast, :first))
+  expect image.count("class='drop'") == cast.rows.size and not image.contains("NaN")
+}

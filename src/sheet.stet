@@ -94,7 +94,9 @@ fn columns_called(headings: [Text], name: Str) -> List<Size> {
 data Roles { judged: List<Size>, unjudged: List<Size>, label: Size? }
 
 fn assign_roles(headings: [Text], records: [Record], choices: Choices) -> Roles {
-  whole = records.filter(record => record.fits(headings.size))
+  // A spreadsheet may pad a table with empty rows, which say nothing about its columns.
+  whole =
+    records.filter(record => record.fits(headings.size) and record.cells.any(cell => cell != ""))
   var ignored = List<Size>(), label: Size? = none
   for name in choices.ignored { ignored.append(columns_called(headings, name)) }
   if choices.label is some(name) { label = columns_called(headings, name)[0] }

@@ -26,6 +26,11 @@ test "a column that's mostly empty doesn't cost the other rows their place" {
   expect sheet.columns == ["x"] and sheet.rows.size == 3
 }
 
+test "empty rows are left out, and don't stop a column from being numeric" {
+  sheet = read("n,x\na,1\n,\n,\n,\n")
+  expect names(sheet) == ["a"] and sheet.left_out.size == 3
+}
+
 test "rows and columns with no names are called by their numbers" {
   expect names(read("x\n5\n6\n")) == ["Row 2", "Row 3"]
   expect read(",x\n1,2\n").columns == ["column 1", "x"]
