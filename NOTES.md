@@ -12,3 +12,18 @@
 4. All needles share one scale, and the poster's ruler is on it. None is stretched or shortened to look better.
 5. Ornament can never be mistaken for data: ice is never red or gold, and nothing in the ring has the colour of ice but rows and their needles.
 6. The acts are true: no two rows are more alike than the Pair, no needle is longer than the Leap, and the Last Drop, in the largest type, froze last.
+
+## Other rules
+- A column is numeric if at least half the rows have a number in it, not counting rows that are empty or of the wrong width. A number is a plain decimal, such as `-1.5` or `2e3`, so `1,200`, `$5` and `NaN` aren't.
+- A row is usable if it has a number in every numeric column, and as many cells as the header. Extra empty cells are allowed, and blank lines aren't rows.
+- The table has to be UTF-8, and may be separated by commas, semicolons, tabs or bars. A quote that's never closed refuses the whole table.
+- Rows are named by the non-numeric column with the most different values. A row with no name is called "Row N".
+- A name or a column on the command line may differ in case and spacing, but an exact name wins. A name that several rows share is refused.
+- Equal gaps go to the rows that come first in the table. For the Leap, they go to those that come last.
+- A column that never varies adds nothing to any gap, and a gap below about 1e-162 counts as none.
+- Drops that would hide each other are nested, with the earliest outermost.
+- If the Last Drop has a twin, its strange column is found against the nearest row that differs. If all the rows are the same, it has none.
+- A table of one row gets a poster with no Pair and no Leap.
+- Up to 30 rows that were left out are named. Beyond that they're all given by number, and the poster grows to fit.
+- A name that's too long for its place is cut short with "…".
+- `--out` is refused if it's the table itself.

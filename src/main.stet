@@ -15,7 +15,7 @@ data Options {
   row: Int?,              // tap by number instead, as in a spreadsheet, where the header is row 1
   out: cli.File?,         // save to this file, instead of printing
   label: Text?,           // the column that names the rows
-  ignore: List<Text>,     // a column to leave out of the judging (may be repeated)
+  ignore: List<Text>,     // a column to leave out of the judging
   sample: Bool,           // print the made-up table as CSV
 }
   where not sample or file is none, "--sample takes no FILE",
