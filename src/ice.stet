@@ -85,9 +85,12 @@ fn hexagon(center: Point, radius: F64) -> List<Point> {
   List.filled_by(6, corner => step(center, F64(corner) * pi / 3, radius))
 }
 
+// A drop's size and the width of its dark edge, as parts of the usual radius.
+data Nest { size: F64, edge: F64 }
+
 // Twins and near twins share a spot. Each is drawn inside the one before it, so that none is
-// hidden. This returns how many times the usual size each drop is, by its turn.
-fn nesting(show: Show, chart: Chart) -> List<F64> {
+// hidden.
+fn nesting(show: Show, chart: Chart) -> List<Nest> {
   var eldest = List<Size>(), remaining = List.filled(show.drops.size, 0)
   for turn, drop in show.drops {
     elder = if turn == 0 { turn } else { eldest[drop.anchor] }
@@ -97,14 +100,14 @@ fn nesting(show: Show, chart: Chart) -> List<F64> {
   }
 
   family_sizes = copy remaining
-  var sizes = List<F64>()
+  var nests = List<Nest>()
   for family in eldest {
     remaining[family] -= 1
     spacing = min(0.7, 2.5 / F64(family_sizes[family]))
-    sizes.push(1 + spacing * F64(remaining[family]))
+    nests.push(Nest { size: 1 + spacing * F64(remaining[family]), edge: spacing / 4.5 })
   }
 
-  sizes
+  nests
 }
 
 fn caption(show: Show, turn: Size) -> Text {
@@ -117,15 +120,18 @@ fn caption(show: Show, turn: Size) -> Text {
 // `floor` is the colour behind the crystal.
 pub fn draw(show: Show, chart: Chart, floor: Str) -> Html {
   var needles = List<Html>(), drops = List<Html>()
-  for turn, size in nesting(show, chart) {
+  for turn, nest in nesting(show, chart) {
     (from, to) = (chart.spots[show.drops[turn].anchor], chart.spots[turn])
     tint = colour(turn, show.drops.size)
     if from != to {
       needles.push(needle(from, to, 0.85 * chart.drop_radius, tint))
     }
 
-    mark = svg.polygon(hexagon(to, size * chart.drop_radius), tint.hex())
-    drops.push("<g class='drop'><title>{caption(show, turn)}</title>{mark}</g>")
+    mark = svg.polygon(hexagon(to, nest.size * chart.drop_radius), tint.hex())
+    rim = svg.number(nest.edge * chart.drop_radius)
+    drops.push(
+      "<g class='drop' stroke-width='{rim}'><title>{caption(show, turn)}</title>{mark}</g>"
+    )
   }
 
   edge = svg.number(0.16 * chart.drop_radius)

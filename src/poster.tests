@@ -50,6 +50,12 @@ test "twins and near twins are nested, so that none hides another" {
   expect radii[1] > radii[2] + 1 and radii[2] > radii[3] + 1 and radii[3].is_near(radii[0], 0.02)
 }
 
+test "a nest of many twins isn't blacked out by their edges" {
+  page = elements(draw(Show(sheet.read("x\n" + "5\n".repeat(40)), :first)))
+  radii = within(page, "drop", "polygon").map(mark => distance(mark.center(), mark.corners()[0]))
+  expect within(page, "drop", "g").sum(drop => drop.number("stroke-width")) < radii[0] / 4
+}
+
 test "another tap gives another pose" {
   points: Points = [(0, 0), (1, 1), (2, 1), (4, 4)]
   poses = [0, 1].map(choice => {
