@@ -75,6 +75,8 @@ pub fn Bond.gap(self) -> F64 { F64.from_bits(@strain).sqrt() }
 // Equal gaps go by the rows' places in the table, and never by which froze first. That's what keeps
 // the same rows joined whichever is tapped.
 pub fn Bond.is_closer_than(self, other: Bond) -> Bool {
+  claim if @strain != other.strain { result == (@strain < other.strain) }
+
   if @strain != other.strain { return @strain < other.strain }
   if @low != other.low { @low < other.low } else { @high < other.high }
 }
