@@ -77,6 +77,18 @@ fn find_closest(drops: [Drop], from: Size) -> Size {
   closest
 }
 
+// Moves the closest of the waiting drops to `turn`, which freezes it.
+fn seize_closest(edit drops: List<Drop>, likeness: Likeness, turn: Size) {
+  proved require 1 <= turn < drops.size and has_each_row_once(likeness, drops)
+  proved require froze_closest_first(likeness, drops, turn)
+  proved require hold_best_offers(likeness, drops, turn, turn)
+  claim has_each_row_once(likeness, drops) and drops[0] == (old drops)[0]
+  claim froze_closest_first(likeness, drops, turn + 1)
+  claim hold_best_offers(likeness, drops, turn, turn)
+
+  drops.swap(turn, find_closest(drops, turn))
+}
+
 spec fn after_offer(likeness: Likeness, drops: [Drop], turn: Size, waiting: Int) -> Drop {
   require turn < drops.size and 0 <= waiting < drops.size
   require every drop in drops { drop.row < likeness.size() }
@@ -123,7 +135,7 @@ pub fn freeze(likeness: Likeness, tapped: Size) -> List<Drop> {
     invariant froze_closest_first(likeness, drops, turn)
     invariant hold_best_offers(likeness, drops, turn, turn)
 
-    drops.swap(turn, find_closest(drops, turn))
+    seize_closest(edit drops, likeness, turn)
     offer_anchor(edit drops, likeness, turn)
   }
 
