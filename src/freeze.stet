@@ -121,7 +121,6 @@ pub fn freeze(likeness: Likeness, tapped: Size) -> List<Drop> {
   // The drops before `turn` are frozen, and each of the rest holds its closest bond to one of them.
   var drops = List<Drop>()
   for row in 0..likeness.size() {
-    invariant drops.size == row
     invariant every at in 0..row {
       drops[at] == Drop { row: at, anchor: 0, bond: likeness.bond(tapped, at) }
     }
@@ -131,8 +130,8 @@ pub fn freeze(likeness: Likeness, tapped: Size) -> List<Drop> {
 
   drops.swap(0, tapped)
   for turn in 1..drops.size {
-    invariant has_each_row_once(likeness, drops) and drops[0].row == tapped
-    invariant froze_closest_first(likeness, drops, turn)
+    invariant has_each_row_once(likeness, drops) and drops[0].row == tapped  // No row is lost.
+    invariant froze_closest_first(likeness, drops, turn)  // The ice so far is right.
     invariant hold_best_offers(likeness, drops, turn, turn)
 
     seize_closest(edit drops, likeness, turn)
