@@ -18,7 +18,7 @@
 - A row is usable if it has a number in every numeric column, and as many cells as the header. Extra empty cells are allowed, and blank lines aren't rows.
 - The table has to be UTF-8, and may be separated by commas, semicolons, tabs or bars. A quote that's never closed refuses the whole table.
 - Rows are named by the non-numeric column with the most different values. A row with no name is called "Row N".
-- A name or a column on the command line may differ in case and spacing, but an exact name wins. A name that several rows share is refused.
+- A name or a column on the command line may differ in case and spacing, but an exact name wins. A name that several rows share is refused. If several columns share one, `--ignore` takes them all and `--label` the first.
 - Equal gaps go to the rows that come first in the table. For the Leap, they go to those that come last.
 - A column that never varies adds nothing to any gap, and a gap below about 1e-162 counts as none.
 - Drops that would hide each other are nested, with the earliest outermost.

@@ -1,5 +1,6 @@
 // These tests run the real main on a simulated machine.
 import server/scenarios { CommandResult, read_file, run_command }
+import ./audience { elements, within, words }
 
 const pets = "name,age,mass\nAnn,1,2\nBo,2,2\nCy,9,\nDee,3,30\n"
 
@@ -17,6 +18,49 @@ test "a table is read from a file or from standard input" with scenarios {
   with_tool(() => {
     expect run_command("pets.csv") == CommandResult { stdout: pets_poster(:first) }
     expect run_command("-", input: pets) == run_command("pets.csv")
+  })
+}
+
+// Returns the captions of the drops on the poster that a command printed.
+fn captions(printed: CommandResult) -> List<Text> {
+  expect printed.exit_code == 0 and printed.stderr == ""
+  within(elements(printed.stdout), "drop", "title").map(caption => caption.text)
+}
+
+test "--row taps by the spreadsheet's number, past a row that was left out" with scenarios {
+  with_tool(() => {
+    expect captions(run_command("pets.csv --row 5")) == [
+      "Dee (row 5): tapped",
+      "Bo (row 3): drop 2, seized by Dee (row 5)",
+      "Ann (row 2): drop 3, seized by Bo (row 3)",
+    ]
+  })
+}
+
+test "--ignore takes a column out of the judging, and so can bring a row back" with scenarios {
+  with_tool(() => {
+    expect captions(run_command("pets.csv --ignore MASS --tap Cy")) == [
+      "Cy (row 4): tapped",
+      "Dee (row 5): drop 2, seized by Cy (row 4)",
+      "Bo (row 3): drop 3, seized by Dee (row 5)",
+      "Ann (row 2): drop 4, seized by Bo (row 3)",
+    ]
+
+    nameless = run_command("pets.csv --ignore name --ignore age")
+    expect captions(nameless)[0] == "Row 2 (row 2): tapped"
+    expect words(elements(nameless.stdout), "small-print")
+      .any(line => line.ends_with("across mass. Not judged: name, age."))
+    expect run_command("pets.csv --ignore legs") == refusal(1, "no column is called \"legs\"")
+  })
+}
+
+test "--label names the rows by a column, which is then not judged" with scenarios {
+  with_tool(() => {
+    expect captions(run_command("pets.csv --label age --tap 3")) == [
+      "3 (row 5): tapped",
+      "1 (row 2): drop 2, seized by 3 (row 5)",
+      "2 (row 3): drop 3, seized by 1 (row 2)",
+    ]
   })
 }
 

@@ -80,10 +80,13 @@ fn count_distinct(records: [Record], column: Size) -> Int {
   Set.of(records.map(record => record.cells[column]).filter(cell => not cell.is_empty())).size
 }
 
+// Case and spacing only matter if a heading matches exactly.
 fn columns_called(headings: [Text], name: Str) -> List<Size> {
+  is_exact = headings.any(heading => heading == name)
   var found = List<Size>()
   for column, heading in headings {
-    if name_key(heading) == name_key(name) { found.push(column) }
+    is_meant = if is_exact { heading == name } else { name_key(heading) == name_key(name) }
+    if is_meant { found.push(column) }
   }
 
   if found.is_empty() { fail Problem.no_such_column(name) }

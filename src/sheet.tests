@@ -42,6 +42,15 @@ test "the user can choose the label, and ignore columns" {
   expect read("x\n1\n", Choices { ignored: ["z"] }) fails :no_such_column("z")
 }
 
+test "a column's exact name wins, and otherwise all that are alike are meant" {
+  text = "T,t,x\n1,2,3\n"
+  expect read(text, Choices { ignored: ["t"] }).columns == ["T", "x"]
+  expect read(text, Choices { label: "t" }).rows
+    == [Row { number: 2, name: "2", values: [1.0, 3.0] }]
+  expect read(text, Choices { ignored: [" t"] }).columns == ["x"]
+  expect names(read(text, Choices { label: " t" })) == ["1"]
+}
+
 test "other separators, line endings and stray quotes are read" {
   text = each("n;x\r\n5\" nail;1\r\n", "\u{feff}n\tx\n5\" nail\t1", "n,x\r5\" nail,1\r")
   expect read(text).rows == [Row { number: 2, name: "5\" nail", values: [1.0] }]
