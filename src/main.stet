@@ -31,25 +31,32 @@ fn Options.chosen_tap(self) -> show.Tap {
   if @row is some(number) { :number(number) } else { :first }
 }
 
-fn read_table(file: cli.FileOrDash?) -> List<u8> {
+type WouldOverwrite {}
+
+// Standard input may be redirected from the very file that's about to be saved.
+fn read_standard_input(out: Path?) -> List<u8> {
+  file = io.open_stdin() else return io.read_stdin()
+  if out is some(path) and io.stat(path) is some(saved) and saved.is_same_file(file.stat()) {
+    fail WouldOverwrite {}
+  }
+
+  file.read_all()
+}
+
+fn read_table(file: cli.FileOrDash?, out: Path?) -> List<u8> {
   named = file else return sample.table_text().into_bytes()
-  input = io.reader_or_stdin(named.path())
-  input.read_all()
+  input = named.path() else return read_standard_input(out)
+  if out is some(path) and io.is_same_file(input, path) { fail WouldOverwrite {} }
+  io.reader(input).read_all()
 }
 
 fn perform(options: Options) -> Text {
   choices = sheet.Choices { label: options.label, ignored: options.ignore }
-  cast = sheet.read(read_table(options.file), choices)
+  cast = sheet.read(read_table(options.file, options.out?.path()), choices)
   poster.draw(show.Show(cast, options.chosen_tap()))
 }
 
-type WouldOverwrite {}
-
 fn run(options: Options) {
-  if options.file?.path() is some(input) and options.out is some(out) {
-    if io.is_same_file(input, out.path()) { fail WouldOverwrite {} }
-  }
-
   output = if options.sample { sample.table_text() } else { perform(options) }
   io.save_or_print(options.out?.path(), add => add(output))
 }
