@@ -47,9 +47,20 @@ pub fn Problem.message(self) -> Text {
 
 data Record { number: Int, cells: List<Text> }
 
+const line_ends = ascii_set("\r\n")
+
+// The library's guess may skip the first rows as a title. Here the first row is always the header,
+// so a separator that isn't in it is wrong.
+fn choose_separator(text: Str) -> csv.Separator {
+  guess = csv.guess_separator(text)
+  header = text.split_in(line_ends).first_where(line => not line.is_empty()) else return guess
+  may_go_on = header.count("\"") % 2 == 1
+  if may_go_on or header.has(guess) { guess } else { csv.guess_separator(header) }
+}
+
 fn read_records(bytes: [u8]) -> List<Record> {
   text = bytes.utf8() else fail Problem.not_utf8
-  separator = csv.guess_separator(text)
+  separator = choose_separator(text)
   leniency = csv.Leniency { quotes: :allow_stray, trim_around_quotes: true, allow_lone_cr: true }
   repaired = csv.repair(text, separator, leniency)
   var reader = csv.reader(repaired, separator), records = List<Record>()

@@ -56,6 +56,18 @@ test "other separators, line endings and stray quotes are read" {
   expect read(text).rows == [Row { number: 2, name: "5\" nail", values: [1.0] }]
 }
 
+test "a short row and another separator in the names don't hide the header's own" {
+  (separator, other) = (each(",", ";", "\t", "|"), each(",", ";", "\t", "|"))
+  if separator == other { return }
+  sheet = read(["n", "x\nshort\na{other}b", "1\nc{other}d", "2\n"].join(separator))
+  expect sheet.columns == ["x"] and sheet.rows.map(row => row.number) == [3, 4]
+  expect sheet.left_out == [LeftOut { number: 2, name: "short", flaw: :wrong_width }]
+}
+
+test "a heading may run over two lines" {
+  expect read("\"mass,\nin kg\";x\n1;2\n").columns == ["mass, in kg", "x"]
+}
+
 test "a table with nothing to freeze is refused" {
   expect read(each("", "x,y\n")) fails :no_rows
   expect read("n\nann\n") fails :no_numeric_column
