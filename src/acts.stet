@@ -12,7 +12,7 @@ pub data Acts { pair: Size, leap: Size, last: Size, oddity: Oddity? }
 fn shortest_needle(drops: [Drop]) -> Size {
   require drops.size > 1
   claim 1 <= result < drops.size
-  claim every turn in 1..drops.size { drops[result].bond.strain <= drops[turn].bond.strain }
+  claim every turn in 1..drops.size { not drops[turn].bond.is_closer_than(drops[result].bond) }
 
   var shortest: Size = 1
   for turn in 2..drops.size {
@@ -25,7 +25,7 @@ fn shortest_needle(drops: [Drop]) -> Size {
 fn longest_needle(drops: [Drop]) -> Size {
   require drops.size > 1
   claim 1 <= result < drops.size
-  claim every turn in 1..drops.size { drops[result].bond.strain >= drops[turn].bond.strain }
+  claim every turn in 1..drops.size { not drops[result].bond.is_closer_than(drops[turn].bond) }
 
   var longest: Size = 1
   for turn in 2..drops.size {
@@ -70,6 +70,17 @@ pub fn find(show: Show) -> Acts? {
   // No needle is longer than the Leap.
   claim if result is some(acts) {
     every drop in show.drops[1..] { drop.bond.strain <= show.drops[acts.leap].bond.strain }
+  }
+
+  // Of equal gaps, the Pair has the first in the table, and the Leap has the last needle's.
+  claim if result is some(acts) {
+    every later in 1..show.drops.size {
+      not show.drops[acts.leap].bond.is_closer_than(show.drops[later].bond)
+        and every earlier in 0..later {
+          not between(show.likeness, show.drops, earlier, later)
+            .is_closer_than(show.drops[acts.pair].bond)
+        }
+    }
   }
 
   if show.drops.size < 2 { return none }

@@ -16,6 +16,18 @@ test "the acts of a small table" {
   expect acts.oddity == Oddity { rival: 3, column: 1, share: 1 }
 }
 
+test "of equal gaps, the Pair has the first and the Leap the last, whichever row is tapped" {
+  show = Show(sheet.read("n,x\na,1\nb,2\nc,3\nd,4\n"), :number(each(2..=5)))
+  expect ends(show, acts_of(show).pair) == ["a", "b"]
+  expect ends(show, acts_of(show).leap) == ["c", "d"]
+}
+
+test "decimals that are equally far apart on paper are told apart by rounding, for any tap alike" {
+  show = Show(sheet.read("n,x\na,0.1\nb,0.2\nc,0.3\n"), :number(each(2..=4)))
+  expect ends(show, acts_of(show).pair) == ["b", "c"]
+  expect ends(show, acts_of(show).leap) == ["a", "b"]
+}
+
 test "the odd column is judged in standard deviations, not in its own units" {
   show = Show(sheet.read("grams,legs\n1000,4\n2000,4\n3000,4\n3500,6\n"), :first)
   expect acts_of(show).oddity?.column == 1

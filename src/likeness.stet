@@ -72,10 +72,12 @@ pub fn Likeness.bond(self, first: Size, second: Size) -> Bond {
 
 pub fn Bond.gap(self) -> F64 { F64.from_bits(@strain).sqrt() }
 
-// Equal gaps go by the rows' places in the table, and never by which froze first. That's what keeps
-// the same rows joined whichever is tapped.
+// Gaps that come out exactly equal go by the rows' places in the table, and never by which froze
+// first. That's what keeps the same rows joined whichever is tapped. A tolerance would spoil it,
+// since "nearly equal" doesn't put the bonds in one order.
 pub fn Bond.is_closer_than(self, other: Bond) -> Bool {
   claim if @strain != other.strain { result == (@strain < other.strain) }
+  claim if @strain == other.strain { result == ((@low, @high) < (other.low, other.high)) }
 
   if @strain != other.strain { return @strain < other.strain }
   if @low != other.low { @low < other.low } else { @high < other.high }

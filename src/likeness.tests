@@ -22,6 +22,22 @@ test "equal gaps go by the rows' places in the table" {
   expect not likeness.bond(1, 0).is_closer_than(likeness.bond(0, 1))
 }
 
+type Whole = Int where -499_999_999_999_999 <= it <= 499_999_999_999_999
+type Cell { first: Whole, second: Whole, step: Whole, is_flipped: Bool, bystander: F64 }
+type Cells = List<Cell> where 1 <= it.size <= 6
+
+test "pairs of whole numbers that differ alike in each column have equal gaps" (cells: Cells) {
+  likeness = Likeness([
+    cells.map(cell => F64(cell.first)),
+    cells.map(cell => F64(cell.first + cell.step)),
+    cells.map(cell => F64(cell.second)),
+    cells.map(cell => F64(cell.second + if cell.is_flipped { -cell.step } else { cell.step })),
+    cells.map(cell => if cell.bystander.is_finite() { cell.bystander } else { 0.1 }),
+  ])
+
+  expect likeness.bond(0, 1).strain == likeness.bond(2, 3).strain
+}
+
 test "any finite numbers give finite gaps, and bonds sort as their gaps do" (
   a: F64,
   b: F64,
