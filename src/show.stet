@@ -1,5 +1,7 @@
 // One performance: a table, and the crystal that grew from the row that was tapped.
-import ./freeze { Drop, freeze, froze_closest_first, has_each_row_once }
+import ./freeze {
+  Drop, freeze, froze_closest_first, has_each_row_once, has_needle, needle_is_shared,
+}
 import ./likeness { Likeness }
 import ./sheet { Row, Sheet }
 
@@ -20,32 +22,38 @@ pub fn BadTap.message(self) -> Text {
   }
 }
 
-// Returns the numbers of the rows with this name. Case only matters if it tells two names apart.
-fn rows_called(cast: Sheet, name: Str) -> List<Int> {
-  everyone =
-    cast.rows.map(row => (row.number, row.name)) + cast.left_out.map(row => (row.number, row.name))
-  wanted = sheet.name_key(name)
-  alike = everyone.filter(row => sheet.name_key(row.1) == wanted)
-  exact = alike.filter(row => row.1 == name)
-  (if exact.is_empty() { alike } else { exact }).map(row => row.0)
+// Case and spacing only matter if some row's name matches exactly.
+fn answers_to(own_name: Str, name: Str, is_exact: Bool) -> Bool {
+  if is_exact { own_name == name } else { sheet.name_key(own_name) == sheet.name_key(name) }
+}
+
+fn find_named(cast: Sheet, name: Str) -> Size {
+  is_exact = cast.rows.any(row => row.name == name) or cast.left_out.any(row => row.name == name)
+  usable = cast.rows.filter(row => answers_to(row.name, name, is_exact))
+  unusable = cast.left_out.filter(row => answers_to(row.name, name, is_exact))
+  if usable.size + unusable.size > 1 {
+    numbers = usable.map(row => row.number) + unusable.map(row => row.number)
+    fail BadTap.ambiguous(name, numbers.sorted())
+  }
+
+  if unusable.first() is some(row) { fail BadTap.left_out(row) }
+  cast.rows.find_where(row => answers_to(row.name, name, is_exact))
+    else fail BadTap.unknown(:name(name))
+}
+
+fn find_numbered(cast: Sheet, number: Int) -> Size {
+  if cast.rows.find_where(row => row.number == number) is some(at) { return at }
+  row = cast.left_out.first_where(row => row.number == number)
+    else fail BadTap.unknown(:number(number))
+  fail BadTap.left_out(row)
 }
 
 fn find_tapped(cast: Sheet, tap: Tap) -> Size {
-  number = match tap {
-    :first => return 0
-    :number(given) => given
-    :name(name) => {
-      numbers = rows_called(cast, name)
-      if numbers.size > 1 { fail BadTap.ambiguous(name, numbers.sorted()) }
-      numbers.first() else fail BadTap.unknown(tap)
-    }
+  match tap {
+    :first => 0
+    :number(number) => find_numbered(cast, number)
+    :name(name) => find_named(cast, name)
   }
-
-  if cast.left_out.first_where(row => row.number == number) is some(row) {
-    fail BadTap.left_out(row)
-  }
-
-  cast.rows.find_where(row => row.number == number) else fail BadTap.unknown(tap)
 }
 
 pub type Show {
@@ -53,10 +61,40 @@ pub type Show {
   pub readonly likeness: Likeness,
   pub readonly drops: List<Drop>,
 }
+  // The gaps are those of its own rows, so they owe nothing to the tap.
+  claim identical(@likeness, Likeness(@cast.rows.map(row => row.values)))
   claim @likeness.size() == @cast.rows.size and has_each_row_once(@likeness, @drops)
   claim froze_closest_first(@likeness, @drops, @drops.size)
 
+// Whether a row with the name `own` is one that the user means by `name`.
+pub spec fn is_meant(cast: Sheet, own: Str, name: Str) -> Bool {
+  if (any row in cast.rows { row.name == name })
+      or (any row in cast.left_out { row.name == name }) {
+    own == name
+  } else {
+    sheet.name_key(own) == sheet.name_key(name)
+  }
+}
+
 pub fn Show.new(take cast: Sheet, tap: Tap) -> Show {
+  // The table is the one that was given, and the ice starts at the row that was asked for.
+  claim if succeeds { identical(result.cast, old cast) }
+  claim if succeeds {
+    match tap {
+      :first => result.drops[0].row == 0
+      :number(number) => result.row(0).number == number
+      :name(name) => is_meant(old cast, result.row(0).name, name)
+    }
+  }
+
+  // A tap is refused unless it means one usable row, and is never refused if it does.
+  claim succeeds == match tap {
+    :first => true
+    :number(number) => (old cast).rows.any(row => row.number == number)
+    :name(name) => (old cast).rows.count(row => is_meant(old cast, row.name, name)) == 1
+      and not (old cast).left_out.any(row => is_meant(old cast, row.name, name))
+  }
+
   tapped = find_tapped(cast, tap)
   likeness = Likeness(cast.rows.map(row => row.values))
   drops = freeze(likeness, tapped)
@@ -65,3 +103,21 @@ pub fn Show.new(take cast: Sheet, tap: Tap) -> Show {
 
 // Returns the row that froze at this turn.
 pub fn Show.row(self, turn: Size) -> read Row { @cast.rows[@drops[turn].row] }
+
+// Whether one of two rows seized the other. They're given by their places among the usable rows.
+pub spec fn are_joined(show: Show, first: Size, second: Size) -> Bool {
+  any turn in 1..show.drops.size {
+    (seized, seizer) = (show.drops[turn].row, show.drops[show.drops[turn].anchor].row)
+    (seized == first and seizer == second) or (seized == second and seizer == first)
+  }
+}
+
+// Two performances of one table join the same rows, whichever row each of them tapped.
+pub proof fn any_tap_joins_the_same_rows(one: Show, other: Show, first: Size, second: Size) {
+  require identical(one.cast, other.cast) and are_joined(one, first, second)
+  claim are_joined(other, first, second)
+
+  prove every turn in 1..one.drops.size { has_needle(other.drops, one.drops[turn].bond) } by {
+    needle_is_shared(one.likeness, one.drops, other.drops, turn)
+  }
+}

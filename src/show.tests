@@ -11,6 +11,8 @@ test "a row is tapped by its name or its number, and the first by default" {
 
 test "a tap that doesn't name one usable row is refused" {
   expect tapped_number(:name("Bo")) fails BadTap.ambiguous("Bo", [3, 4])
+  expect tapped_number(:name("ANN")) fails BadTap.ambiguous("ANN", [2, 6])
+  expect Show(sheet.read("n,x\nAl,\nAl,1\n"), :name("Al")) fails BadTap.ambiguous("Al", [2, 3])
   expect tapped_number(each(:name("Cy"), :number(5))) fails BadTap.left_out(_)
   expect tapped_number(each(:name("Zed"), :number(1), :number(8))) fails BadTap.unknown(_)
 }

@@ -4,7 +4,7 @@
 // those crosses the frontier.
 part of freeze
 
-spec fn is_crystal(likeness: Likeness, drops: [Drop]) -> Bool {
+pub spec fn is_crystal(likeness: Likeness, drops: [Drop]) -> Bool {
   has_each_row_once(likeness, drops) and froze_closest_first(likeness, drops, drops.size)
 }
 
@@ -63,7 +63,7 @@ proof fn run_stays_on_its_side(
   }
 }
 
-proof fn needle_is_shared(likeness: Likeness, first: [Drop], second: [Drop], turn: Size) {
+pub proof fn needle_is_shared(likeness: Likeness, first: [Drop], second: [Drop], turn: Size) {
   require is_crystal(likeness, first) and is_crystal(likeness, second) and 1 <= turn < first.size
   claim has_needle(second, first[turn].bond)
 
