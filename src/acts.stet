@@ -35,11 +35,30 @@ fn longest_needle(drops: [Drop]) -> Size {
   longest
 }
 
+pub spec fn is_largest(shares: [F64], column: Size) -> Bool {
+  column < shares.size and every share in shares { not (share > shares[column]) }
+}
+
 // Returns none if every row is the same.
 fn find_oddity(show: Show, last: Size) -> Oddity? {
+  require 1 <= last < show.drops.size
+  claim if show.drops[last].bond.gap() != 0 { result?.rival == show.drops[last].anchor }
+  claim if result is some(oddity) {
+    oddity.rival < last
+      and is_largest(
+        show.likeness.shares(show.drops[last].row, show.drops[oddity.rival].row),
+        oddity.column,
+      )
+  }
+
   // Twins freeze straight after each other, so the first of them has the needle that they share.
   var turn = last
-  while turn > 0 and show.drops[turn].bond.gap() == 0 { turn = show.drops[turn].anchor }
+  while turn > 0 and show.drops[turn].bond.gap() == 0 {
+    invariant turn <= last and (turn == last or show.drops[last].bond.gap() == 0)
+
+    turn = show.drops[turn].anchor
+  }
+
   if turn == 0 { return none }
 
   rival = show.drops[turn].anchor
@@ -70,6 +89,20 @@ pub fn find(show: Show) -> Acts? {
   // No needle is longer than the Leap.
   claim if result is some(acts) {
     every drop in show.drops[1..] { drop.bond.strain <= show.drops[acts.leap].bond.strain }
+  }
+
+  // Unless the Last Drop has a twin, its rival is the most alike of all the other rows.
+  claim if result is some(acts) and show.drops[acts.last].bond.gap() != 0 {
+    acts.oddity is some(oddity) and oddity.rival < acts.last and every other in 0..acts.last {
+      between(show.likeness, show.drops, oddity.rival, acts.last).strain
+        <= between(show.likeness, show.drops, other, acts.last).strain
+    }
+  }
+
+  // No column has a larger share of their gap than the one that's billed.
+  claim if result is some(acts) and acts.oddity is some(oddity) {
+    (last_row, rival_row) = (show.drops[acts.last].row, show.drops[oddity.rival].row)
+    is_largest(show.likeness.shares(last_row, rival_row), oddity.column)
   }
 
   // Of equal gaps, the Pair has the first in the table, and the Leap has the last needle's.

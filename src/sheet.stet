@@ -138,7 +138,28 @@ fn Record.name(self, label: Size?) -> Text {
   "Row {@number}"
 }
 
+// A usable row has as many cells as the header, apart from empty ones at its end, and a number in
+// every judged column.
+spec fn is_usable(record: Record, width: Size, judged: [Size]) -> Bool {
+  record.cells.size >= width
+    and (every column in width..record.cells.size { record.cells[column].size == 0 })
+    and every column in judged {
+      column < record.cells.size and record.cells[column].to_float() is not none
+    }
+}
+
+spec fn holds(record: Record, judged: [Size], values: [F64]) -> Bool {
+  values.size == judged.size and every at, column in judged {
+    column < record.cells.size
+      and record.cells[column].to_float() is some(value)
+      and identical(value, values[at])
+  }
+}
+
 fn Record.values(self, headings: [Text], judged: [Size]) -> List<F64> {
+  claim succeeds == is_usable(self, headings.size, judged)
+  claim if succeeds { holds(self, judged, result) }
+
   if not @fits(headings.size) { fail Flaw.wrong_width }
   var values = List<F64>()
   for column in judged {
@@ -153,6 +174,21 @@ fn sort_out(headings: [Text], records: [Record], roles: Roles) -> (List<Row>, Li
   claim every number: Int {
     result.0.count(row => row.number == number) + result.1.count(row => row.number == number)
       == records.count(record => record.number == number)
+  }
+
+  // Only a record that can't be used is left out, and the others keep their own numbers.
+  claim every row in result.0 {
+    any record in records {
+      record.number == row.number
+        and is_usable(record, headings.size, roles.judged)
+        and holds(record, roles.judged, row.values)
+    }
+  }
+
+  claim every row in result.1 {
+    any record in records {
+      record.number == row.number and not is_usable(record, headings.size, roles.judged)
+    }
   }
 
   var rows = List<Row>(), left_out = List<LeftOut>()
@@ -170,6 +206,15 @@ fn sort_out(headings: [Text], records: [Record], roles: Roles) -> (List<Row>, Li
 }
 
 pub fn read(bytes: [u8], choices: Choices = Choices {}) -> Sheet {
+  // Each record under the header reaches the sheet, as a usable row or as one that's left out.
+  claim if succeeds and read_records(bytes) returns parsed {
+    every number: Int {
+      result.rows.count(row => row.number == number)
+          + result.left_out.count(row => row.number == number)
+        == parsed[1..].count(record => record.number == number)
+    }
+  }
+
   records = read_records(bytes)
   if records.size < 2 { fail Problem.no_rows }
 
