@@ -1,4 +1,4 @@
-import ./audience { elements, within, words }
+import /test/audience { elements, within, words }
 import ./poster
 import ./sheet
 

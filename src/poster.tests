@@ -1,4 +1,6 @@
-import ./audience { elements, within }
+import /test/audience { elements, within }
+import /test/referee
+import /test/tables { Table }
 import ./geometry { distance }
 import ./sheet
 import ./specimens { Points, show_of }
@@ -84,4 +86,36 @@ test "the ice and its key are cold, and all the ornament is warm" (points: Point
       expect is_cold(colour) == (element.groups.has("ice") or element.groups.has("colour-key"))
     }
   }
+}
+
+type LineCount = Int where 1 <= it <= 60
+type ColumnCount = Int where 1 <= it <= 8
+
+fn poster_of(table: Table, tapped: Int, separator: Str = ",") -> Text {
+  draw(Show(sheet.read(table.csv(separator)), :number(tapped)))
+}
+
+test "a poster is true to the table as it was written" (
+  seed: u64,
+  lines: LineCount,
+  columns: ColumnCount,
+  choice: u8,
+) {
+  table = tables.made_up(seed, lines, columns)
+  usable = table.usable_rows()
+  tapped = usable[Int(choice) % usable.size]
+  separator = [",", ";", "\t", "|"][Int(seed % 4)]
+  referee.judge(table, tapped, poster_of(table, tapped, separator))
+}
+
+test "the referee notices a poster of another tap, or of a table with one other number" {
+  table = tables.made_up(1, 12, 3)
+  usable = table.usable_rows()
+  image = poster_of(table, usable[0])
+  expect referee.judge(table, usable[0], image) succeeds
+  expect referee.judge(table, usable[1], image) fails referee.Complaint { .. }
+
+  var altered = table
+  altered.lines[usable[1] - 2].cells[0] = "1e305"
+  expect referee.judge(altered, usable[0], image) fails referee.Complaint { .. }
 }

@@ -1,4 +1,4 @@
-import ./audience { elements, within, words }
+import /test/audience { elements, within, words }
 import ./geometry { distance }
 import ./poster
 import ./specimens { Points, show_of }

@@ -1,0 +1,97 @@
+// Reads a finished poster back, so that tests can check what someone would really see.
+import html
+import /src/geometry { Point, point }
+
+// `groups` has the id or class of the element, and of each one around it.
+pub data Element { tag: html.Tag, groups: List<Text>, text: Text = "" }
+
+pub fn elements(image: Str) -> List<Element> {
+  var found = List<Element>(), open = List<Text>()
+  for token in html.tokens(image) {
+    match token {
+      :start(tag) => {
+        open.push(tag.get("id") else tag.get("class") else "")
+        found.push(Element { tag, groups: open })
+        if tag.is_self_closing { _ = open.pop() }
+      }
+      :end(_) => _ = open.pop()
+      :text(text) => if found.size > 0 and text != "\n" { found[found.size - 1].text.add(text) }
+      :comment(_) => {}
+    }
+  }
+
+  found
+}
+
+pub fn within(page: [Element], group: Str, name: Str) -> List<Element> {
+  page.filter(element => element.tag.name == name and element.groups.any(each => each == group))
+}
+
+// Returns the lines of lettering in a group, without the copies that make their shadows.
+pub fn words(page: [Element], group: Str) -> List<Text> {
+  var lines = within(page, group, "text").map(element => element.text)
+  lines.dedup()
+  lines
+}
+
+fn float(text: Str?) -> F64 { text?.to_float() else panic("that should be a number") }
+
+pub fn Element.number(self, attribute: Str) -> F64 { float(@tag.get(attribute)) }
+pub fn Element.fill(self) -> Text { @tag.get("fill") else "" }
+
+pub fn Element.corners(self) -> List<Point> {
+  points = @tag.get("points") else panic("that should be a polygon")
+  points.words().map(pair => point(float(pair.cut(',').0), float(pair.cut(',').1)))
+}
+
+// The center of a hexagon.
+pub fn Element.center(self) -> Point { @corners()[0].mix(@corners()[3], 0.5) }
+
+// A rectangle's path is "Mleft,tophwidthvheight…".
+pub fn Element.left(self) -> F64 { float(@tag.get("d")?.trim_prefix("M").cut(',').0) }
+pub fn Element.width(self) -> F64 { float(@tag.get("d")?.cut('h').1?.cut('v').0) }
+
+const punctuation = ascii_set(".,:)%")
+
+// Returns the word after each `marker`, as a number.
+pub fn numbers_after(text: Str, marker: Str) -> List<F64> {
+  text.split_text(marker).list()[1..].map(rest => float(rest.cut(' ').0.trim_chars(punctuation)))
+}
+
+// Returns the rows that a text gives by number, as in "(row 7)".
+pub fn rows_after(text: Str, marker: Str) -> List<Int> {
+  numbers_after(text, marker).map(number => number.to_int() else panic("that should be a row"))
+}
+
+// `row` and `seizer` are the numbers in its caption. The tapped drop is its own seizer.
+pub data Drop { caption: Text, row: Int, seizer: Int, center: Point, colour: Text }
+
+pub fn drops(page: [Element]) -> List<Drop> {
+  (captions, marks) = (within(page, "drop", "title"), within(page, "drop", "polygon"))
+  if captions.size != marks.size { panic("each drop should have one caption and one mark") }
+  List.filled_by(marks.size, at => {
+    rows = rows_after(captions[at].text, "(row ")
+    Drop {
+      caption: captions[at].text,
+      row: rows[0],
+      seizer: rows[rows.size - 1],
+      center: marks[at].center(),
+      colour: marks[at].fill(),
+    }
+  })
+}
+
+pub data Needle { from: Point, to: Point, colour: Text }
+
+// A needle's outline has four corners, and its shading has three.
+pub fn needles(page: [Element]) -> List<Needle> {
+  within(page, "needle", "polygon").filter(shard => shard.corners().size == 4).map(shard => {
+    Needle { from: shard.corners()[0], to: shard.corners()[2], colour: shard.fill() }
+  })
+}
+
+// Returns the pixels in a gap of 1, by the ruler.
+pub fn scale(page: [Element]) -> F64 {
+  gap = numbers_after(words(page, "ruler")[0], "A NEEDLE THIS LONG IS A GAP OF ")[0]
+  within(page, "ruler", "path")[0].width() / gap
+}

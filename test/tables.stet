@@ -1,0 +1,130 @@
+// Tables as a test wrote them, and a plain version of their gaps. None of this uses the program's
+// code, so that a slip there can't also change what's expected.
+import random
+
+// The cells are the ones after the name. There may be too few or too many.
+pub data Line { name: Text, cells: List<Text> }
+
+// Every column is numeric. The names come before them, under "name".
+pub data Table { columns: List<Text>, lines: List<Line> }
+
+pub fn Table.csv(self, separator: Str = ",") -> Text {
+  var text = "name{separator}{@columns.join(separator)}\n"
+  for line in @lines {
+    text.add("\"{line.name.replace("\"", "\"\"")}\"")
+    for cell in line.cells { text.add("{separator}{cell}") }
+    text.add("\n")
+  }
+
+  text
+}
+
+// Rows are given by their numbers, so the first line is row 2.
+pub fn Table.name(self, row: Int) -> Text {
+  name = @lines[row - 2].name
+  if name.is_empty() { "Row {row}" } else { name }
+}
+
+// Returns none for a row that can't be used.
+pub fn Table.values(self, row: Int) -> List<F64>? {
+  cells = @lines[row - 2].cells
+  values = cells.filter_map(cell => cell.to_float())
+  if cells.size == @columns.size and values.size == cells.size { values } else { none }
+}
+
+pub fn Table.rows(self) -> List<Int> { List.filled_by(@lines.size, at => at + 2) }
+
+pub fn Table.usable_rows(self) -> List<Int> { @rows().filter(row => @values(row) is not none) }
+
+// Works in parts of the column's range, so that the squares of huge numbers don't overflow.
+fn standard_deviation(column: [F64]) -> F64 {
+  (least, most) = (column.min() else 0, column.max() else 0)
+  if least == most { return 0 }
+  parts = column.map(value => (value - least) / (most - least))
+  mean = parts.sum() / F64(parts.size)
+  (most - least) * (parts.sum(part => (part - mean).powi(2)) / F64(parts.size)).sqrt()
+}
+
+// `values` has each line's numbers, and is empty for one that can't be used.
+pub type Gaps { values: List<List<F64>>, deviations: List<F64> }
+
+pub fn Gaps.new(table: Table) -> Gaps {
+  values = table.rows().map(row => table.values(row) else [])
+  usable = values.filter(row => not row.is_empty())
+  deviations =
+    List.filled_by(table.columns.size, column => standard_deviation(usable.map(row => row[column])))
+  Gaps { values, deviations }
+}
+
+pub fn Gaps.value(self, row: Int, column: Int) -> F64 { @values[row - 2][column] }
+
+// Returns one column's part of the squared gap between two rows.
+pub fn Gaps.share(self, first: Int, second: Int, column: Int) -> F64 {
+  if @deviations[column] == 0 { return 0 }
+  apart = (@value(first, column) - @value(second, column)) / @deviations[column]
+  apart * apart
+}
+
+pub fn Gaps.between(self, first: Int, second: Int) -> F64 {
+  var total = 0.0
+  for column in 0..@deviations.size { total += @share(first, second, column) }
+  total.sqrt()
+}
+
+// What a made-up column holds. The first three have few values, so that gaps tie or nearly tie.
+type Style = constant | whole | tenths | money | clustered | lopsided | timestamp | huge | tiny
+
+fn Style.cell(self, edit rng: random.Rng) -> Text {
+  match self {
+    :constant => "0.1"
+    :whole => "{rng.between(-2, 2)}"
+    :tenths => "0.{rng.below(10)}"
+    :money => (500 * rng.normal()).to_fixed(2)
+    :clustered => "{F64(rng.below(3)) + rng.float() / 50}"
+    :lopsided => "{rng.between(1, 9)}e{rng.between(-9, 9)}"
+    :timestamp => "{1_800_000_000_000 + rng.below(1000)}"
+    :huge => "{rng.between(-99, 99)}e300"
+    :tiny => "{rng.between(-99, 99)}e-300"
+  }
+}
+
+const awkward_names = ["", "Bo", "Bo", "Ox, Jr", "5\" Nail", "<Al> & Co", "Zoë; Weiß", "O'Hush|"]
+
+// Spoils a row in one of the ways that leave it out.
+fn spoil(edit cells: List<Text>, edit rng: random.Rng) {
+  match rng.below(4) {
+    0 => _ = cells.pop()
+    1 => cells.push("7")
+    2 => cells[rng.below(cells.size)] = ""
+    else => cells[rng.below(cells.size)] = "n/a"
+  }
+}
+
+// Makes a table with twins, awkward names and unusable rows. The spoiled lines are at most a third
+// of them, so that each column stays numeric.
+pub fn made_up(seed: u64, line_count: Size, column_count: Size) -> Table {
+  var rng = random.new(seed), lines = List<Line>()
+  styles = List.filled_by(column_count, _ => Style.all[rng.below(Style.all.size)])
+  for at in 0..line_count {
+    name = if rng.chance(0.3) {
+      "{awkward_names[rng.below(awkward_names.size)]}"
+    } else {
+      "Act {at}"
+    }
+
+    cells = if at > 0 and rng.chance(0.1) {
+      lines[rng.below(at)].cells
+    } else {
+      styles.map(style => style.cell(edit rng))
+    }
+
+    lines.push(Line { name, cells })
+  }
+
+  for _ in 0..rng.below(line_count / 3 + 1) {
+    edit cells = lines[rng.below(line_count)].cells
+    if cells.size == column_count { spoil(edit cells, edit rng) }
+  }
+
+  Table { columns: List.filled_by(column_count, column => "feat {column}"), lines }
+}
