@@ -33,6 +33,11 @@ test "the odd column is judged in standard deviations, not in its own units" {
   expect acts_of(show).oddity?.column == 1
 }
 
+test "of columns with equal shares, the first is billed" {
+  expect acts_of(Show(sheet.read("x,y\n0,0\n1,1\n"), :first)).oddity
+    == Oddity { rival: 0, column: 0, share: 0.5 }
+}
+
 test "one row has no acts, and rows that are all the same have no odd column" {
   expect find(Show(sheet.read("x\n1\n"), :first)) is none
   expect acts_of(Show(sheet.read("x\n1\n1\n1\n"), :number(each(2, 3, 4)))).oddity is none

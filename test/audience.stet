@@ -53,14 +53,17 @@ pub fn Element.width(self) -> F64 { float(@tag.get("d")?.cut('h').1?.cut('v').0)
 
 const punctuation = ascii_set(".,:)%")
 
-// Returns the word after each `marker`, as a number.
-pub fn numbers_after(text: Str, marker: Str) -> List<F64> {
-  text.split_text(marker).list()[1..].map(rest => float(rest.cut(' ').0.trim_chars(punctuation)))
+// Returns the word after each `marker`.
+pub fn words_after(text: Str, marker: Str) -> List<Text> {
+  text.split_text(marker).list()[1..].map(rest => "{rest.cut(' ').0.trim_chars(punctuation)}")
 }
 
-// Returns the rows that a text gives by number, as in "(row 7)".
-pub fn rows_after(text: Str, marker: Str) -> List<Int> {
-  numbers_after(text, marker).map(number => number.to_int() else panic("that should be a row"))
+pub fn numbers_after(text: Str, marker: Str) -> List<F64> {
+  words_after(text, marker).map(word => float(word))
+}
+
+pub fn integers_after(text: Str, marker: Str) -> List<Int> {
+  words_after(text, marker).map(word => word.to_int() else panic("that should be a whole number"))
 }
 
 // `row` and `seizer` are the numbers in its caption. The tapped drop is its own seizer.
@@ -70,7 +73,7 @@ pub fn drops(page: [Element]) -> List<Drop> {
   (captions, marks) = (within(page, "drop", "title"), within(page, "drop", "polygon"))
   if captions.size != marks.size { panic("each drop should have one caption and one mark") }
   List.filled_by(marks.size, at => {
-    rows = rows_after(captions[at].text, "(row ")
+    rows = integers_after(captions[at].text, "(row ")
     Drop {
       caption: captions[at].text,
       row: rows[0],

@@ -1,7 +1,8 @@
 // Holds a finished poster to the rules, knowing only its SVG and the table that a test wrote. Where
 // gaps are within rounding of each other it accepts either, since the tie rule is proved.
-import /src/geometry { distance }
-import ./audience { Drop, Element }
+import unicode
+import /src/geometry { distance, point }
+import ./audience { Drop, Element, numbers_after, integers_after, within, words }
 import ./tables { Gaps, Table }
 
 pub data Complaint { about: Text }
@@ -16,6 +17,14 @@ fn insist_on_words(printed: [Text], expected: [Text]) {
 
 // Allows for rounding, which is coarse just above the smallest gap that counts.
 fn is_at_most(gap: F64, limit: F64) -> Bool { gap <= limit * (1 + 1e-9) + 1e-160 }
+
+// Returns the figure that's printed after `marker`, which has to be the gap to three figures.
+fn figure(line: Str, marker: Str, gap: F64) -> Text {
+  printed = numbers_after(line, marker)[0]
+  last_place = if gap == 0 { 0.0 } else { 10.0.pow(gap.log10().floor() - 2) }
+  insist(is_at_most((printed - gap).abs(), 0.500001 * last_place), "{printed} should be {gap}")
+  audience.words_after(line, marker)[0]
+}
 
 // Coordinates are written to a hundredth of a pixel.
 const blur = 0.02
@@ -84,6 +93,103 @@ fn Viewing.check_needles(self) {
   insist(drawn == needles.size, "a needle joins no rows")
 }
 
+fn Viewing.check_pair(self) {
+  lines = words(@page, "pair")
+  (first, second) = (integers_after(lines[3], "Rows ")[0], integers_after(lines[3], " and ")[0])
+  gap = @gaps.between(first, second)
+  marvel = if gap == 0 { "no gap at all" } else { "a gap of only {figure(lines[3], "only ", gap)}" }
+  insist_on_words(lines, [
+    "THE INSEPARABLE PAIR",
+    @table.name(first),
+    "& {@table.name(second)}",
+    "Rows {first} and {second}: {marvel}. No two are closer!",
+  ])
+
+  insist(first < second, "the Pair aren't two rows in the table's order")
+  insist(@drop(first).seizer == second or @drop(second).seizer == first, "the Pair aren't joined")
+  for turn, drop in @drops {
+    is_closest = @drops[..turn].all(other => is_at_most(gap, @gaps.between(drop.row, other.row)))
+    insist(is_closest, "row {drop.row} is closer to another than the Pair are")
+  }
+
+  @check_callout("THE PAIR", first, second)
+}
+
+fn Viewing.check_leap(self) {
+  lines = words(@page, "leap")
+  landing = @drop(integers_after(lines[3], "to row ")[0])
+  (from, to, gap) = (landing.seizer, landing.row, @gap(landing))
+  insist_on_words(lines, [
+    "THE DEATH-DEFYING LEAP",
+    "from {@table.name(from)}",
+    "to {@table.name(to)}",
+    "Row {from} to row {to}: a gap of {figure(lines[3], "a gap of ", gap)}, without a net!",
+  ])
+
+  insist(from != to, "the Leap isn't a needle")
+  insist(@drops.all(drop => is_at_most(@gap(drop), gap)), "a needle is longer than the Leap")
+  @check_callout("THE LEAP", from, to)
+}
+
+fn Viewing.check_strangeness(self, last: Int, headline: Text, evidence: Text) {
+  others = @drops[..@drops.size - 1].map(drop => @gaps.between(last, drop.row))
+  nearest = others.filter(gap => gap > 0).min() else {
+    expected = ["NOT STRANGE IN THE LEAST", "Every row has the same numbers."].map(line => "{line}")
+    return insist_on_words([headline, evidence], expected)
+  }
+
+  rival = integers_after(evidence, "(row ")[0]
+  gap = @gaps.between(last, rival)
+  insist(gap > 0 and is_at_most(gap, nearest), "row {rival} isn't the most like the Last Drop")
+
+  column = @table.columns.find_where(name => headline == "MADE STRANGE BY {unicode.upper(name)}")
+    else fail Complaint { about: "no column is billed by {headline}" }
+  shares = List.filled_by(@table.columns.size, each => @gaps.share(last, rival, each))
+  insist(shares.all(share => is_at_most(share, shares[column])), "another column is stranger")
+
+  percent = integers_after(evidence, "That's ")[0]
+  insist(F64(percent).is_near(100 * shares[column] / (gap * gap), 0.500001), "it isn't {percent}%")
+
+  kin = if others.has(0) { "but its twins" } else { "of all" }
+  expected = "It has {@gaps.value(last, column)}, against {@gaps.value(rival, column)} for the "
+    + "most alike {kin}, {@billing(rival)}. That's {percent}% of their difference!"
+  insist_on_words([evidence], [expected])
+}
+
+fn Viewing.check_last_drop(self) {
+  (lines, last) = (words(@page, "last"), @drops[@drops.size - 1].row)
+  insist_on_words(lines[..3], [
+    "AND FINALLY, ALL THE WAY FROM ROW {last}",
+    "THE LAST DROP TO FREEZE",
+    unicode.upper(@table.name(last)),
+  ])
+
+  @check_strangeness(last, lines[3], lines[4])
+  @check_callout("THE LAST DROP", last, last)
+}
+
+// A callout points halfway between two rows.
+fn Viewing.check_callout(self, label: Str, first: Int, second: Int) {
+  at = words(@page, "callouts").find_where(each => each == label)
+    else fail Complaint { about: "nothing points out {label}" }
+  hoop = within(@page, "callouts", "circle")[at]
+  target = @drop(first).center.mix(@drop(second).center, 0.5)
+  is_true = distance(point(hoop.number("cx"), hoop.number("cy")), target) < blur
+  insist(is_true, "the callout misses {label}")
+}
+
+fn Viewing.check_acts(self) {
+  @check_callout("THE TAP", @drops[0].row, @drops[0].row)
+  if @drops.size == 1 {
+    insist(words(@page, "pair").is_empty() and words(@page, "leap").is_empty(), "one row has acts")
+    return insist_on_words([words(@page, "last")[2]], [unicode.upper(@table.name(@drops[0].row))])
+  }
+
+  @check_pair()
+  @check_leap()
+  @check_last_drop()
+}
+
 // Fails with a complaint unless `image` is a true poster of `table`, tapped at that row's number.
 pub fn judge(table: Table, tapped: Int, image: Str) {
   page = audience.elements(image)
@@ -94,4 +200,5 @@ pub fn judge(table: Table, tapped: Int, image: Str) {
   viewing.check_captions(tapped)
   viewing.check_closest_first()
   viewing.check_needles()
+  viewing.check_acts()
 }
