@@ -108,6 +108,12 @@ test "a poster is true to the table as it was written" (
   referee.judge(table, tapped, poster_of(table, tapped, separator))
 }
 
+test "a poster is true to a table of one row, of two, or of more than the key has swatches" {
+  table = tables.made_up(each(u64(1), 2, 3), each(1, 2, 61, 250), each(1, 12))
+  tapped = table.usable_rows()[0]
+  expect referee.judge(table, tapped, poster_of(table, tapped)) succeeds
+}
+
 test "the referee notices a poster of another tap, or of a table with one other number" {
   table = tables.made_up(1, 12, 3)
   usable = table.usable_rows()

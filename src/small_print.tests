@@ -25,6 +25,12 @@ test "however many rows are left out, each is admitted" {
   expect printed(text).ends_with("left out 400 rows. With no number for y: rows {expected}.")
 }
 
+test "thirty rows that are left out are named, and one more are only numbered" {
+  usable = "n,x\n" + "Al,1\n".repeat(31)
+  expect printed(usable + "Bo,?\n".repeat(30)).ends_with("Bo (row 61), Bo (row 62).")
+  expect printed(usable + "Bo,?\n".repeat(31)).ends_with("With no number for x: rows 33–63.")
+}
+
 test "runs of numbers are joined" { expect runs([2, 5, 6, 7, 9, 10]) == "2, 5–7, 9–10" }
 
 test "the ruler measures every needle truly" (points: Points, choice: u8) {

@@ -15,7 +15,9 @@ pub fn elements(image: Str) -> List<Element> {
         if tag.is_self_closing { _ = open.pop() }
       }
       :end(_) => _ = open.pop()
-      :text(text) => if found.size > 0 and text != "\n" { found[found.size - 1].text.add(text) }
+      :text(text) => if edit found.last() is some(latest) and latest.groups.size == open.size {
+        latest.text.add(text)
+      }
       :comment(_) => {}
     }
   }
@@ -97,4 +99,12 @@ pub fn needles(page: [Element]) -> List<Needle> {
 pub fn scale(page: [Element]) -> F64 {
   gap = numbers_after(words(page, "ruler")[0], "A NEEDLE THIS LONG IS A GAP OF ")[0]
   within(page, "ruler", "path")[0].width() / gap
+}
+
+// Reads a list such as "2, 5–9".
+pub fn numbers_in_runs(list: Str) -> List<Int> {
+  list.split_text(", ").list().flat_map(run => {
+    ends = run.split_text("–").map(end => end.to_int() else panic("that should be a row"))
+    List.filled_by(ends[ends.size - 1] - ends[0] + 1, at => ends[0] + at)
+  })
 }

@@ -190,6 +190,79 @@ fn Viewing.check_acts(self) {
   @check_last_drop()
 }
 
+// Colour moves on from white to orchid, and never goes back to one that it has left.
+fn Viewing.check_colours(self) {
+  var colours = @drops.map(drop => drop.colour)
+  colours.dedup()
+  insist(colours[0] == "#ffffff", "the tapped drop isn't white")
+  insist(@drops.size == 1 or colours.last() == "#eb7dff", "the Last Drop isn't orchid")
+  insist(Set.of(colours).size == colours.size, "a colour comes back")
+  insist(colours.size >= min(@drops.size, 300), "too many drops share a colour")
+}
+
+// From left to right, the swatches have the colours of evenly spaced drops, from first to last.
+fn Viewing.check_colour_key(self) {
+  swatches = within(@page, "colour-key", "path")
+  insist(swatches.size == min(@drops.size, 60), "the key has {swatches.size} swatches")
+  for at, swatch in swatches {
+    left = swatches[0].left() + F64(at) * 620 / F64(swatches.size)
+    insist(swatch.left().is_near(left, blur), "swatch {at + 1} is out of place")
+    (steps, spans) = (at * (@drops.size - 1), max(swatches.size - 1, 1))
+    nearby = @drops[steps / spans..steps.ceil_div(spans) + 1]
+    insist(nearby.any(drop => drop.colour == swatch.fill()), "swatch {at + 1} is out of order")
+  }
+}
+
+fn Viewing.check_ballyhoo(self, tapped: Int) {
+  lines = words(@page, "")
+  ribbon = "ALL FROZEN BY ONE TAP UPON {unicode.upper(@table.name(tapped))}"
+  insist_on_words(lines.filter(line => line.starts_with("ALL FROZEN")), [ribbon])
+
+  count = @table.usable_rows().size
+  rosette = lines.find("STARRING") else fail Complaint { about: "there's no rosette" }
+  noun: Text = if count == 1 { "DROP" } else { "DROPS" }
+  insist_on_words(lines[rosette + 1..rosette + 3], [count.with_commas(), noun])
+  insist(lines.has("COLOUR IS THE ORDER OF FREEZING, FIRST TO LAST"), "the key has no legend")
+}
+
+fn Viewing.check_admissions(self, text: Str) {
+  left_out = @table.rows().filter(row => @table.flaw(row) is not none)
+  if left_out.is_empty() {
+    return insist(text.ends_with(" No row was left out."), "it has regrets")
+  }
+
+  sentences = text.trim_suffix(".").split_text(". With ").list()
+  insist(integers_after(text.replace(",", ""), "left out ") == [left_out.size], "it miscounts")
+  var admitted = List<Int>()
+  for sentence in sentences[1..] {
+    (reason, some(list)) = sentence.cut_text(": ") else fail Complaint { about: sentence }
+    rows = left_out.filter(row => @table.flaw(row) == reason)
+    if left_out.size <= 30 {
+      insist_on_words(["{list}"], [rows.map(row => @billing(row)).join(", ")])
+    } else {
+      insist(audience.numbers_in_runs(list.cut(' ').1 else "") == rows, "other rows have {reason}")
+    }
+
+    admitted.extend(rows)
+  }
+
+  insist(admitted.sorted() == left_out, "the small print doesn't admit each row once")
+}
+
+fn Viewing.check_small_print(self) {
+  text = words(@page, "small-print").join(" ")
+  insist(text.contains("across {@table.columns.join(", ")}. "), "it lists other columns")
+
+  twins = @drops[1..].count(drop => @gap(drop) == 0)
+  repeats = if twins == 0 { "A gap is" } else { twins.with_noun("row repeats", "rows repeat") }
+  insist(text.contains("are nested. {repeats} "), "it miscounts the twins")
+  @check_admissions(text)
+
+  bottom = @page[0].tag.get("viewBox")?.words().last()?.to_float() else 0
+  lines = within(@page, "small-print", "text")
+  insist(lines.all(line => line.number("y") < bottom - 28), "the small print runs off the poster")
+}
+
 // Fails with a complaint unless `image` is a true poster of `table`, tapped at that row's number.
 pub fn judge(table: Table, tapped: Int, image: Str) {
   page = audience.elements(image)
@@ -200,5 +273,9 @@ pub fn judge(table: Table, tapped: Int, image: Str) {
   viewing.check_captions(tapped)
   viewing.check_closest_first()
   viewing.check_needles()
+  viewing.check_colours()
+  viewing.check_colour_key()
   viewing.check_acts()
+  viewing.check_ballyhoo(tapped)
+  viewing.check_small_print()
 }

@@ -32,6 +32,14 @@ pub fn Table.values(self, row: Int) -> List<F64>? {
   if cells.size == @columns.size and values.size == cells.size { values } else { none }
 }
 
+// Returns what the small print should say that a row has, if it can't be used.
+pub fn Table.flaw(self, row: Int) -> Text? {
+  cells = @lines[row - 2].cells
+  if cells.size != @columns.size { return "the wrong number of cells" }
+  column = try cells.find_where(cell => cell.to_float() is none)
+  "no number for {@columns[column]}"
+}
+
 pub fn Table.rows(self) -> List<Int> { List.filled_by(@lines.size, at => at + 2) }
 
 pub fn Table.usable_rows(self) -> List<Int> { @rows().filter(row => @values(row) is not none) }
