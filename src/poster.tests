@@ -114,6 +114,40 @@ test "a poster is true to a table of one row, of two, or of more than the key ha
   expect referee.judge(table, tapped, poster_of(table, tapped)) succeeds
 }
 
+// The referee checks that the needles are drawn where the captions say.
+fn expect_same_rows_joined(table: Table, taps: [Int]) {
+  joined = taps.map(tapped => {
+    image = poster_of(table, tapped)
+    referee.judge(table, tapped, image)
+    audience.joined_rows(image)
+  })
+
+  expect joined.all(pairs => pairs == joined[0] and pairs.size == table.usable_rows().size - 1)
+}
+
+test "two posters of one table join the same rows" (
+  seed: u64,
+  lines: LineCount,
+  columns: ColumnCount,
+  choices: (u8, u8),
+) {
+  table = tables.made_up(seed, lines, columns)
+  usable = table.usable_rows()
+  taps = [choices.0, choices.1].map(choice => usable[Int(choice) % usable.size])
+  expect_same_rows_joined(table, taps)
+}
+
+test "every poster of a grid joins the same rows, whether its gaps tie exactly or only on paper" {
+  prefix = each("", "0.")
+  lines = List.filled_by(16, at => tables.Line {
+    name: "",
+    cells: ["{prefix}{1 + at % 4}", "{prefix}{1 + at / 4}"],
+  })
+
+  table = Table { columns: ["x", "y"], lines }
+  expect_same_rows_joined(table, table.rows())
+}
+
 test "the referee notices a poster of another tap, or of a table with one other number" {
   table = tables.made_up(1, 12, 3)
   usable = table.usable_rows()

@@ -86,6 +86,12 @@ pub fn drops(page: [Element]) -> List<Drop> {
   })
 }
 
+// Returns each two rows that a poster joins, with the lower number first.
+pub fn joined_rows(image: Str) -> Set<(Int, Int)> {
+  seized = drops(elements(image))[1..]
+  Set.of(seized.map(drop => (min(drop.row, drop.seizer), max(drop.row, drop.seizer))))
+}
+
 pub data Needle { from: Point, to: Point, colour: Text }
 
 // A needle's outline has four corners, and its shading has three.
