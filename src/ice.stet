@@ -120,7 +120,8 @@ fn caption(show: Show, turn: Size) -> Text {
 // `floor` is the colour behind the crystal.
 pub fn draw(show: Show, chart: Chart, floor: Str) -> Html {
   var needles = List<Html>(), drops = List<Html>()
-  for turn, nest in nesting(show, chart) {
+  nests = nesting(show, chart)
+  for turn, nest in nests {
     (from, to) = (chart.spots[show.drops[turn].anchor], chart.spots[turn])
     tint = colour(turn, show.drops.size)
     if from != to {
@@ -134,6 +135,8 @@ pub fn draw(show: Show, chart: Chart, floor: Str) -> Html {
     )
   }
 
+  // The largest are painted first, or a nest would cover the drops beside it.
+  layers = List.filled_by(drops.size, turn => turn).sorted_by(turn => -nests[turn].size)
   edge = svg.number(0.16 * chart.drop_radius)
   """
     <g id='ice' stroke-width='{edge}' stroke-linejoin='round'>
@@ -141,7 +144,7 @@ pub fn draw(show: Show, chart: Chart, floor: Str) -> Html {
     <g filter='url(#glow)'>
     {svg.lines(needles)}</g>
     <g stroke='{floor}'>
-    {svg.lines(drops)}</g>
+    {svg.lines(layers.map(turn => drops[turn]))}</g>
     </g>
     """
 }

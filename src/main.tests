@@ -1,6 +1,6 @@
 // These tests run the real main on a simulated machine.
 import server/scenarios { CommandResult, read_file, run_command }
-import /test/audience { elements, within, words }
+import /test/audience { elements, words }
 
 const pets = "name,age,mass\nAnn,1,2\nBo,2,2\nCy,9,\nDee,3,30\n"
 
@@ -24,7 +24,7 @@ test "a table is read from a file or from standard input" with scenarios {
 // Returns the captions of the drops on the poster that a command printed.
 fn captions(printed: CommandResult) -> List<Text> {
   expect printed.exit_code == 0 and printed.stderr == ""
-  within(elements(printed.stdout), "drop", "title").map(caption => caption.text)
+  audience.drops(elements(printed.stdout)).map(drop => drop.caption)
 }
 
 test "--row taps by the spreadsheet's number, past a row that was left out" with scenarios {

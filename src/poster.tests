@@ -1,7 +1,8 @@
+import random
 import /test/audience { elements, within }
 import /test/referee
 import /test/tables { Table }
-import ./geometry { distance }
+import ./geometry { distance, step }
 import ./sheet
 import ./specimens { Points, show_of }
 
@@ -10,17 +11,16 @@ test "every row is drawn once, on the stage, in the colour of its turn" (
   choice: u8,
 ) {
   show = show_of(points, choice)
-  page = elements(draw(show))
-  (captions, marks) = (within(page, "drop", "title"), within(page, "drop", "polygon"))
-  expect captions.size == points.size and marks.size == points.size
+  marks = audience.drops(elements(draw(show)))
+  expect marks.size == points.size
   for row in 0..points.size {
-    expect captions.count(caption => caption.text.starts_with("drop{row} ")) == 1
+    expect marks.count(mark => mark.caption.starts_with("drop{row} ")) == 1
   }
 
   for turn, mark in marks {
-    expect captions[turn].text.starts_with("{show.row(turn).name} ")
-    expect mark.fill() == ice.colour(turn, points.size).hex()
-    expect distance(mark.center(), stage.center) < stage.radius + 0.02
+    expect mark.caption.starts_with("{show.row(turn).name} ")
+    expect mark.colour == ice.colour(turn, points.size).hex()
+    expect distance(mark.center, stage.center) < stage.radius + 0.02
   }
 }
 
@@ -31,7 +31,7 @@ test "each needle runs from a drop to the one it seized, on one scale" (
   show = show_of(points, choice)
   page = elements(draw(show))
   scale = Chart(show, stage).scale
-  spots = within(page, "drop", "polygon").map(mark => mark.center())
+  spots = audience.drops(page).map(mark => mark.center)
   needles =
     within(page, "needle", "polygon").map(shard => shard.corners()).filter(ends => ends.size == 4)
   var drawn = 0
@@ -48,14 +48,26 @@ test "each needle runs from a drop to the one it seized, on one scale" (
 
 test "twins and near twins are nested, so that none hides another" {
   page = elements(draw(Show(sheet.read("x\n1\n5\n5\n{each("5", "5.001")}\n"), :first)))
-  radii = within(page, "drop", "polygon").map(mark => distance(mark.center(), mark.corners()[0]))
+  radii = audience.drops(page).map(mark => mark.radius)
   expect radii[1] > radii[2] + 1 and radii[2] > radii[3] + 1 and radii[3].is_near(radii[0], 0.02)
 }
 
 test "a nest of many twins isn't blacked out by their edges" {
   page = elements(draw(Show(sheet.read("x\n" + "5\n".repeat(40)), :first)))
-  radii = within(page, "drop", "polygon").map(mark => distance(mark.center(), mark.corners()[0]))
+  radii = audience.drops(page).map(mark => mark.radius)
   expect within(page, "drop", "g").sum(drop => drop.number("stroke-width")) < radii[0] / 4
+}
+
+test "in a crowded chain, no drop is wholly painted over" {
+  var rng = random.new(each(u64(1), 2, 3)), text = "x\n"
+  for _ in 0..each(100, 400) { text.add("{rng.normal()}\n") }
+  marks = audience.painted_drops(elements(draw(Show(sheet.read(text), :first))))
+  for at, mark in marks {
+    corners = List.filled_by(6, corner => step(mark.center, F64(corner) * pi / 3, mark.radius))
+    expect corners.any(corner => {
+      marks[at + 1..].all(above => distance(corner, above.center) > above.radius)
+    })
+  }
 }
 
 test "another tap gives another pose" {

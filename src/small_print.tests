@@ -41,7 +41,7 @@ test "the ruler measures every needle truly" (points: Points, choice: u8) {
   length = outline.cut('h').1?.cut('v').0.to_float() else panic("the ruler has a length")
   expect 240 < length <= 620
 
-  spots = within(page, "drop", "polygon").map(mark => mark.center())
+  spots = audience.drops(page).map(mark => mark.center)
   for turn, drop in show.drops {
     measured = distance(spots[turn], spots[drop.anchor])
     expect measured.is_near(drop.bond.gap() * length / gap, 0.05)

@@ -1,6 +1,6 @@
 // Reads a finished poster back, so that tests can check what someone would really see.
 import html
-import /src/geometry { Point, point }
+import /src/geometry { Circle, Point, distance, point }
 
 // `groups` has the id or class of the element, and of each one around it.
 pub data Element { tag: html.Tag, groups: List<Text>, text: Text = "" }
@@ -49,6 +49,16 @@ pub fn Element.corners(self) -> List<Point> {
 // The center of a hexagon.
 pub fn Element.center(self) -> Point { @corners()[0].mix(@corners()[3], 0.5) }
 
+pub fn Element.circle(self) -> Circle {
+  Circle { center: point(@number("cx"), @number("cy")), radius: @number("r") }
+}
+
+pub fn Element.is_floor(self) -> Bool { @tag.name == "circle" and @fill() == "#090d29" }
+
+pub fn floor(page: [Element]) -> Circle {
+  page.first_where(element => element.is_floor())?.circle() else panic("the ring has a floor")
+}
+
 // A rectangle's path is "Mleft,tophwidthvheight…".
 pub fn Element.left(self) -> F64 { float(@tag.get("d")?.trim_prefix("M").cut(',').0) }
 pub fn Element.width(self) -> F64 { float(@tag.get("d")?.cut('h').1?.cut('v').0) }
@@ -69,21 +79,28 @@ pub fn integers_after(text: Str, marker: Str) -> List<Int> {
 }
 
 // `row` and `seizer` are the numbers in its caption. The tapped drop is its own seizer.
-pub data Drop { caption: Text, row: Int, seizer: Int, center: Point, colour: Text }
+pub data Drop { caption: Text, row: Int, seizer: Int, center: Point, radius: F64, colour: Text }
 
-pub fn drops(page: [Element]) -> List<Drop> {
+// Returns the drops in the order that they're painted.
+pub fn painted_drops(page: [Element]) -> List<Drop> {
   (captions, marks) = (within(page, "drop", "title"), within(page, "drop", "polygon"))
   if captions.size != marks.size { panic("each drop should have one caption and one mark") }
   List.filled_by(marks.size, at => {
-    rows = integers_after(captions[at].text, "(row ")
+    (mark, rows) = (marks[at], integers_after(captions[at].text, "(row "))
     Drop {
       caption: captions[at].text,
       row: rows[0],
       seizer: rows[rows.size - 1],
-      center: marks[at].center(),
-      colour: marks[at].fill(),
+      center: mark.center(),
+      radius: distance(mark.center(), mark.corners()[0]),
+      colour: mark.fill(),
     }
   })
+}
+
+// Returns the drops in the order that their captions say they froze.
+pub fn drops(page: [Element]) -> List<Drop> {
+  painted_drops(page).sorted_by(drop => integers_after(drop.caption, "): drop ").first() else 1)
 }
 
 // Returns each two rows that a poster joins, with the lower number first.

@@ -1,7 +1,7 @@
 // Holds a finished poster to the rules, knowing only its SVG and the table that a test wrote. Where
 // gaps are within rounding of each other it accepts either, since the tie rule is proved.
 import unicode
-import /src/geometry { distance, point }
+import /src/geometry { distance }
 import ./audience { Drop, Element, numbers_after, integers_after, within, words }
 import ./tables { Gaps, Table }
 
@@ -174,7 +174,7 @@ fn Viewing.check_callout(self, label: Str, first: Int, second: Int) {
     else fail Complaint { about: "nothing points out {label}" }
   hoop = within(@page, "callouts", "circle")[at]
   target = @drop(first).center.mix(@drop(second).center, 0.5)
-  is_true = distance(point(hoop.number("cx"), hoop.number("cy")), target) < blur
+  is_true = distance(hoop.circle().center, target) < blur
   insist(is_true, "the callout misses {label}")
 }
 
@@ -188,6 +188,21 @@ fn Viewing.check_acts(self) {
   @check_pair()
   @check_leap()
   @check_last_drop()
+}
+
+// A drop can't be seen if it's off the floor, or under a larger one.
+fn Viewing.check_in_sight(self) {
+  painted = audience.painted_drops(@page)
+  for at in 1..painted.size {
+    is_smaller = painted[at].radius < painted[at - 1].radius + blur
+    insist(is_smaller, "row {painted[at].row} is painted over smaller drops")
+  }
+
+  floor = audience.floor(@page)
+  for drop in @drops {
+    reach = distance(drop.center, floor.center) + drop.radius
+    insist(drop.radius > 0.5 and reach < floor.radius, "row {drop.row} is out of sight")
+  }
 }
 
 // Colour moves on from white to orchid, and never goes back to one that it has left.
@@ -273,6 +288,7 @@ pub fn judge(table: Table, tapped: Int, image: Str) {
   viewing.check_captions(tapped)
   viewing.check_closest_first()
   viewing.check_needles()
+  viewing.check_in_sight()
   viewing.check_colours()
   viewing.check_colour_key()
   viewing.check_acts()
