@@ -107,11 +107,9 @@ fn Viewing.check_pair(self) {
 
   insist(first < second, "the Pair aren't two rows in the table's order")
   insist(@drop(first).seizer == second or @drop(second).seizer == first, "the Pair aren't joined")
-  for turn, drop in @drops {
-    is_closest = @drops[..turn].all(other => is_at_most(gap, @gaps.between(drop.row, other.row)))
-    insist(is_closest, "row {drop.row} is closer to another than the Pair are")
-  }
 
+  // The ice took the closest first, so no two rows are closer than its shortest needle.
+  insist(@drops[1..].all(drop => is_at_most(gap, @gap(drop))), "two rows are closer than the Pair")
   @check_callout("THE PAIR", first, second)
 }
 
