@@ -100,6 +100,29 @@ test "the ice and its key are cold, and all the ornament is warm" (points: Point
   }
 }
 
+test "no ornament is painted on the floor, and only dashes and labels go over the ice" {
+  page = elements(draw(Show(sheet.read(each("x\n1\n", "x\n1\n2\n9\n")), :first)))
+  ring = audience.floor(page)
+  floor_at = page.find_where(element => element.is_floor()) else panic("there's a floor")
+  ice_at = page.find_where(element => element.groups.has("ice")) else panic("there's ice")
+  for element in page[floor_at + 1..ice_at] {
+    expect element.landmarks().all(spot => distance(spot, ring.center) > ring.radius)
+  }
+
+  above = page[ice_at..].filter(element => not element.groups.has("ice"))
+  expect above.all(element => element.groups.has("callouts"))
+  for at, element in above {
+    expect element.tag.name is "g" | "text" | "circle" | "path"
+    if element.tag.name == "circle" {
+      expect above[at - 1].fill() == "none"
+        and above[at - 1].tag.get("stroke-dasharray") is not none
+      expect above[at + 1].tag.name == "path" and above[at + 1].groups == element.groups
+    }
+  }
+
+  expect within(above, "callouts", "path").size == within(above, "callouts", "circle").size
+}
+
 type LineCount = Int where 1 <= it <= 60
 type ColumnCount = Int where 1 <= it <= 8
 

@@ -53,6 +53,19 @@ pub fn Element.circle(self) -> Circle {
   Circle { center: point(@number("cx"), @number("cy")), radius: @number("r") }
 }
 
+// Returns a polygon's corners, a circle's center, or where a path or a line of lettering begins.
+pub fn Element.landmarks(self) -> List<Point> {
+  if @tag.name == "polygon" { return @corners() }
+  if @tag.name == "circle" { return [@circle().center] }
+  start = @tag.get("d")?.strip_prefix("M")
+    else @tag.get("transform")?.strip_prefix("translate(")
+    else return []
+  numbers = start.split_in(not_in_numbers).list()
+  [point(float(numbers[0]), float(numbers[1]))]
+}
+
+const not_in_numbers = ascii_set(",)hvL")
+
 pub fn Element.is_floor(self) -> Bool { @tag.name == "circle" and @fill() == "#090d29" }
 
 pub fn floor(page: [Element]) -> Circle {
