@@ -1,3 +1,4 @@
+import /test/tables
 import ./freeze { freeze }
 import ./likeness { Likeness }
 import ./sample
@@ -9,6 +10,18 @@ test "every needle is as long as its gap" (points: Points, choice: u8) {
   spots = pose(drops)
   for turn, drop in drops {
     expect distance(spots[turn], spots[drop.anchor]).is_near(drop.bond.gap(), 1e-9)
+  }
+}
+
+test "even a needle that's too short to see isn't stretched" (seed: u64) {
+  table = tables.made_up(seed, 40, 1 + Int(seed % 3))
+  gaps = tables.Gaps(table)
+  rows = table.usable_rows()
+  drops = freeze(Likeness(rows.filter_map(row => table.values(row))), 0)
+  spots = pose(drops)
+  for turn, drop in drops {
+    gap = gaps.between(rows[drop.row], rows[drops[drop.anchor].row])
+    expect distance(spots[turn], spots[drop.anchor]).is_near(gap, 1e-12)
   }
 }
 
