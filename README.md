@@ -21,14 +21,24 @@ Time grows with the square of the rows: 20,000 take about 5 seconds, and 60,000 
 - **The Inseparable Pair** are the two most alike rows, and **the Death-Defying Leap** is the longest needle. **The Last Drop to Freeze** is billed with the column that has the largest share of its squared gap from the most alike row.
 
 ## What's proved, and what's tested
-These are proved, for whatever gaps were measured:
-- Each usable row freezes exactly once, starting with the tapped one.
-- Each step seizes the waiting row that's closest to any frozen one.
+These are proved:
+- Each row that was parsed is either usable or left out. It's left out only if it has the wrong width or lacks a number in a judged column, and a usable row keeps the numbers in its own cells.
+- The ice starts at the row that was asked for. A tap is refused if, and only if, it doesn't mean exactly one row, or that row is unusable.
+- The gaps are measured from the table's own usable rows, and owe nothing to the tap.
+- Each usable row freezes exactly once, and each step seizes the waiting row that's closest to any frozen one.
 - The same rows stay joined whichever is tapped, even if gaps tie.
-- No two rows are closer than the Pair, no needle is longer than the Leap, and the Last Drop is the last in the order.
+- No two rows are closer than the Pair, no needle is longer than the Leap, and the Last Drop is the last in the order. Gaps that come out exactly equal go by the rows' places in the table.
+- Unless it has a twin, the Last Drop is compared with the most alike of all the rows. No column has a larger share of their gap than the one that's billed.
+- The colour for a turn always has at least as much blue as red.
 
-It's also proved that each row that was parsed goes in either the usable list or the left-out list, and that the colour for a turn always has at least as much blue as red.
+The proofs start at the parsed cells and stop before the drawing. They take each gap and each column's share as it was computed, and don't say that it's the true distance. Nor do they rule out a panic.
 
-The rest is only tested: parsing the table and choosing its columns, finding the tapped row, measuring the gaps, naming the strange column, and all of the drawing. The tests read finished posters back, and check that each row is drawn once, each needle agrees with the ruler, ornament never has the colour of ice, the small print admits the rows left out, and the Last Drop has the largest type.
+The rest is only tested:
+- Reading the command line, parsing the table, numbering and naming its rows, choosing its columns, and which names count as alike.
+- Measuring the gaps and the shares, that the bits by which gaps are compared sort as the gaps do, and whom a Last Drop with a twin is compared with.
+- All of the drawing. A referee (test/referee.stet) reads finished posters back, and works out the gaps for itself from the table. It checks the drops and their captions, the order of freezing, each needle against the ruler, the colours and their key, the acts and their figures, the callouts, the ribbon, the rosette and the small print. It reads generated tables of up to 60 rows and 8 columns, and fixed ones of up to 10,000 rows or 200 columns. Posters of two taps are also compared, to see that they join the same rows.
+- On small tables alone: that ornament never has the colour of ice and keeps off the floor, and that the Last Drop has the largest type.
 
-The layout tries to keep needles from crossing, but in a crowded crystal some do.
+That `--out` isn't the table itself is checked on each run. No test renders a poster, so how its lettering fits in a real font isn't checked.
+
+The layout tries to keep needles from crossing, but in a crowded crystal some do, and drops overlap.
