@@ -34,7 +34,7 @@ These are proved:
 The proofs start at the parsed cells and stop before the drawing. They take each gap and each column's share as it was computed, and don't say that it's the true distance. Nor do they rule out a panic.
 
 The rest is only tested:
-- Reading the command line, parsing the table, numbering and naming its rows, choosing its columns, and which names count as alike.
+- Reading the command line, parsing the table, numbering and naming its rows, choosing its columns and matching them to their headings, and which names count as alike.
 - Measuring the gaps and the shares, that the bits by which gaps are compared sort as the gaps do, and whom a Last Drop with a twin is compared with.
 - All of the drawing. A referee (test/referee.stet) reads finished posters back, and works out the gaps for itself from the table. It checks the drops and their captions, the order of freezing, each needle against the ruler, the colours and their key, the acts and their figures, the callouts, the ribbon, the rosette and the small print. It reads generated tables of up to 60 rows and 8 columns, and fixed ones of up to 10,000 rows or 200 columns. Posters of two taps are also compared, to see that they join the same rows.
 - On small tables alone: that ornament never has the colour of ice and keeps off the floor, and that the Last Drop has the largest type.

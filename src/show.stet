@@ -82,8 +82,8 @@ pub fn Show.new(take cast: Sheet, tap: Tap) -> Show {
   claim if succeeds {
     match tap {
       :first => result.drops[0].row == 0
-      :number(number) => result.row(0).number == number
-      :name(name) => is_meant(old cast, result.row(0).name, name)
+      :number(number) => result.cast.rows[result.drops[0].row].number == number
+      :name(name) => is_meant(old cast, result.cast.rows[result.drops[0].row].name, name)
     }
   }
 
