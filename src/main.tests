@@ -101,6 +101,13 @@ test "a poster can be saved, but never over its own table" with scenarios {
   })
 }
 
+test "a table that comes through a pipe isn't saved over" with scenarios {
+  with_tool(() => {
+    expect run_command("- -o pets.csv", input: pets) == refusal(2, "--out is the table itself")
+    expect read_file("pets.csv") == pets
+  })
+}
+
 test "a damaged table gets a poster or a refusal" (position: u8, new_byte: u8?) {
   var input = copy "n,x,y\n\"A, B\",1,2e3\nCy,-2,\nDi,.5,7\nEd,.5,7\n".bytes
   at = Int(position) % input.size
