@@ -25,14 +25,24 @@ expect_table_kept() {
   "$PROGRAM" --sample | cmp - company.csv
 }
 
+# However the table arrives, and whatever --out calls it, it's kept.
 ln -s company.csv link.csv
-expect_table_kept company.csv -o link.csv
-expect_table_kept link.csv -o company.csv
-expect_table_kept - -o company.csv < company.csv
+ln company.csv hard.csv
+for out in company.csv "$PWD/company.csv" link.csv hard.csv; do
+  for name in company.csv link.csv hard.csv; do expect_table_kept "$name" -o "$out"; done
+  for stream in - /dev/stdin; do
+    expect_table_kept "$stream" -o "$out" < company.csv
+    expect_table_kept "$stream" -o "$out" <> company.csv
+    cat company.csv | expect_table_kept "$stream" -o "$out"
+  done
+done
 
 # Standard input can be a file or a pipe, and any other file can be saved over.
 "$PROGRAM" - -o baron.svg < company.csv
 cmp first.svg baron.svg
+tr a b < company.csv > same-size.svg
+cat company.csv | "$PROGRAM" - -o same-size.svg
+cmp first.svg same-size.svg
 "$PROGRAM" --sample | "$PROGRAM" - | cmp - first.svg
 
 "$PROGRAM" --help | grep -q usage
