@@ -28,4 +28,4 @@
 - A table of one row gets a poster with no Pair and no Leap.
 - Up to 30 rows that were left out are named. Beyond that they're all given by number, and the poster grows to fit.
 - A name that's too long for its place is cut short with "…".
-- `--out` is refused if it's the table itself, even by way of a link or `< FILE`. A table that comes through a pipe can't be recognized.
+- `--out` is refused if it's the table itself, even by way of a link or a pipe, or if it's an exact copy of it. Any other file is replaced.

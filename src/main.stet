@@ -50,9 +50,18 @@ fn read_table(file: cli.FileOrDash?, out: Path?) -> List<u8> {
   io.reader(input).read_all()
 }
 
+fn has_contents(path: Path, contents: [u8]) -> Bool {
+  found = io.stat(path) else return false
+  found.kind is :file and found.size == contents.size and io.read(path) == contents
+}
+
 fn perform(options: Options) -> Text {
-  choices = sheet.Choices { label: options.label, ignored: options.ignore }
-  cast = sheet.read(read_table(options.file, options.out?.path()), choices)
+  out = options.out?.path()
+  input = read_table(options.file, out)
+  cast = sheet.read(input, sheet.Choices { label: options.label, ignored: options.ignore })
+
+  // A pipe doesn't say which file it came from, so only the contents can tell.
+  if out is some(path) and has_contents(path, input) { fail WouldOverwrite {} }
   poster.draw(show.Show(cast, options.chosen_tap()))
 }
 
