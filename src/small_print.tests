@@ -1,3 +1,4 @@
+import random
 import /test/audience { elements, within, words }
 import ./geometry { distance }
 import ./poster
@@ -29,6 +30,18 @@ test "thirty rows that are left out are named, and one more are only numbered" {
   usable = "n,x\n" + "Al,1\n".repeat(31)
   expect printed(usable + "Bo,?\n".repeat(30)).ends_with("Bo (row 61), Bo (row 62).")
   expect printed(usable + "Bo,?\n".repeat(31)).ends_with("With no number for x: rows 33–63.")
+}
+
+test "drops that are lost in a crowd are admitted" {
+  // Like the populations and areas of countries, most of these are small and a few are huge.
+  var rng = random.new(1), text = "x,y,z\n"
+  for _ in 0..200 {
+    text.add(List.filled_by(3, _ => "{(1000 * (2 * rng.normal()).exp()).round()}").join(",") + "\n")
+  }
+
+  painted = audience.painted_drops(elements(poster.draw(Show(sheet.read(text), :first))))
+  expect audience.count_buried(painted, (corner, above) => above.covers(corner)) > 0
+  expect printed(text).contains(" may be hidden under others.")
 }
 
 test "runs of numbers are joined" { expect runs([2, 5, 6, 7, 9, 10]) == "2, 5–7, 9–10" }

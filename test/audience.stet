@@ -1,6 +1,7 @@
 // Reads a finished poster back, so that tests can check what someone would really see.
 import html
-import /src/geometry { Circle, Point, distance, point }
+import math { pi }
+import /src/geometry { Circle, Point, distance, point, step }
 
 // `groups` has the id or class of the element, and of each one around it.
 pub data Element { tag: html.Tag, groups: List<Text>, text: Text = "" }
@@ -109,6 +110,26 @@ pub fn painted_drops(page: [Element]) -> List<Drop> {
       colour: mark.fill(),
     }
   })
+}
+
+// Whether a spot is inside all six sides of a drop's hexagon.
+pub fn Drop.covers(self, spot: Point) -> Bool {
+  distance(spot, @center) < @radius and [1.0, 3.0, 5.0].all(side => {
+    (spot - @center).dot(step(point(0, 0), side * pi / 6, 1)).abs() < @radius * (pi / 6).cos()
+  })
+}
+
+// Counts the drops that have every corner under some drop that's painted later.
+pub fn count_buried(painted: [Drop], is_under: fn(Point, Drop) -> Bool) -> Int {
+  var buried = 0
+  for at, drop in painted {
+    corners = List.filled_by(6, corner => step(drop.center, F64(corner) * pi / 3, drop.radius))
+    if corners.all(corner => painted[at + 1..].any(above => is_under(corner, above))) {
+      buried += 1
+    }
+  }
+
+  buried
 }
 
 // Returns the drops in the order that their captions say they froze.
