@@ -149,6 +149,15 @@ test "a poster is true to a table of one row, of two, or of more than the key ha
   expect referee.judge(table, tapped, poster_of(table, tapped)) succeeds
 }
 
+test "a poster is true to a table whose few huge numbers crowd the rest together" (
+  seed: u64,
+  lines: LineCount,
+  columns: ColumnCount,
+) {
+  table = tables.skewed(seed, 3 * lines, columns)
+  referee.judge(table, 2, poster_of(table, 2))
+}
+
 // The referee checks that the needles are drawn where the captions say.
 fn expect_same_rows_joined(table: Table, taps: [Int]) {
   joined = taps.map(tapped => {

@@ -1,5 +1,5 @@
-import random
 import /test/audience { elements, within, words }
+import /test/tables
 import ./geometry { distance }
 import ./poster
 import ./specimens { Points, show_of }
@@ -33,12 +33,7 @@ test "thirty rows that are left out are named, and one more are only numbered" {
 }
 
 test "drops that are lost in a crowd are admitted" {
-  // Like the populations and areas of countries, most of these are small and a few are huge.
-  var rng = random.new(1), text = "x,y,z\n"
-  for _ in 0..200 {
-    text.add(List.filled_by(3, _ => "{(1000 * (2 * rng.normal()).exp()).round()}").join(",") + "\n")
-  }
-
+  text = tables.skewed(1, 200, 3).csv()
   painted = audience.painted_drops(elements(poster.draw(Show(sheet.read(text), :first))))
   expect audience.count_buried(painted, (corner, above) => above.covers(corner)) > 0
   expect printed(text).contains(" may be hidden under others.")

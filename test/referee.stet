@@ -203,6 +203,19 @@ fn Viewing.check_in_sight(self) {
   }
 }
 
+// The small print admits each drop that's buried, and none that stands clear of the others' edges.
+fn Viewing.check_hidden(self) {
+  painted = audience.painted_drops(@page)
+  least = audience.count_buried(painted, (corner, above) => above.covers(corner))
+  most = audience.count_buried(painted, (corner, above) => {
+    distance(corner, above.center) < 1.2 * above.radius + 4 * blur
+  })
+
+  text = words(@page, "small-print").join(" ").replace(",", "")
+  admitted = integers_after(text, "In the crush ").first() else 0
+  insist(least <= admitted <= most, "it admits {admitted} hidden drops, and not {least} to {most}")
+}
+
 // Colour moves on from white to orchid, and never goes back to one that it has left.
 fn Viewing.check_colours(self) {
   var colours = @drops.map(drop => drop.colour)
@@ -287,6 +300,7 @@ pub fn judge(table: Table, tapped: Int, image: Str) {
   viewing.check_closest_first()
   viewing.check_needles()
   viewing.check_in_sight()
+  viewing.check_hidden()
   viewing.check_colours()
   viewing.check_colour_key()
   viewing.check_acts()

@@ -136,3 +136,15 @@ pub fn made_up(seed: u64, line_count: Size, column_count: Size) -> Table {
 
   Table { columns: List.filled_by(column_count, column => "feat {column}"), lines }
 }
+
+// Like the populations and areas of countries, most of these numbers are small and a few are huge.
+pub fn skewed(seed: u64, line_count: Size, column_count: Size) -> Table {
+  var rng = random.new(seed)
+  Table {
+    columns: List.filled_by(column_count, column => "feat {column}"),
+    lines: List.filled_by(line_count, _ => Line {
+      name: "",
+      cells: List.filled_by(column_count, _ => "{(1000 * (2 * rng.normal()).exp()).round()}"),
+    }),
+  }
+}
