@@ -22,7 +22,7 @@
 - Equal gaps go to the two rows that come first in the table, by the earlier row and then by the later. For the Leap, they go to those that come last.
 - Gaps are worked out in binary, to about 16 digits, and two count as equal only if they come out exactly the same. They always do if the rows hold whole numbers of up to 15 digits, and the two pairs differ by the same amount in each column. Other gaps that are equal on paper may be told apart by rounding, in the same way for any tap. So of 0.1, 0.2 and 0.3, the Pair is 0.2 and 0.3.
 - A column that never varies adds nothing to any gap, and a gap below about 1e-162 counts as none. Numbers that agree to about 16 digits may count as the same.
-- Twins and near twins are nested, with the earliest outermost. Other drops may overlap in a crowd, but a larger one is never painted over a smaller.
+- Twins and near twins are nested, with the earliest outermost. Other drops may overlap in a crowd, but a larger one is never painted over a smaller. The small print counts the drops that may be hidden, which are those with every corner covered.
 - If columns have exactly equal shares of the Last Drop's gap, the first is billed.
 - If the Last Drop has a twin, its strange column is found against the nearest row that differs. If all the rows are the same, it has none.
 - A table of one row gets a poster with no Pair and no Leap.

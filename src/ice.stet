@@ -88,8 +88,7 @@ fn hexagon(center: Point, radius: F64) -> List<Point> {
 // A drop's size and the width of its dark edge, as parts of the usual radius.
 data Nest { size: F64, edge: F64 }
 
-// Twins and near twins share a spot. Each is drawn inside the one before it, so that none is
-// hidden.
+// Twins and near twins share a spot, so each is drawn inside the one before it.
 fn nesting(show: Show, chart: Chart) -> List<Nest> {
   var eldest = List<Size>(), remaining = List.filled(show.drops.size, 0)
   for turn, drop in show.drops {
@@ -108,6 +107,41 @@ fn nesting(show: Show, chart: Chart) -> List<Nest> {
   }
 
   nests
+}
+
+// Returns the drops' turns with the largest first, or a nest would cover the drops beside it.
+fn painting_order(nests: [Nest]) -> List<Int> {
+  List.filled_by(nests.size, turn => turn).sorted_by(turn => -nests[turn].size)
+}
+
+// A painted drop has its colour within the hexagon of radius `inner`, and its edge ends at `outer`.
+data Mark { center: Point, inner: F64, outer: F64 }
+
+// Corners are written to a hundredth of a pixel, so a sliver this thin may not be painted at all.
+const sliver = 0.02
+
+fn Mark.covers(self, spot: Point) -> Bool {
+  (across, down) = ((spot.x - @center.x).abs(), (spot.y - @center.y).abs() / 3.0.sqrt())
+  max(across + down, 2 * down) < @outer + sliver
+}
+
+// Needles can't be stretched to make room, so a crowd may bury some drops. This counts those that
+// have every corner covered, which takes in all that can't be seen.
+pub fn count_hidden(show: Show, chart: Chart) -> Int {
+  nests = nesting(show, chart)
+  marks = painting_order(nests).map(turn => {
+    radius = nests[turn].size * chart.drop_radius
+    rim = nests[turn].edge * chart.drop_radius / 3.0.sqrt()
+    Mark { center: chart.spots[turn], inner: radius - rim, outer: radius + rim }
+  })
+
+  var hidden = 0
+  for at, mark in marks {
+    corners = hexagon(mark.center, mark.inner)
+    if corners.all(corner => marks[at + 1..].any(above => above.covers(corner))) { hidden += 1 }
+  }
+
+  hidden
 }
 
 fn caption(show: Show, turn: Size) -> Text {
@@ -135,8 +169,6 @@ pub fn draw(show: Show, chart: Chart, floor: Str) -> Html {
     )
   }
 
-  // The largest are painted first, or a nest would cover the drops beside it.
-  layers = List.filled_by(drops.size, turn => turn).sorted_by(turn => -nests[turn].size)
   edge = svg.number(0.16 * chart.drop_radius)
   """
     <g id='ice' stroke-width='{edge}' stroke-linejoin='round'>
@@ -144,7 +176,7 @@ pub fn draw(show: Show, chart: Chart, floor: Str) -> Html {
     <g filter='url(#glow)'>
     {svg.lines(needles)}</g>
     <g stroke='{floor}'>
-    {svg.lines(layers.map(turn => drops[turn]))}</g>
+    {svg.lines(painting_order(nests).map(turn => drops[turn]))}</g>
     </g>
     """
 }

@@ -49,7 +49,7 @@ fn masthead(show: Show) -> Html {
 pub fn draw(show: Show) -> Text {
   chart = Chart(show, stage)
   found = acts.find(show)
-  notice = Notice(show, billboard.width)
+  notice = Notice(show, ice.count_hidden(show, chart), billboard.width)
   key = Area { ..billboard, top: billboard.bottom() + 28, height: small_print.key_height }
   footer = Area { ..key, top: key.bottom(), height: notice.height() }
   page = Area { left: 0, top: 0, width, height: footer.bottom() + 56 }

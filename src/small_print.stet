@@ -106,10 +106,14 @@ fn method(cast: Sheet) -> Text {
   text
 }
 
-fn reading(show: Show) -> Text {
+fn reading(show: Show, hidden: Int) -> Text {
   var text = "Each hexagon is one row, and each needle is as long as the gap between its two rows. "
     + "Angles, widths, the spaces between branches and all gold in the ring are only for show. "
-    + "Drops that share a spot are nested."
+  if hidden > 0 {
+    text.add("In the crush, {hidden.with_noun("drop", "drops")} may be hidden under others. ")
+  }
+
+  text.add("Twins and near twins are nested.")
   twins = show.drops[1..].count(drop => drop.bond.gap() == 0)
   if twins > 0 {
     text.add(" {twins.with_noun("row repeats", "rows repeat")} another's numbers.")
@@ -125,8 +129,8 @@ const margin = 30.0
 // The small print takes as many lines as it needs, and the poster grows to hold them.
 pub data Notice { lines: List<Text> }
 
-pub fn Notice.new(show: Show, width: F64) -> Notice {
-  paragraphs = [reading(show), method(show.cast), admissions(show.cast.left_out).join(" ")]
+pub fn Notice.new(show: Show, hidden: Int, width: F64) -> Notice {
+  paragraphs = [reading(show, hidden), method(show.cast), admissions(show.cast.left_out).join(" ")]
   Notice {
     lines: paragraphs.flat_map(paragraph => {
       wrapping.at_spaces(paragraph, width - 2 * margin, word => lettering.width(word, type_size))
