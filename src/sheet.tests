@@ -64,6 +64,11 @@ test "a short row and another separator in the names don't hide the header's own
   expect sheet.left_out == [LeftOut { number: 2, name: "short", flaw: :wrong_width }]
 }
 
+test "commas in the headings and the names don't hide a table's tabs" {
+  sheet = read("last, first\tmass, kg\nOx, Al\t93\nLee, Bo\t67\n")
+  expect sheet.columns == ["mass, kg"] and names(sheet) == ["Ox, Al", "Lee, Bo"]
+}
+
 test "a heading may run over two lines" {
   expect read("\"mass,\nin kg\";x\n1;2\n").columns == ["mass, in kg", "x"]
 }
