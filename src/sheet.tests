@@ -69,6 +69,37 @@ test "commas in the headings and the names don't hide a table's tabs" {
   expect sheet.columns == ["mass, kg"] and names(sheet) == ["Ox, Al", "Lee, Bo"]
 }
 
+type Mark = Int where 0 <= it <= 3
+const marks = [",", ";", "\t", "|"]
+
+// Words that are joined by separators, which are only quoted if the table's own is among them.
+fn phrase(word: Str, joints: [Mark], separator: Str) -> Text {
+  text = word + joints.first_items(2).map(joint => "{marks[joint]} {word}").join("")
+  if text.contains(separator) { "\"{text}\"" } else { text }
+}
+
+test "a table is split at its own separator, whichever others are in its words" (
+  mark: Mark,
+  headings: (List<Mark>, List<Mark>),
+  name: List<Mark>,
+  has_short_row: Bool,
+) {
+  separator = marks[mark]
+  var text = each("", "\u{feff}", "\n", "\u{feff}\r\n")
+    + "{phrase("who", headings.0, separator)}{separator}{phrase("mass", headings.1, separator)}\n"
+  if has_short_row { text.add("short\n") }
+  for value in 1..=3 {
+    text.add("{phrase("Al", name, separator)}{separator}{value}\n")
+  }
+
+  expect read(text).rows.map(row => row.values) == [[1.0], [2.0], [3.0]]
+}
+
+test "a decimal comma isn't taken for the separator" {
+  mass = each("1,5", "1.200,50")
+  expect read("name;mass, kg\nAl;{mass}\nBo;{mass}\n") fails :no_numeric_column
+}
+
 test "a heading may run over two lines" {
   expect read("\"mass,\nin kg\";x\n1;2\n").columns == ["mass, in kg", "x"]
 }
