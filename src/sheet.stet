@@ -51,16 +51,14 @@ const line_ends = ascii_set("\r\n")
 
 // The library's guess may skip the first rows as a title. Here the first row is always the header,
 // so a separator that isn't in it is wrong.
-fn choose_separator(text: Str) -> csv.Separator {
+fn likeliest_separator(text: Str) -> csv.Separator {
   guess = csv.guess_separator(text)
   header = text.split_in(line_ends).first_where(line => not line.is_empty()) else return guess
   may_go_on = header.count("\"") % 2 == 1
   if may_go_on or header.has(guess) { guess } else { csv.guess_separator(header) }
 }
 
-fn read_records(bytes: [u8]) -> List<Record> {
-  text = bytes.utf8() else fail Problem.not_utf8
-  separator = choose_separator(text)
+fn split_records(text: Str, separator: csv.Separator) -> List<Record> {
   leniency = csv.Leniency { quotes: :allow_stray, trim_around_quotes: true, allow_lone_cr: true }
   repaired = csv.repair(text, separator, leniency)
   var reader = csv.reader(repaired, separator), records = List<Record>()
@@ -69,6 +67,36 @@ fn read_records(bytes: [u8]) -> List<Record> {
   }
 
   records
+}
+
+// This takes in 1,5 and €1 200,50, so that a table of them isn't split again at their commas.
+fn is_figure(cell: Str) -> Bool {
+  cell.to_float() is not none
+    or (cell.bytes.any(byte => byte.is_digit())
+      and not cell.char_list().any(c => unicode.is_letter(c)))
+}
+
+// Whether a split has found columns, with a figure under them.
+fn shows_figures(records: [Record]) -> Bool {
+  width = records.first()?.cells.size else return false
+  width > 1
+    and records[1..].any(record => record.fits(width) and record.cells.any(cell => is_figure(cell)))
+}
+
+const separators: List<csv.Separator> = [',', ';', '\t', '|']
+
+fn read_records(bytes: [u8]) -> List<Record> {
+  text = bytes.utf8() else fail Problem.not_utf8
+  likeliest = split_records(text, likeliest_separator(text))
+  if shows_figures(likeliest) { return likeliest }
+
+  // The guess goes by shape alone, so punctuation in the headings and names can mislead it.
+  for separator in separators {
+    records = split_records(text, separator) catch _ { continue }
+    if shows_figures(records) { return records }
+  }
+
+  likeliest
 }
 
 // Trims a cell, and turns each run of spaces or line breaks in it into one space.

@@ -96,7 +96,7 @@ test "a table is split at its own separator, whichever others are in its words" 
 }
 
 test "a decimal comma isn't taken for the separator" {
-  mass = each("1,5", "1.200,50")
+  mass = each("1,5", "1.200,50", "1 200,50", "€1,50")
   expect read("name;mass, kg\nAl;{mass}\nBo;{mass}\n") fails :no_numeric_column
 }
 
