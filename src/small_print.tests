@@ -39,6 +39,10 @@ test "drops that are lost in a crowd are admitted" {
   expect printed(text).contains(" may be hidden under others.")
 }
 
+test "a name can't turn the row numbers after it back to front" {
+  expect printed("n,x\n" + "Al,1\n".repeat(10) + "Bo\u{202e},?\n").ends_with(": Bo (row 12).")
+}
+
 test "runs of numbers are joined" { expect runs([2, 5, 6, 7, 9, 10]) == "2, 5–7, 9–10" }
 
 test "the ruler measures every needle truly" (points: Points, choice: u8) {
