@@ -85,6 +85,21 @@ test "a name can't inject markup" {
   expect not image.contains("<script") and not image.contains("<i>") and not image.contains("\u{1}")
 }
 
+test "no character from a table can steer the poster's own lettering" {
+  // These are the library's list, past the control codes, of what can rearrange a line.
+  var steering = ""
+  for code in 0xa0..0x3000 {
+    if Char.of(u32(code)) is some(letter) and letter.is_unsafe_to_print() {
+      steering.push_char(letter)
+    }
+  }
+
+  text = "n#,x#\nAl#,1\nBo#,2\nCy#,9\nDi#,?\n".replace("#", " {steering} z")
+  image = draw(Show(sheet.read(text), :first))
+  expect image.char_list().filter(letter => letter != '\n' and letter.is_unsafe_to_print()) == []
+  expect image == draw(Show(sheet.read(text.replace(steering, "")), :first))
+}
+
 fn is_cold(colour: Str) -> Bool {
   if colour == "none" { return false }
   rgb = colour[1..].parse_digits(16) else panic("that should be a colour")
