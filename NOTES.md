@@ -17,6 +17,7 @@
 - A column is numeric if at least half the rows have a number in it, not counting rows that are empty or of the wrong width. A number is a plain decimal, such as `-1.5` or `2e3`, so `1,200`, `$5` and `NaN` aren't.
 - A row is usable if it has a number in every numeric column, and as many cells as the header. Extra empty cells are allowed, and blank lines aren't rows.
 - The table has to be UTF-8, and may be separated by commas, semicolons, tabs or bars. The separator is guessed from the table's shape, and if that finds no figures, the others are tried. Its first row is the header, and is never skipped as a title. A quote that's never closed refuses the whole table.
+- Each cell is trimmed, each run of spaces or line breaks in it becomes one space, and invisible marks that set the direction of text are dropped. All the other rules see it that way.
 - Rows are named by the non-numeric column with the most different values. A row with no name is called "Row N".
 - A name or a column on the command line may differ in case and spacing, but an exact name wins. A name that several rows share is refused. If several columns share one, `--ignore` takes them all and `--label` the first.
 - Equal gaps go to the two rows that come first in the table, by the earlier row and then by the later. For the Leap, they go to those that come last.

@@ -99,8 +99,21 @@ fn read_records(bytes: [u8]) -> List<Record> {
   likeliest
 }
 
-// Trims a cell, and turns each run of spaces or line breaks in it into one space.
-fn tidy(cell: Str) -> Text { unicode.words(cell).join(" ") }
+// These can't be seen, but can reverse the lettering that follows them on the poster.
+fn is_direction_mark(letter: Char) -> Bool {
+  letter is '\u{61c}' | '\u{200e}' | '\u{200f}' | '\u{202a}'..='\u{202e}' | '\u{2066}'..='\u{2069}'
+}
+
+// Drops a cell's direction marks, trims it, and turns each run of spaces or line breaks in it into
+// one space.
+fn tidy(cell: Str) -> Text {
+  var unmarked = ""
+  for letter in cell.chars {
+    if not is_direction_mark(letter) { unmarked.push_char(letter) }
+  }
+
+  unicode.words(unmarked).join(" ")
+}
 
 // Names that differ only in case or spacing have the same key.
 pub fn name_key(name: Str) -> Text { unicode.name_key(tidy(name)) }
