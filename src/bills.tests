@@ -1,4 +1,5 @@
 import /test/audience { elements, within, words }
+import /test/font
 import ./poster
 import ./sheet
 
@@ -46,4 +47,17 @@ test "the Last Drop has the largest type, however long its name" {
   sized = page.filter(element => element.tag.get("font-size") is not none)
   largest = within(sized, "last", "g").map(line => line.number("font-size")).max() else 0
   expect sized.all(line => line.groups.has("last") or line.number("font-size") < largest)
+}
+
+// Returns how wide a line of a group's lettering comes out in a real font, in pixels.
+fn printed_width(page: [audience.Element], group: Str, at: Size) -> F64? {
+  line = within(page, group, "g").filter(each => each.tag.get("font-size") is not none)[at]
+  squeeze =
+    audience.numbers_after((line.tag.get("transform") else "").replace(",", " "), "scale(")[0]
+  (try font.width(words(page, group)[at])) * line.number("font-size") * squeeze
+}
+
+test "a name in wide Cyrillic letters stays on its board" {
+  page = page_for("n,x\nAl,1\nBo,2\nШишмаш Жижищев,30\n")
+  expect printed_width(page, "last", 2) is some(width) and width < 1480
 }
