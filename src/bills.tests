@@ -61,3 +61,14 @@ test "a name in wide Cyrillic letters stays on its board" {
   page = page_for("n,x\nAl,1\nBo,2\nШишмаш Жижищев,30\n")
   expect printed_width(page, "last", 2) is some(width) and width < 1480
 }
+
+test "a long name in any one letter of the font stays on its board" {
+  for letter in font.letters() {
+    name = "{letter}".repeat(60)
+    page = page_for("n,x\n{name},1\nBo,2\n{name},30\n")
+    expect printed_width(page, "pair", 1) is some(width) and width < 728
+
+    // A few letters have a capital that isn't listed.
+    if printed_width(page, "last", 2) is some(capitals) { expect capitals < 1480 }
+  }
+}
