@@ -8,6 +8,10 @@ import ./svg { number }
 
 pub const fonts = "Rockwell, Georgia, DejaVu Serif, serif"
 
+// The accented, Greek and Cyrillic letters that are about as wide as an M, and those wider still.
+const wide_letters = "ÆæŉœŴͶΉΎΜωώЋМЦЪжшщыюљњҗҠҢҥҧҴӂӔӕӝӹ"
+const widest_letters = "ŒЉЊЖШЩЫЮҖҤҦӁӜӸ"
+
 // In ems.
 fn char_width(letter: Char) -> F64 {
   match letter {
@@ -16,6 +20,8 @@ fn char_width(letter: Char) -> F64 {
     'M' | 'W' | 'm' | 'w' | '@' | '%' | '—' | '…' => 1.1
     'C' | 'E' | 'F' | 'L' | 'P' | 'S' | 'T' | 'Y' | 'Z' | 'A' | 'V' => 0.77
     'a'..='z' | '0'..='9' => 0.7
+    _ if wide_letters.contains("{letter}") => 1.1
+    _ if widest_letters.contains("{letter}") => 1.3
     else => if unicode.char_width(letter) == 2 {
       1.25
     } else {
