@@ -72,6 +72,15 @@ test "a table that can't be read or used is refused" with scenarios {
   })
 }
 
+test "a table that's full of numbers isn't refused for having none" with scenarios {
+  with_tool(() => {
+    expect run_command("-", input: "x,y\nAl,1,5\nBo,2,6\n")
+      == refusal(1, "no numeric column was found, and 2 rows don't have the header's 2 cells")
+    expect run_command("pets.csv --label age --ignore mass")
+      == refusal(1, "--label and --ignore leave no numeric column")
+  })
+}
+
 test "with no file, the table that --sample prints performs" with scenarios {
   with_tool(() => {
     expect run_command("-", input: run_command("--sample").stdout) == run_command("")
