@@ -129,3 +129,19 @@ test "every row is either used or left out, and never both" (body: List<List<Cel
   numbers = sheet.rows.map(row => row.number) + sheet.left_out.map(row => row.number)
   expect numbers.sorted() == List.filled_by(body.size, at => at + 2)
 }
+
+test "a table is only said to have no numeric column if that's so of its rows as written" (
+  body: List<List<Cell>>,
+  ignores_x: Bool,
+) {
+  rows = body.map(cells => cells.first_items(3).map(cell => cell.text))
+  text = "n,x,y\n" + rows.map(cells => "r," + cells.join(",")).join("\n")
+  _ = read(text, Choices { ignored: if ignores_x { ["x"] } else { [] } }) catch problem {
+    if problem is not :no_numeric_column { return }
+    for column in 0..3 {
+      expect 2 * rows.count(cells => cells.get(column)?.to_float() is not none) < rows.size
+    }
+
+    return
+  }
+}
