@@ -32,6 +32,8 @@ pub type Problem =
   | no_rows
   | no_such_column(Text)
   | no_numeric_column
+  | numbers_set_aside
+  | wrong_widths(rows: Int, width: Size)
   | no_usable_row
 
 pub fn Problem.message(self) -> Text {
@@ -41,6 +43,9 @@ pub fn Problem.message(self) -> Text {
     :no_rows => "the table needs a header, and rows under it"
     :no_such_column(name) => "no column is called \"{name}\""
     :no_numeric_column => "no column has numbers in at least half of its rows"
+    :numbers_set_aside => "--label and --ignore leave no numeric column"
+    :wrong_widths(rows, width) => "no numeric column was found, and "
+      + "{rows.with_noun("row doesn't", "rows don't")} have the header's {width.with_noun("cell", "cells")}"
     :no_usable_row => "no row has a number in every numeric column (try --ignore)"
   }
 }
@@ -162,6 +167,13 @@ fn assign_roles(headings: [Text], records: [Record], choices: Choices) -> Roles 
     if is_judged { judged.push(column) } else { unjudged.push(column) }
   }
 
+  if judged.is_empty() {
+    if unjudged.any(column => is_numeric(whole, column)) { fail Problem.numbers_set_aside }
+    misfits = records.count(record => not record.fits(headings.size))
+    if misfits > 0 { fail Problem.wrong_widths(misfits, headings.size) }
+    fail Problem.no_numeric_column
+  }
+
   // The column that tells the most rows apart makes the best names.
   candidates = unjudged.filter(column => not ignored.has(column))
   if label is none and candidates.min_by(column => -count_distinct(whole, column)) is some(best) {
@@ -265,7 +277,6 @@ pub fn read(bytes: [u8], choices: Choices = Choices {}) -> Sheet {
   }
 
   roles = assign_roles(headings, records[1..], choices)
-  if roles.judged.is_empty() { fail Problem.no_numeric_column }
   (rows, left_out) = sort_out(headings, records[1..], roles)
   if rows.is_empty() { fail Problem.no_usable_row }
 

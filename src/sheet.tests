@@ -122,7 +122,7 @@ table Cell | text: Str {
 test "every row is either used or left out, and never both" (body: List<List<Cell>>) {
   lines = body.map(cells => "r," + cells.first_items(3).map(cell => cell.text).join(","))
   sheet = read("n,x,y\n" + lines.join("\n")) catch problem {
-    expect problem is :no_rows | :no_numeric_column | :no_usable_row
+    expect problem is :no_rows | :no_numeric_column | :wrong_widths(_, 3) | :no_usable_row
     return
   }
 
