@@ -12,6 +12,10 @@ test "gaps are written to three figures" {
     == ["0", "123", "2.42", "0.0123", "3.00e-9"]
 }
 
+test "a gap that rounds up to a power of ten still has three figures" {
+  expect [9.999e-8, 0.09999, 9.999].map(gap => figure(gap)) == ["1.00e-7", "0.100", "10.0"]
+}
+
 test "each act is billed with its rows and its evidence" {
   page = page_for("n,same,pies\nAl,7,0\nBo,7,1\nCy,7,50\nDi,7,53\nEd,7,60\n")
   expect words(page, "pair") == [
