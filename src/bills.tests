@@ -16,6 +16,18 @@ test "a gap that rounds up to a power of ten still has three figures" {
   expect [9.999e-8, 0.09999, 9.999].map(gap => figure(gap)) == ["1.00e-7", "0.100", "10.0"]
 }
 
+test "a gap of any size is written with three figures, which are the nearest" {
+  for power in -165..=-3 {
+    for digits in [10_000, 10_004, 10_006, 54_321, 99_949, 99_950, 99_951, 99_999] {
+      gap = F64.from_decimal(digits, power)
+      written = figure(gap)
+      expect written.cut('e').0.replace(".", "").to_int() is some(shown) and 100 <= shown <= 999
+      expect written.to_float() is some(value)
+        and value.is_near(gap, F64.from_decimal(50_001, power - 3))
+    }
+  }
+}
+
 test "each act is billed with its rows and its evidence" {
   page = page_for("n,same,pies\nAl,7,0\nBo,7,1\nCy,7,50\nDi,7,53\nEd,7,60\n")
   expect words(page, "pair") == [
