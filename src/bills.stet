@@ -15,12 +15,11 @@ const top_billing = 124.0
 // Writes a gap to three significant figures.
 pub fn figure(gap: F64) -> Text {
   if gap == 0 { return "0" }
-  exponent = gap.log10().floor().to_int() else panic("a gap is finite")
-  if exponent < -6 {
-    return "{(gap / 10.0.powi(exponent)).to_fixed(2)}e{exponent}"
-  }
-
-  gap.to_fixed(max(2 - exponent, 0))
+  power = gap.log10().floor().to_int() else panic("a gap is finite")
+  rounded = (gap / 10.0.powi(power - 2)).round()
+  (digits, exponent) = if rounded == 1000 { (100.0, power + 1) } else { (rounded, power) }
+  if exponent < -6 { return "{(digits / 100).to_fixed(2)}e{exponent}" }
+  (digits * 10.0.powi(exponent - 2)).to_fixed(max(2 - exponent, 0))
 }
 
 pub fn tapped(show: Show, area: Area) -> Html {
