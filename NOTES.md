@@ -4,6 +4,10 @@
 - **Is a numeric ID a numeric column?** The spec says that likeness is judged across the numeric columns, so it is, and the small print lists it. `--label` or `--ignore` takes it out.
 - **Do the columns count equally?** The spec doesn't say. Each is measured in its own standard deviations, so that grams don't outvote metres.
 - **What makes the Last Drop strange?** It's taken to be the column with the largest share of the gap to the row that seized it. If the strangest row is the one tapped, the Last Drop can be an ordinary one.
+- **Is it enough to admit the drops that a crowd hides?** The spec wants each row to appear and one honest scale, and a lopsided table can't have both: of 200 rows with a few huge numbers, 40 may be buried. The small print counts them. Shrinking crowded drops would show more, though only when zoomed in, and judging such columns by their logarithms would spread them out but change which rows are joined.
+- **May a quoted cell run over several lines?** It may, as in any CSV. So two ditto marks (`"`) in a column make one row of the lines from the first to the second, and the small print says that none was left out. It could name such rows, or they could be refused.
+- **Should decimal commas be read?** They aren't. In a table with semicolons, `1,5` isn't a number, so its row is left out or its column isn't judged, and the small print says which.
+- **Should `--out` refuse any file that isn't a poster?** It only refuses the table that was read. So a table is still replaced by `sort t.csv | ice-chart - -o t.csv`, or by `ice-chart -o t.csv`, where with no FILE the made-up company performs even if a table is piped in.
 
 ## Rules that must always hold
 1. Every usable row appears exactly once, and every other row is admitted in the small print.
@@ -15,7 +19,7 @@
 
 ## Other rules
 - A column is numeric if at least half the rows have a number in it, not counting rows that are empty or of the wrong width. A number is a plain decimal, such as `-1.5` or `2e3`, so `1,200`, `$5` and `NaN` aren't.
-- A row is usable if it has a number in every numeric column, and as many cells as the header. Extra empty cells are allowed, and blank lines aren't rows.
+- A row is usable if it has a number in every numeric column, and as many cells as the header. Extra empty cells are allowed, and empty lines aren't rows, though a line of spaces is.
 - The table has to be UTF-8, and may be separated by commas, semicolons, tabs or bars. The separator is guessed from the table's shape, and if that finds no figures, the others are tried. Its first row is the header, and is never skipped as a title. A quote that's never closed refuses the whole table.
 - Each cell is trimmed, each run of spaces or line breaks in it becomes one space, and invisible marks that set the direction of text are dropped. All the other rules see it that way.
 - Rows are named by the non-numeric column with the most different values. A row with no name is called "Row N".
