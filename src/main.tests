@@ -1,5 +1,5 @@
 // These tests run the real main on a simulated machine.
-import server/scenarios { CommandResult, read_file, run_command }
+import server/scenarios { CommandResult, read_file, run_command, write_file }
 import /test/audience { elements, words }
 
 const pets = "name,age,mass\nAnn,1,2\nBo,2,2\nCy,9,\nDee,3,30\n"
@@ -114,6 +114,28 @@ test "a table that comes through a pipe isn't saved over" with scenarios {
   with_tool(() => {
     expect run_command("- -o pets.csv", input: pets) == refusal(2, "--out is the table itself")
     expect read_file("pets.csv") == pets
+  })
+}
+
+const not_a_poster = "--out would replace a file that isn't a poster"
+
+test "a slip with --out doesn't destroy a table or a note" with scenarios {
+  with_tool(() => {
+    (trio, note) = ("name,x\nAnn,1\nBob,2\nCat,5\n", "Buy more custard.\n")
+    write_file("t.csv", trio)
+    write_file("notes.txt", note)
+    for slip in ["-o t.csv", "-o t.csv pets.csv", "--sample -o t.csv", "--sample -o notes.txt"] {
+      expect run_command(slip) == refusal(2, not_a_poster)
+    }
+
+    expect run_command("- -o t.csv", input: "name,x\nCat,5\nBob,2\nAnn,1\n")
+      == refusal(2, not_a_poster)
+
+    // A poster can still be saved over an earlier one.
+    expect run_command("t.csv --tap Cat -o p.svg") == CommandResult {}
+    expect run_command("t.csv --tap Ann -o p.svg") == CommandResult {}
+    expect read_file("p.svg") == poster.draw(show.Show(sheet.read(trio), :name("Ann")))
+    expect read_file("t.csv") == trio and read_file("notes.txt") == note
   })
 }
 
