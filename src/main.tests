@@ -1,5 +1,5 @@
 // These tests run the real main on a simulated machine.
-import server/scenarios { CommandResult, read_file, run_command, write_file }
+import server/scenarios { CommandResult, read_file, read_file_bytes, run_command, write_file }
 import /test/audience { elements, words }
 
 const pets = "name,age,mass\nAnn,1,2\nBo,2,2\nCy,9,\nDee,3,30\n"
@@ -136,6 +136,62 @@ test "a slip with --out doesn't destroy a table or a note" with scenarios {
     expect run_command("t.csv --tap Ann -o p.svg") == CommandResult {}
     expect read_file("p.svg") == poster.draw(show.Show(sheet.read(trio), :name("Ann")))
     expect read_file("t.csv") == trio and read_file("notes.txt") == note
+  })
+}
+
+// The ways for a command to come by what it writes.
+table Source | arguments: Str {
+  file       | "pets.csv"
+  pipe       | "-"
+  sample     | "--sample"
+}
+
+// Checks what a command does when --out names a file that holds `before`.
+fn expect_only_spare_files_replaced(source: Source, before: [u8]) {
+  output = if source is :sample { sample.table_text() } else { pets_poster(:first) }
+  write_file("out", before)
+  outcome = run_command("{source.arguments} -o out", input: pets)
+  if before.is_empty() or before.starts_with("<svg") or before == output.bytes {
+    expect outcome == CommandResult {} and read_file("out") == output
+  } else {
+    expect outcome == refusal(2, not_a_poster) and read_file_bytes("out") == before
+  }
+}
+
+const openings = [
+  "",
+  "<",
+  "<sv",
+  "<svg",
+  "<svg ",
+  "<SVG ",
+  " <svg ",
+  "\u{feff}<svg ",
+  "<?xml ",
+  "\n",
+]
+
+test "whatever a file holds, it's replaced only if it's empty or begins as a poster does" (
+  source: Source,
+  rest: List<u8>,
+) with scenarios {
+  with_tool(() => {
+    for opening in openings {
+      expect_only_spare_files_replaced(source, concat([opening, rest]))
+    }
+  })
+}
+
+test "--sample saves over its own table, but not once that's been edited" with scenarios {
+  with_tool(() => {
+    own = sample.table_text()
+    for before in [own, own + "\n", own.trim_suffix("\n") + "0", "{own.first_bytes(999)}"] {
+      expect_only_spare_files_replaced(:sample, before)
+    }
+
+    // Here it's the table that performs.
+    write_file("out", own)
+    expect run_command("-o out") == refusal(2, "--out is the table itself")
   })
 }
 

@@ -16,33 +16,64 @@ expect_drops first.svg 714
 expect_drops baron.svg 714
 if cmp -s first.svg baron.svg; then exit 1; fi
 
-# Checks that a command is refused, and leaves the table as it was.
+# Checks that a command is refused with this message, prints nothing, and leaves the table as it was.
 expect_table_kept() {
-  status=0
-  "$PROGRAM" "$@" 2> refusal.txt || status=$?
+  message=$1 status=0
+  shift
+  "$PROGRAM" "$@" > printed.txt 2> refusal.txt || status=$?
   test "$status" = 2
-  grep -q 'is the table itself' refusal.txt
+  test ! -s printed.txt
+  grep -q "$message" refusal.txt
   "$PROGRAM" --sample | cmp - company.csv
 }
 
-# However the table arrives, and whatever --out calls it, it's kept.
+# However the table arrives, or if another performs, and whatever --out calls it, it's kept.
+own='is the table itself' other="isn't a poster"
+printf 'name,x\nAnn,1\nBob,2\n' > duo.csv
+mkdir links
 ln -s company.csv link.csv
+ln -s ../link.csv links/far.csv
 ln company.csv hard.csv
-for out in company.csv "$PWD/company.csv" link.csv hard.csv; do
-  for name in company.csv link.csv hard.csv; do expect_table_kept "$name" -o "$out"; done
+for out in company.csv "$PWD/company.csv" link.csv links/far.csv hard.csv; do
+  for name in company.csv link.csv hard.csv; do expect_table_kept "$own" "$name" -o "$out"; done
   for stream in - /dev/stdin; do
-    expect_table_kept "$stream" -o "$out" < company.csv
-    expect_table_kept "$stream" -o "$out" <> company.csv
-    cat company.csv | expect_table_kept "$stream" -o "$out"
+    expect_table_kept "$own" "$stream" -o "$out" < company.csv
+    expect_table_kept "$own" "$stream" -o "$out" <> company.csv
+    cat company.csv | expect_table_kept "$own" "$stream" -o "$out"
+    sed '$d' company.csv | expect_table_kept "$other" "$stream" -o "$out"
   done
+  expect_table_kept "$other" duo.csv -o "$out"
+
+  # It doesn't become a stream by being where standard output goes.
+  if "$PROGRAM" duo.csv -o "$out" >> company.csv 2> refusal.txt; then exit 1; fi
+  "$PROGRAM" --sample | cmp - company.csv
 done
 
-# Standard input can be a file or a pipe, and any other file can be saved over.
+# Standard input can be a file or a pipe, and a poster can be saved over, even through a link.
 "$PROGRAM" - -o baron.svg < company.csv
 cmp first.svg baron.svg
-tr a b < company.csv > same-size.svg
-cat company.csv | "$PROGRAM" - -o same-size.svg
+tr a b < company.csv | sed '1s/^..../<svg/' > same-size.svg
+ln -s ../same-size.svg links/poster.svg
+cat company.csv | "$PROGRAM" - -o links/poster.svg
 cmp first.svg same-size.svg
 "$PROGRAM" --sample | "$PROGRAM" - | cmp - first.svg
+
+# A link to nothing yet, a device and a pipe have nothing to lose.
+ln -s new.svg dangling.svg
+"$PROGRAM" -o dangling.svg
+cmp first.svg new.svg
+"$PROGRAM" -o /dev/null
+mkfifo pipe
+timeout 60 cmp first.svg pipe &
+"$PROGRAM" -o pipe
+wait $!
+
+# A standard stream is added to, even if it leads to a file that has words in it.
+ln -s /dev/stdout stream
+for out in /dev/stdout /dev/stderr /dev/fd/1 /dev/fd/2 stream; do
+  echo 'Roll up!' > log.txt
+  "$PROGRAM" -o "$out" >> log.txt 2>&1
+  echo 'Roll up!' | cat - first.svg | cmp - log.txt
+done
 
 "$PROGRAM" --help | grep -q usage
