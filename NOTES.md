@@ -7,7 +7,6 @@
 - **Is it enough to admit the drops that a crowd hides?** The spec wants each row to appear and one honest scale, and a lopsided table can't have both: of 200 rows with a few huge numbers, 40 may be buried. The small print counts them. Shrinking crowded drops would show more, though only when zoomed in, and judging such columns by their logarithms would spread them out but change which rows are joined.
 - **May a quoted cell run over several lines?** It may, as in any CSV. So two ditto marks (`"`) in a column make one row of the lines from the first to the second, and the small print says that none was left out. It could name such rows, or they could be refused.
 - **Should decimal commas be read?** They aren't. In a table with semicolons, `1,5` isn't a number, so its row is left out or its column isn't judged, and the small print says which.
-- **Should `--out` refuse any file that isn't a poster?** It only refuses the table that was read. So a table is still replaced by `sort t.csv | ice-chart - -o t.csv`, or by `ice-chart -o t.csv`, where with no FILE the made-up company performs even if a table is piped in.
 
 ## Rules that must always hold
 1. Every usable row appears exactly once, and every other row is admitted in the small print.
@@ -16,6 +15,7 @@
 4. All needles share one scale, and the poster's ruler is on it. None is stretched or shortened to look better.
 5. Ornament can never be mistaken for data: ice is never red or gold, and nothing in the ring has the colour of ice but rows and their needles.
 6. The acts are true: no two rows are more alike than the Pair, no needle is longer than the Leap, and the Last Drop, in the largest type, froze last.
+7. `--out` never destroys a file that isn't a poster or other SVG.
 
 ## Other rules
 - A column is numeric if at least half the rows have a number in it, not counting rows that are empty or of the wrong width. A number is a plain decimal, such as `-1.5` or `2e3`, so `1,200`, `$5` and `NaN` aren't.
@@ -33,4 +33,6 @@
 - A table of one row gets a poster with no Pair and no Leap.
 - Up to 30 rows that were left out are named. Beyond that they're all given by number, and the poster grows to fit.
 - A name that's too long for its place is cut short with "…".
-- `--out` is refused if it's the table itself, even by way of a link or a pipe, or if it's an exact copy of it. Any other file is replaced.
+- `--out` is refused if it's the table itself, even by way of a link or a pipe, or if it's an exact copy of it.
+- Any other ordinary file, by its name or through a link, is replaced only if it's empty, begins with `<svg` or already holds exactly what would be written. That goes for `--sample` too. So an SVG that begins with `<?xml` is kept, and so is a file that can't be read. A table or a tap that can't be used is reported first.
+- New files, pipes and devices are always written. So are `/dev/stdout`, `/dev/stderr` and a link straight to either, even if the stream is redirected to a file.

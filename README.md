@@ -11,6 +11,8 @@ Tap one row of a CSV file and the rest freeze onto it by likeness, forming a bra
 
 The table needs a header. Rows are numbered as in a spreadsheet, so the header is row 1. With no `--tap` or `--row`, the first usable row is tapped. `--label COLUMN` chooses the column that names the rows, `--ignore COLUMN` leaves one out, and `-` reads standard input. The exit code is 1 for a table or a tap that can't be used, and 2 for a wrong option or a file that can't be read or written.
 
+`--out` only replaces a file that's empty, begins with `<svg`, or already holds exactly what would be written. It leaves any other untouched, and exits with 2.
+
 Time grows with the square of the rows: 20,000 take about 5 seconds, and 60,000 about a minute.
 
 ## Reading the poster

@@ -1,5 +1,6 @@
 // The command: it reads a table, and prints or saves its poster.
 import cli
+import file_details
 import io
 import system
 import ./poster
@@ -31,13 +32,16 @@ fn Options.chosen_tap(self) -> show.Tap {
   if @row is some(number) { :number(number) } else { :first }
 }
 
-type WouldOverwrite {}
+table WouldOverwrite | message: Str {
+  own_table          | "--out is the table itself"
+  other_file         | "--out would replace a file that isn't a poster"
+}
 
 // Standard input may be redirected from the very file that's about to be saved.
 fn read_standard_input(out: Path?) -> List<u8> {
   file = io.open_stdin() else return io.read_stdin()
   if out is some(path) and io.stat(path) is some(saved) and saved.is_same_file(file.stat()) {
-    fail WouldOverwrite {}
+    fail WouldOverwrite.own_table
   }
 
   file.read_all()
@@ -46,7 +50,7 @@ fn read_standard_input(out: Path?) -> List<u8> {
 fn read_table(file: cli.FileOrDash?, out: Path?) -> List<u8> {
   named = file else return sample.table_text().into_bytes()
   input = named.path() else return read_standard_input(out)
-  if out is some(path) and io.is_same_file(input, path) { fail WouldOverwrite {} }
+  if out is some(path) and io.is_same_file(input, path) { fail WouldOverwrite.own_table }
   io.reader(input).read_all()
 }
 
@@ -61,13 +65,39 @@ fn perform(options: Options) -> Text {
   cast = sheet.read(input, sheet.Choices { label: options.label, ignored: options.ignore })
 
   // A pipe doesn't say which file it came from, so only the contents can tell.
-  if out is some(path) and has_contents(path, input) { fail WouldOverwrite {} }
+  if out is some(path) and has_contents(path, input) { fail WouldOverwrite.own_table }
   poster.draw(show.Show(cast, options.chosen_tap()))
+}
+
+const standard_streams: List<Text> = [
+  "/dev/stdout", "/dev/fd/1", "/proc/self/fd/1", "/dev/stderr", "/dev/fd/2", "/proc/self/fd/2",
+]
+
+// A stream that's redirected to a file looks just like that file, so only its name can tell.
+fn is_standard_stream(path: Path) -> Bool {
+  if standard_streams.has(path.display()) { return true }
+  target = file_details.link_target(path) catch _ { return false }
+  standard_streams.has(target.utf8_lossy())
+}
+
+const poster_opening = "<svg"
+
+// Only an ordinary file is replaced. A pipe, a device or a stream is just written to.
+fn is_safe_to_write(path: Path, output: [u8]) -> Bool {
+  found = io.stat(path) else return true
+  if found.kind is not :file or found.size == 0 or is_standard_stream(path) { return true }
+  io.open(path).read_exact(0, poster_opening.size) == poster_opening.bytes
+    or has_contents(path, output)
+}
+
+fn deliver(out: Path?, output: [u8]) {
+  if out is some(path) and not is_safe_to_write(path, output) { fail WouldOverwrite.other_file }
+  io.save_or_print(out, add => add(output))
 }
 
 fn run(options: Options) {
   output = if options.sample { sample.table_text() } else { perform(options) }
-  io.save_or_print(options.out?.path(), add => add(output))
+  deliver(options.out?.path(), output)
 }
 
 fn report(exit_code: u8, message: Str) -> u8 {
@@ -80,7 +110,7 @@ fn main() -> u8 {
     return match failure {
       sheet.Problem(problem) => report(1, problem.message())
       show.BadTap(problem) => report(1, problem.message())
-      WouldOverwrite(_) => report(2, "--out is the table itself")
+      WouldOverwrite(loss) => report(2, loss.message)
       io.Error(error) => report(2, "{error}")
     }
   }
