@@ -32,8 +32,9 @@ These are proved:
 - No two rows are closer than the Pair, no needle is longer than the Leap, and the Last Drop is the last in the order. Gaps that come out exactly equal go by the rows' places in the table.
 - Unless it has a twin, the Last Drop is compared with the most alike of all the rows. No column has a larger share of their gap than the one that's billed.
 - The colour for a turn always has at least as much blue as red.
+- No file is changed except by the save to `--out`, and that's only made after the check of that file has passed. The check itself is only tested.
 
-The proofs start at the parsed cells and stop before the drawing. They take each gap and each column's share as it was computed, and don't say that it's the true distance. Nor do they rule out a panic, or say that any table is accepted.
+The proofs about the table start at the parsed cells and stop before the drawing. They take each gap and each column's share as it was computed, and don't say that it's the true distance. Nor do they rule out a panic, or say that any table is accepted.
 
 The rest is only tested:
 - Reading the command line, parsing the table, numbering and naming its rows, choosing its columns and matching them to their headings, handing the sorted rows on unchanged, the reason that's given for leaving a row out or refusing a table, and which names count as alike.
@@ -41,6 +42,6 @@ The rest is only tested:
 - All of the drawing. A referee (test/referee.stet) reads finished posters back, and works out the gaps for itself from the table. It checks the drops and their captions, the order of freezing, each needle against the ruler, the colours and their key, the acts and their figures, the callouts, the ribbon, the rosette, and the small print with its count of hidden drops. It reads generated tables of up to 180 rows and 8 columns, and fixed ones of up to 10,000 rows or 200 columns. Posters of two taps are also compared, to see that they join the same rows.
 - On small tables alone: that ornament never has the colour of ice and keeps off the floor, and that the Last Drop has the largest type.
 
-That `--out` isn't the table itself is checked on each run. No test renders a poster. The names of the Pair and the Last Drop are checked against the widths of one real font, in Latin, Greek and Cyrillic letters, and other scripts may overrun their boards.
+That `--out` isn't the table itself, or another file that has to be kept, is checked on each run, just before the save. No test renders a poster. The names of the Pair and the Last Drop are checked against the widths of one real font, in Latin, Greek and Cyrillic letters, and other scripts may overrun their boards.
 
 The layout tries to keep needles from crossing, but in a crowded crystal some do, and drops overlap. If any may be wholly hidden, the small print says how many.

@@ -8,6 +8,14 @@ import ./sample
 import ./sheet
 import ./show
 
+// There's one way to change a file, and it's only taken once that file has been found safe to
+// write.
+claim never uses files except [files.read, io.save_or_print]
+
+claim before io.save_or_print(out, _) {
+  if out is some(path) { last is_safe_to_write(path, _) returned true }
+}
+
 // Freezes a CSV table into a crystal on a circus poster, as SVG. With no FILE, a made-up circus
 // company performs.
 data Options {
