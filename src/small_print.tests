@@ -32,6 +32,27 @@ test "thirty rows that are left out are named, and one more are only numbered" {
   expect printed(usable + "Bo,?\n".repeat(31)).ends_with("With no number for x: rows 33–63.")
 }
 
+fn count_drops(text: Str) -> Int {
+  poster.draw(Show(sheet.read(text), :first)).count("class='drop'")
+}
+
+test "rows that two ditto marks swallow are owned up to" {
+  text = "name,town,x,y\nAnn,Leeds,1,2\nBob,\",3,5\nCat,York,4,4\nDan,Hull,9,1\nEve,\",7,7\nFay,Bath,2,8\n"
+  expect count_drops(text) == 3
+  expect printed(text).ends_with(
+    "No row was left out. Quotes run 1 row over several lines of the file: Bob (row 3, lines 3–6)."
+  )
+}
+
+test "a row that runs on is listed even if it's left out, and empty lines are counted" {
+  text = "name,x,y\r\nAnn,1,2\r\n\r\nBob,\",5\r\nCat,4,4\r\nDan,\",1\r\nEve,7,7\r\nFay,2,8\r\n"
+  expect count_drops(text) == 3
+  expect printed(text).ends_with(
+    "With no number for x: Bob (row 4). "
+      + "Quotes run 1 row over several lines of the file: Bob (row 4, lines 4–6)."
+  )
+}
+
 test "drops that are lost in a crowd are admitted" {
   text = tables.skewed(1, 200, 3).csv()
   painted = audience.painted_drops(elements(poster.draw(Show(sheet.read(text), :first))))
