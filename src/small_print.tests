@@ -53,6 +53,106 @@ test "a row that runs on is listed even if it's left out, and empty lines are co
   )
 }
 
+test "a header that runs on is listed first" {
+  expect printed("n,\"mass,\nin kg\"\nAl,1\n\"Bo\nOx\",2\n").ends_with(
+    "Quotes run 2 rows over several lines of the file: "
+      + "the header (row 1, lines 1–2), Bo Ox (row 3, lines 4–5)."
+  )
+}
+
+test "thirty rows that run on are named, and one more are only numbered" {
+  rows = "Al,,1\n" + "Bo,\"a\nb\",2\n".repeat(30)
+  expect printed("n,note,x\n" + rows)
+    .ends_with("Bo (row 31, lines 59–60), Bo (row 32, lines 61–62).")
+  expect printed("n,\"long\nnote\",x\n" + rows)
+    .ends_with("Quotes run 31 rows over several lines of the file: rows 1, 3–32.")
+}
+
+table Ending | text: Str {
+  lf         | "\n"
+  crlf       | "\r\n"
+  cr         | "\r"
+}
+
+// What follows the name on a line.
+table Filling | text: Str {
+  usable      | ",,1"
+  unusable    | ",,?"
+  ditto       | ",\",2"
+  quoted      | ", \"a,b\" ,3"
+}
+
+// A line with no filling is empty.
+type Lines = List<(Filling?, Ending)> where it.size <= 24
+
+// Returns a file, and the numbers of its lines that aren't empty. The first of those is the header,
+// and the others are named for their numbers.
+fn file_of(lines: Lines) -> (Text, List<Int>) {
+  var text = "", filled = List<Int>(), number = 0
+  for (filling, ending) in lines {
+    // An empty line that ends in LF only completes a CR before it.
+    if not (filling is none and ending is :lf and text.ends_with("\r")) { number += 1 }
+    if filling is some(cells) {
+      text.add(if filled.is_empty() { "name{cells.text}" } else { "L{number}{cells.text}" })
+      filled.push(number)
+    }
+
+    text.add(ending.text)
+  }
+
+  (text, filled)
+}
+
+// Empty lines have row numbers too, but a lone CR only ends a row if the first line ends with one.
+fn header_row(file: Str, line: Int) -> Int {
+  above = file.cut_text("name").0
+  if above.starts_with("\r") and not above.starts_with("\r\n") {
+    line
+  } else {
+    above.count("\n") + 1
+  }
+}
+
+// Reads a list of "L4 (row 3)" and the like, as each row's first line and its number.
+fn billed_lines(text: Str) -> List<(Int, Int)> {
+  lines = audience.integers_after(text, " L")
+  rows = audience.integers_after(text, "(row ")
+  List.filled_by(lines.size, at => (lines[at], rows[at]))
+}
+
+test "every line that isn't empty begins a row on the poster, or is listed as part of one" (
+  lines: Lines,
+  has_byte_order_mark: Bool,
+  is_cut_short: Bool,
+) {
+  (body, filled) = file_of(lines)
+  var text = if has_byte_order_mark { "\u{feff}{body}" } else { body }
+  if is_cut_short { text = "{text.trim_end()}" }
+  cast = sheet.read(text, sheet.Choices { label: "name" }) catch _ { return }
+  page = elements(poster.draw(Show(cast, :first)))
+  (before, paragraph) = words(page, "small-print").join(" ").cut_text(" Quotes run ")
+
+  var rows = billed_lines(before.cut_text("REGRETS").1 else "")
+  for drop in audience.drops(page) { rows.push(billed_lines(" {drop.caption}")[0]) }
+  rows.push((filled[0], header_row(body, filled[0])))
+  rows.sort()
+
+  // A row has to have taken up all the lines before the next one that's on the poster.
+  var expected = List<Text>()
+  for at, (first, row) in rows {
+    last = filled.filter(line => rows.get(at + 1) is not some(next) or line < next.0).max() else 0
+    name: Text = if at == 0 { "the header" } else { "L{first}" }
+    if last != first { expected.push("{name} (row {row}, lines {first}–{last})") }
+  }
+
+  if expected.is_empty() {
+    expect paragraph is none
+  } else {
+    count = expected.size.with_noun("row", "rows")
+    expect paragraph == "{count} over several lines of the file: {expected.join(", ")}."
+  }
+}
+
 test "drops that are lost in a crowd are admitted" {
   text = tables.skewed(1, 200, 3).csv()
   painted = audience.painted_drops(elements(poster.draw(Show(sheet.read(text), :first))))
