@@ -5,7 +5,6 @@
 - **Do the columns count equally?** The spec doesn't say. Each is measured in its own standard deviations, so that grams don't outvote metres.
 - **What makes the Last Drop strange?** It's taken to be the column with the largest share of the gap to the row that seized it. If the strangest row is the one tapped, the Last Drop can be an ordinary one.
 - **Is it enough to admit the drops that a crowd hides?** The spec wants each row to appear and one honest scale, and a lopsided table can't have both: of 200 rows with a few huge numbers, 40 may be buried. The small print counts them. Shrinking crowded drops would show more, though only when zoomed in, and judging such columns by their logarithms would spread them out but change which rows are joined.
-- **May a quoted cell run over several lines?** It may, as in any CSV. So two ditto marks (`"`) in a column make one row of the lines from the first to the second, and the small print says that none was left out. It could name such rows, or they could be refused.
 - **Should decimal commas be read?** They aren't. In a table with semicolons, `1,5` isn't a number, so its row is left out or its column isn't judged, and the small print says which.
 
 ## Rules that must always hold
@@ -16,6 +15,7 @@
 5. Ornament can never be mistaken for data: ice is never red or gold, and nothing in the ring has the colour of ice but rows and their needles.
 6. The acts are true: no two rows are more alike than the Pair, no needle is longer than the Leap, and the Last Drop, in the largest type, froze last.
 7. `--out` never destroys a file that isn't a poster or other SVG.
+8. Every line of my table that isn't empty belongs to the header, to a drop or to an admitted row, and the poster tells me wherever several lines became one row.
 
 ## Other rules
 - A column is numeric if at least half the rows have a number in it, not counting rows that are empty or of the wrong width. A number is a plain decimal, such as `-1.5` or `2e3`, so `1,200`, `$5` and `NaN` aren't.
@@ -32,6 +32,8 @@
 - If the Last Drop has a twin, its strange column is found against the nearest row that differs. If all the rows are the same, it has none.
 - A table of one row gets a poster with no Pair and no Leap.
 - Up to 30 rows that were left out are named. Beyond that they're all given by number, and the poster grows to fit.
+- A quoted cell may run over several lines, as in any CSV. The small print's last paragraph lists each row that takes up more than one line, usable or not, in the table's order, as `Bob (row 3, lines 3–6)`. The header counts, and is listed under its own row number, which is 1 unless empty lines come first. If no row runs on, there's no such paragraph.
+- In that paragraph, lines count from 1, empty ones included, and end at LF, CRLF or a lone CR. Outside quotes, a lone CR only ends a row if the first row ends with one. Otherwise it's read as a space, and the lines that it joins are listed in the same words, though no quote is to blame.
 - A name that's too long for its place is cut short with "…".
 - `--out` is refused if it's the table itself, even by way of a link or a pipe, or if it's an exact copy of it.
 - Any other ordinary file, by its name or through a link, is replaced only if it's empty, begins with `<svg` or already holds exactly what would be written. That goes for `--sample` too. So an SVG that begins with `<?xml` is kept, and so is a file that can't be read. A table or a tap that can't be used is reported first.

@@ -13,6 +13,8 @@ The table needs a header. Rows are numbered as in a spreadsheet, so the header i
 
 `--out` only replaces a file that's empty, begins with `<svg`, or already holds exactly what would be written. It leaves any other untouched, and exits with 2.
 
+A quoted cell may run over several lines, so two ditto marks (`"`) in a column make one row of all the lines from the first to the second. The table can't say whether that's a slip or a long note. So the small print lists every row that takes up more than one line: up to 30 with their names and lines, and beyond that all by row number alone.
+
 Time grows with the square of the rows: 20,000 take about 5 seconds, and 60,000 about a minute.
 
 ## Reading the poster
@@ -38,6 +40,7 @@ The proofs about the table start at the parsed cells and stop before the drawing
 
 The rest is only tested:
 - Reading the command line, parsing the table, numbering and naming its rows, choosing its columns and matching them to their headings, handing the sorted rows on unchanged, the reason that's given for leaving a row out or refusing a table, and which names count as alike.
+- Which lines of the file each row takes up, and the list of those that run on. Generated files of up to 24 lines are accounted for from the poster alone.
 - Measuring the gaps and the shares, that the bits by which gaps are compared sort as the gaps do, and whether and with whom a Last Drop with a twin is compared.
 - All of the drawing. A referee (test/referee.stet) reads finished posters back, and works out the gaps for itself from the table. It checks the drops and their captions, the order of freezing, each needle against the ruler, the colours and their key, the acts and their figures, the callouts, the ribbon, the rosette, and the small print with its count of hidden drops. It reads generated tables of up to 180 rows and 8 columns, and fixed ones of up to 10,000 rows or 200 columns. Posters of two taps are also compared, to see that they join the same rows.
 - On small tables alone: that ornament never has the colour of ice and keeps off the floor, and that the Last Drop has the largest type.

@@ -16,11 +16,18 @@ pub fn Flaw.description(self) -> Text {
 
 pub data LeftOut { number: Int, name: Text, flaw: Flaw }
 
+// The first and last lines of the file that a row takes up, counted from 1.
+pub data Lines { first: Int, last: Int }
+
+// A row that takes up more than one line. The header has no name.
+pub data RunOn { number: Int, name: Text?, lines: Lines }
+
 pub data Sheet {
   columns: List<Text>,   // The headings of each row's values.
   unjudged: List<Text>,  // All the other headings.
   rows: List<Row>,
   left_out: List<LeftOut>,
+  run_ons: List<RunOn>,
 }
 
 // The columns that the user has named: one that labels the rows, and some to take no notice of.
@@ -50,7 +57,7 @@ pub fn Problem.message(self) -> Text {
   }
 }
 
-data Record { number: Int, cells: List<Text> }
+data Record { number: Int, lines: Lines, cells: List<Text> }
 
 const line_ends = ascii_set("\r\n")
 
@@ -63,12 +70,36 @@ fn likeliest_separator(text: Str) -> csv.Separator {
   if may_go_on or header.has(guess) { guess } else { csv.guess_separator(header) }
 }
 
+// The reader only counts the lines that end in LF, but a lone CR ends one too. So this returns the
+// lines of the file within each of the reader's, without any empty ones at either end.
+fn file_lines(text: Str) -> List<Lines> {
+  var found = List<Lines>(), first = 1
+  for stretch in text.split('\n') {
+    parts = stretch.trim_suffix("\r").split('\r').list()
+    from = parts.find_where(part => not part.is_empty()) else 0
+    to = parts.find_last_where(part => not part.is_empty()) else 0
+    found.push(Lines { first: first + from, last: first + to })
+    first += parts.size
+  }
+
+  found
+}
+
 fn split_records(text: Str, separator: csv.Separator) -> List<Record> {
   leniency = csv.Leniency { quotes: :allow_stray, trim_around_quotes: true, allow_lone_cr: true }
   repaired = csv.repair(text, separator, leniency)
+
+  // The repair either turns each lone CR outside quotes into LF, which keeps the file's lines, or
+  // turns none of them, and then they're blanked out and have to be counted in the original.
+  places = file_lines(if repaired.count("\n") > text.count("\n") { repaired[..] } else { text })
   var reader = csv.reader(repaired, separator), records = List<Record>()
   while reader.next() catch error { fail Problem.bad_csv(error) } {
-    records.push(Record { number: reader.row_number, cells: reader.row.map(cell => tidy(cell)) })
+    (start, breaks) = (reader.line - 1, reader.row.sum(cell => cell.count("\n")))
+    records.push(Record {
+      number: reader.row_number,
+      lines: Lines { first: places[start].first, last: places[start + breaks].last },
+      cells: reader.row.map(cell => tidy(cell)),
+    })
   }
 
   records
@@ -258,6 +289,18 @@ fn sort_out(headings: [Text], records: [Record], roles: Roles) -> (List<Row>, Li
   (rows, left_out)
 }
 
+// The first of the records is the header.
+fn find_run_ons(records: [Record], label: Size?) -> List<RunOn> {
+  var found = List<RunOn>()
+  for at, record in records {
+    if record.lines.first == record.lines.last { continue }
+    name = if at == 0 { none } else { some(record.name(label)) }
+    found.push(RunOn { number: record.number, name, lines: record.lines })
+  }
+
+  found
+}
+
 pub fn read(bytes: [u8], choices: Choices = Choices {}) -> Sheet {
   // Each record under the header reaches the sheet, as a usable row or as one that's left out.
   claim if succeeds and read_records(bytes) returns parsed {
@@ -285,5 +328,6 @@ pub fn read(bytes: [u8], choices: Choices = Choices {}) -> Sheet {
     unjudged: roles.unjudged.map(column => headings[column]),
     rows,
     left_out,
+    run_ons: find_run_ons(records, roles.label),
   }
 }

@@ -104,6 +104,40 @@ test "a heading may run over two lines" {
   expect read("\"mass,\nin kg\";x\n1;2\n").columns == ["mass, in kg", "x"]
 }
 
+test "a lone CR counts as a line, even where it doesn't end a row" {
+  expect read("n,x\nAl,1\r\r\n\rBo,2\rCy,3\nDi,4\n").run_ons
+    == [RunOn { number: 3, name: "Bo", lines: Lines { first: 5, last: 6 } }]
+  expect read("n,x\r\"Al\r\rOx\",1\rBo,2\r").run_ons
+    == [RunOn { number: 2, name: "Al Ox", lines: Lines { first: 2, last: 4 } }]
+}
+
+table Scrap | text: Str {
+  figure    | "7"
+  comma     | ","
+  quote     | "\""
+  space     | " "
+  lf        | "\n"
+  cr        | "\r"
+}
+
+test "however a file is punctuated, each line that isn't empty is in exactly one record" (
+  scraps: List<Scrap>,
+) {
+  text = scraps.map(scrap => scrap.text).join("")
+  records = split_records(text, ',') catch _ { return }
+  lines = text.replace("\r\n", "\n").replace("\r", "\n").split('\n').map(line => "{line}")
+  var done = 0
+  for record in records {
+    own = lines[record.lines.first - 1..record.lines.last]
+    expect lines[done..record.lines.first - 1].all(line => line.is_empty())
+    expect own.first() != "" and own.last() != ""
+    expect own.sum(line => line.count("7")) == record.cells.sum(cell => cell.count("7"))
+    done = record.lines.last
+  }
+
+  expect lines[done..].all(line => line.is_empty())
+}
+
 test "a table with nothing to freeze is refused" {
   expect read(each("", "x,y\n")) fails :no_rows
   expect read("n\nann\n") fails :no_numeric_column

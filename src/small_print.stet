@@ -5,7 +5,7 @@ import ./geometry { point }
 import ./ice
 import ./lettering { line }
 import ./paint
-import ./sheet { LeftOut, Sheet }
+import ./sheet { LeftOut, RunOn, Sheet }
 import ./show { Show }
 import ./svg { Area, number }
 
@@ -75,7 +75,7 @@ fn runs(numbers: [Int]) -> Text {
 // No word may be too long for a line.
 fn brief(name: Str) -> Text { lettering.shorten(name, 1, 40) }
 
-// Beyond this many, the rows that are left out are given by number alone.
+// Beyond this many, the rows that are left out are given by number alone. So are those that run on.
 const most_named = 30
 
 fn admissions(left_out: [LeftOut]) -> List<Text> {
@@ -94,6 +94,22 @@ fn admissions(left_out: [LeftOut]) -> List<Text> {
   }
 
   paragraphs
+}
+
+fn billing(row: RunOn) -> Text {
+  "{brief(row.name else "the header")} (row {row.number}, lines {row.lines.first}–{row.lines.last})"
+}
+
+// A table can't say whether such a row is a long note, or a slip that has swallowed other rows.
+fn run_on_warning(rows: [RunOn]) -> Text? {
+  if rows.is_empty() { return none }
+  listed = if rows.size <= most_named {
+    rows.map(row => billing(row)).join(", ")
+  } else {
+    "rows {runs(rows.map(row => row.number))}"
+  }
+
+  "Quotes run {rows.size.with_noun("row", "rows")} over several lines of the file: {listed}."
 }
 
 fn method(cast: Sheet) -> Text {
@@ -130,7 +146,12 @@ const margin = 30.0
 pub data Notice { lines: List<Text> }
 
 pub fn Notice.new(show: Show, hidden: Int, width: F64) -> Notice {
-  paragraphs = [reading(show, hidden), method(show.cast), admissions(show.cast.left_out).join(" ")]
+  var paragraphs: List<Text> = [
+    reading(show, hidden),
+    method(show.cast),
+    admissions(show.cast.left_out).join(" "),
+  ]
+  if run_on_warning(show.cast.run_ons) is some(warning) { paragraphs.push(warning) }
   Notice {
     lines: paragraphs.flat_map(paragraph => {
       wrapping.at_spaces(paragraph, width - 2 * margin, word => lettering.width(word, type_size))
