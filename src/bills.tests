@@ -51,6 +51,13 @@ test "each act is billed with its rows and its evidence" {
   ]
 }
 
+test "time t isn't billed as if it were temperature T" {
+  expect words(page_for("run,t,T\na,1,20\nb,2,21\nc,3,20\nd,40,21\n"), "last")[3..] == [
+    "MADE STRANGE BY T",
+    "Its t is 40, against 2 for the most alike of all, b (row 3). That's 100% of their difference!",
+  ]
+}
+
 test "a last drop that has a twin is compared with the nearest row that differs" {
   expect words(page_for("x\n1\n2\n9\n9\n"), "last")[4]
     .starts_with("It has 9, against 2 for the most alike but its twins")
