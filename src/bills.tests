@@ -58,6 +58,13 @@ test "time t isn't billed as if it were temperature T" {
   ]
 }
 
+test "a long heading is cut short, so that the rest of the evidence isn't" {
+  (long, figure) = (each("W", "Ж", "i").repeat(500), each("9", "-1.2345678901234567e-10"))
+  evidence = words(page_for("n,{long}\n{long},{figure}1\n{long},{figure}\n"), "last")[4]
+  expect evidence.starts_with("Its {long.first_bytes(16)}") and evidence.contains("… is ")
+  expect evidence.ends_with("… (row 2). That's 100% of their difference!")
+}
+
 test "a last drop that has a twin is compared with the nearest row that differs" {
   expect words(page_for("x\n1\n2\n9\n9\n"), "last")[4]
     .starts_with("It has 9, against 2 for the most alike but its twins")

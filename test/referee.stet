@@ -140,8 +140,12 @@ fn Viewing.check_strangeness(self, last: Int, headline: Text, evidence: Text) {
   gap = @gaps.between(last, rival)
   insist(gap > 0 and is_at_most(gap, nearest), "row {rival} isn't the most like the Last Drop")
 
-  column = @table.columns.find_where(name => headline == "MADE STRANGE BY {unicode.upper(name)}")
-    else fail Complaint { about: "no column is billed by {headline}" }
+  // Capitals can't tell t from T, so the column is known by its heading as it's written.
+  column = @table.columns.find_where(name => evidence.starts_with("Its {name} is "))
+    else fail Complaint { about: "no column is named by {evidence}" }
+  heading = @table.columns[column]
+  insist_on_words([headline], ["MADE STRANGE BY {unicode.upper(heading)}"])
+
   shares = List.filled_by(@table.columns.size, each => @gaps.share(last, rival, each))
   insist(shares.all(share => is_at_most(share, shares[column])), "another column is stranger")
 
@@ -149,8 +153,8 @@ fn Viewing.check_strangeness(self, last: Int, headline: Text, evidence: Text) {
   insist(F64(percent).is_near(100 * shares[column] / (gap * gap), 0.500001), "it isn't {percent}%")
 
   kin = if others.has(0) { "but its twins" } else { "of all" }
-  expected = "It has {@gaps.value(last, column)}, against {@gaps.value(rival, column)} for the "
-    + "most alike {kin}, {@billing(rival)}. That's {percent}% of their difference!"
+  expected = "Its {heading} is {@gaps.value(last, column)}, against {@gaps.value(rival, column)} "
+    + "for the most alike {kin}, {@billing(rival)}. That's {percent}% of their difference!"
   insist_on_words([evidence], [expected])
 }
 

@@ -98,6 +98,9 @@ fn Style.cell(self, edit rng: random.Rng) -> Text {
 
 const awkward_names = ["", "Bo", "Bo", "Ox, Jr", "5\" Nail", "<Al> & Co", "Zoë; Weiß", "O'Hush|"]
 
+// Each three headings are the same once they're put in capitals.
+fn heading(column: Size) -> Text { "{["maß", "mass", "MASS"][column % 3]} {column / 3}" }
+
 // Spoils a row in one of the ways that leave it out.
 fn spoil(edit cells: List<Text>, edit rng: random.Rng) {
   match rng.below(4) {
@@ -108,8 +111,8 @@ fn spoil(edit cells: List<Text>, edit rng: random.Rng) {
   }
 }
 
-// Makes a table with twins, awkward names and unusable rows. The spoiled lines are at most a third
-// of them, so that each column stays numeric.
+// Makes a table with twins, awkward names and headings, and unusable rows. The spoiled lines are at
+// most a third of them, so that each column stays numeric.
 pub fn made_up(seed: u64, line_count: Size, column_count: Size) -> Table {
   var rng = random.new(seed), lines = List<Line>()
   styles = List.filled_by(column_count, _ => Style.all[rng.below(Style.all.size)])
@@ -134,7 +137,7 @@ pub fn made_up(seed: u64, line_count: Size, column_count: Size) -> Table {
     if cells.size == column_count { spoil(edit cells, edit rng) }
   }
 
-  Table { columns: List.filled_by(column_count, column => "feat {column}"), lines }
+  Table { columns: List.filled_by(column_count, column => heading(column)), lines }
 }
 
 // Like the populations and areas of countries, most of these numbers are small and a few are huge.
