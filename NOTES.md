@@ -28,13 +28,14 @@
 - Gaps are worked out in binary, to about 16 digits, and two count as equal only if they come out exactly the same. They always do if the rows hold whole numbers of up to 15 digits, and the two pairs differ by the same amount in each column. Other gaps that are equal on paper may be told apart by rounding, in the same way for any tap. So of 0.1, 0.2 and 0.3, the Pair is 0.2 and 0.3.
 - A column that never varies adds nothing to any gap, and a gap below about 1e-162 counts as none. Numbers that agree to about 16 digits may count as the same.
 - Twins and near twins are nested, with the earliest outermost. Other drops may overlap in a crowd, but a larger one is never painted over a smaller. The small print counts the drops that may be hidden, which are those with every corner covered.
+- The strange column is billed in capitals, and the line below gives its heading as it's written, as in "Its t is 40".
 - If columns have exactly equal shares of the Last Drop's gap, the first is billed.
 - If the Last Drop has a twin, its strange column is found against the nearest row that differs. If all the rows are the same, it has none.
 - A table of one row gets a poster with no Pair and no Leap.
 - Up to 30 rows that were left out are named. Beyond that they're all given by number, and the poster grows to fit.
 - A quoted cell may run over several lines, as in any CSV. The small print's last paragraph lists each row that takes up more than one line, usable or not, in the table's order, as `Bob (row 3, lines 3–6)`. The header counts, and is listed under its own row number, which is 1 unless empty lines come first. If no row runs on, there's no such paragraph.
 - In that paragraph, lines count from 1, empty ones included, and end at LF, CRLF or a lone CR. Outside quotes, a lone CR only ends a row if the first row ends with one. Otherwise it's read as a space, and the lines that it joins are listed in the same words, though no quote is to blame.
-- A name that's too long for its place is cut short with "…".
+- A name or a heading that's too long for its place is cut short with "…".
 - `--out` is refused if it's the table itself, even by way of a link or a pipe, or if it's an exact copy of it.
 - Any other ordinary file, by its name or through a link, is replaced only if it's empty, begins with `<svg` or already holds exactly what would be written. That goes for `--sample` too. So an SVG that begins with `<?xml` is kept, and so is a file that can't be read. A table or a tap that can't be used is reported first.
 - New files, pipes and devices are always written. So are `/dev/stdout`, `/dev/stderr` and a link straight to either, even if the stream is redirected to a file.

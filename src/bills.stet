@@ -73,9 +73,13 @@ fn strangeness(show: Show, found: Acts) -> (Text, Text) {
   oddity = found.oddity else return ("NOT STRANGE IN THE LEAST", "Every row has the same numbers.")
   (last, rival) = (show.row(found.last), show.row(oddity.rival))
   kin = if show.drops[found.last].bond.gap() == 0 { "but its twins" } else { "of all" }
+
+  // Capitals can't tell t from T, so the evidence has the heading as it's written.
+  heading = show.cast.columns[oddity.column]
   (
-    "MADE STRANGE BY {unicode.upper(show.cast.columns[oddity.column])}",
-    "It has {last.values[oddity.column]}, against {rival.values[oddity.column]} for the most alike {kin}, "
+    "MADE STRANGE BY {unicode.upper(heading)}",
+    "Its {lettering.shorten(heading, 1, 22)} is {last.values[oddity.column]}, "
+      + "against {rival.values[oddity.column]} for the most alike {kin}, "
       + "{lettering.shorten(rival.name, 1, 22)} (row {rival.number}). "
       + "That's {(100 * oddity.share).round()}% of their difference!",
   )

@@ -47,7 +47,7 @@ test "each act is billed with its rows and its evidence" {
     "THE LAST DROP TO FREEZE",
     "ED",
     "MADE STRANGE BY PIES",
-    "It has 60, against 53 for the most alike of all, Di (row 5). That's 100% of their difference!",
+    "Its pies is 60, against 53 for the most alike of all, Di (row 5). That's 100% of their difference!",
   ]
 }
 
@@ -67,7 +67,7 @@ test "a long heading is cut short, so that the rest of the evidence isn't" {
 
 test "a last drop that has a twin is compared with the nearest row that differs" {
   expect words(page_for("x\n1\n2\n9\n9\n"), "last")[4]
-    .starts_with("It has 9, against 2 for the most alike but its twins")
+    .starts_with("Its x is 9, against 2 for the most alike but its twins")
   expect words(page_for("x\n1\n1\n"), "last").has("NOT STRANGE IN THE LEAST")
 }
 
