@@ -1,11 +1,7 @@
 # Notes
 
 ## Open questions about the spec
-- **Is a numeric ID a numeric column?** The spec says that likeness is judged across the numeric columns, so it is, and the small print lists it. `--label` or `--ignore` takes it out.
-- **Do the columns count equally?** The spec doesn't say. Each is measured in its own standard deviations, so that grams don't outvote metres.
-- **What makes the Last Drop strange?** It's taken to be the column with the largest share of the gap to the row that seized it. If the strangest row is the one tapped, the Last Drop can be an ordinary one.
-- **Is it enough to admit the drops that a crowd hides?** The spec wants each row to appear and one honest scale, and a lopsided table can't have both: of 200 rows with a few huge numbers, 40 may be buried. The small print counts them. Shrinking crowded drops would show more, though only when zoomed in, and judging such columns by their logarithms would spread them out but change which rows are joined.
-- **Should decimal commas be read?** They aren't. In a table with semicolons, `1,5` isn't a number, so its row is left out or its column isn't judged, and the small print says which.
+None.
 
 ## Rules that must always hold
 1. Every usable row appears exactly once, and every other row is admitted in the small print.
@@ -19,6 +15,9 @@
 
 ## Other rules
 - A column is numeric if at least half the rows have a number in it, not counting rows that are empty or of the wrong width. A number is a plain decimal, such as `-1.5` or `2e3`, so `1,200`, `$5` and `NaN` aren't.
+- Decimal commas aren't read. In a table with semicolons, `1,5` isn't a number, so its row is left out or its column isn't judged, and the small print says which.
+- A numeric ID is judged like any other numeric column, unless `--label` or `--ignore` takes it out.
+- The columns count equally. Each is measured in its own standard deviations, so that grams don't outvote metres.
 - A row is usable if it has a number in every numeric column, and as many cells as the header. Extra empty cells are allowed, and empty lines aren't rows, though a line of spaces is.
 - The table has to be UTF-8, and may be separated by commas, semicolons, tabs or bars. The separator is guessed from the table's shape, and if that finds no figures, the others are tried. Its first row is the header, and is never skipped as a title. A quote that's never closed refuses the whole table.
 - Each cell is trimmed, each run of spaces or line breaks in it becomes one space, and invisible marks that set the direction of text are dropped. All the other rules see it that way.
@@ -27,8 +26,9 @@
 - Equal gaps go to the two rows that come first in the table, by the earlier row and then by the later. For the Leap, they go to those that come last.
 - Gaps are worked out in binary, to about 16 digits, and two count as equal only if they come out exactly the same. They always do if the rows hold whole numbers of up to 15 digits, and the two pairs differ by the same amount in each column. Other gaps that are equal on paper may be told apart by rounding, in the same way for any tap. So of 0.1, 0.2 and 0.3, the Pair is 0.2 and 0.3.
 - A column that never varies adds nothing to any gap, and a gap below about 1e-162 counts as none. Numbers that agree to about 16 digits may count as the same.
-- Twins and near twins are nested, with the earliest outermost. Other drops may overlap in a crowd, but a larger one is never painted over a smaller. The small print counts the drops that may be hidden, which are those with every corner covered.
-- The strange column is billed in capitals, and the line below gives its heading as it's written, as in "Its t is 40".
+- Twins and near twins are nested, with the earliest outermost. Other drops may overlap in a crowd, but a larger one is never painted over a smaller. The small print counts the drops that may be hidden, which are those with every corner covered. That count is enough: drops aren't shrunk, or columns rescaled, to bring them into sight.
+- The strange column has the largest share of the Last Drop's gap to the row that seized it. If the strangest row is the one tapped, the Last Drop can be an ordinary one.
+- That column is billed in capitals, and the line below gives its heading as it's written, as in "Its t is 40".
 - If columns have exactly equal shares of the Last Drop's gap, the first is billed.
 - If the Last Drop has a twin, its strange column is found against the nearest row that differs. If all the rows are the same, it has none.
 - A table of one row gets a poster with no Pair and no Leap.
