@@ -45,6 +45,6 @@ The rest is only tested:
 - All of the drawing. A referee (test/referee.stet) reads finished posters back, and works out the gaps for itself from the table. It checks the drops and their captions, the order of freezing, each needle against the ruler, the colours and their key, the acts and their figures, the callouts, the ribbon, the rosette, and the small print with its count of hidden drops. It reads generated tables of up to 180 rows and 8 columns, and fixed ones of up to 10,000 rows or 200 columns. Posters of two taps are also compared, to see that they join the same rows.
 - On small tables alone: that ornament never has the colour of ice and keeps off the floor, and that the Last Drop has the largest type.
 
-That `--out` isn't the table itself, or another file that has to be kept, is checked on each run, just before the save. No test renders a poster. The names of the Pair and the Last Drop are checked against the widths of one real font, in Latin, Greek and Cyrillic letters, and other scripts may overrun their boards.
+That `--out` isn't the table itself, or another file that has to be kept, is checked on each run. A file that another program writes between that check and the save is still replaced. No test renders a poster. The names of the Pair and the Last Drop are checked against the widths of one real font, in Latin, Greek and Cyrillic letters, and other scripts may overrun their boards.
 
 The layout tries to keep needles from crossing, but in a crowded crystal some do, and drops overlap. If any may be wholly hidden, the small print says how many.
