@@ -12,13 +12,25 @@ None.
 6. The acts are true: no two rows are more alike than the Pair, no needle is longer than the Leap, and the Last Drop, in the largest type, froze last.
 7. `--out` never destroys a file that isn't a poster or other SVG.
 8. Every line of my table that isn't empty belongs to the header, to a drop or to an admitted row, and the poster tells me wherever several lines became one row.
+9. The same numbers give the same crystal, and the same rows and column in the acts, however they're dressed.
+10. A filled number is never passed off as mine, and none of mine is ever replaced.
 
 ## Other rules
-- A column is numeric if at least half the rows have a number in it, not counting rows that are empty or of the wrong width. A number is a plain decimal, such as `-1.5` or `2e3`, so `1,200`, `$5` and `NaN` aren't.
-- Decimal commas aren't read. In a table with semicolons, `1,5` isn't a number, so its row is left out or its column isn't judged, and the small print says which.
+- A column is numeric if at least half the rows have a number in it, not counting rows that are empty or of the wrong width. Filling never decides that.
+- A number is a decimal, such as `-1.5` or `2e3`, and may be dressed. `NaN`, `12,34,567`, `5 kg`, `$5%` and `(-5)` aren't numbers.
+- The digits before the decimal mark may be grouped in threes, by one mark throughout: `1,200.5`, `1 200` or `1'200`. The first group has one to three digits, and doesn't begin with 0.
+- A number may have one unit, with or without a space: `$`, `€`, `£` or `¥` before or after, or `%` after. It doesn't change the value.
+- A number may have one sign, which is `+`, `-`, `−` or brackets for minus. The unit goes inside or outside it, as in `-$5`, `$-5`, `($5)`, `$(5)` and `(5)%`. No space follows a sign.
+- A bare number goes with any unit. A table is refused if a judged column has two units in rows of the right width, even rows that would be left out. The first such column is named, with its first two units.
+- One decimal mark holds for the whole table. With the comma, the two marks swap jobs, as in `1.200,5`, and the small print says so after its list of columns.
+- Without `--decimal`, the comma is taken only if more cells are numbers with it than with the point. The header, rows of the wrong width, and columns named by `--label` or `--ignore` aren't counted.
 - A numeric ID is judged like any other numeric column, unless `--label` or `--ignore` takes it out.
 - The columns count equally. Each is measured in its own standard deviations, so that grams don't outvote metres.
 - A row is usable if it has a number in every numeric column, and as many cells as the header. Extra empty cells are allowed, and empty lines aren't rows, though a line of spaces is.
+- With `--fill`, numbers in half of the judged columns are enough. Any other cell there, empty or not, is filled with the median of the column's numbers in all rows of the right width, usable or not. Of two middle numbers it's the lower, and it's written like the first cell that holds it.
+- A filled row is measured, and tapped by its usual name, like any other. Wherever the poster names it, `*` follows the name, even one that's cut short.
+- If any row was filled, a paragraph after the one on rows left out gives each median and the rows that got it, in the table's order. Beyond 30 filled rows, they're all given by number, as in "x is 20 for rows 3, 5–9."
+- Once a poster is printed or saved, if any row was left out or filled, standard error gets one line, such as `ice-chart: of 6 rows, 1 left out and 2 filled`. That goes for the made-up company too. Its counts have no commas, and the exit code stays 0.
 - The table has to be UTF-8, and may be separated by commas, semicolons, tabs or bars. The separator is guessed from the table's shape, and if that finds no figures, the others are tried. Its first row is the header, and is never skipped as a title. A quote that's never closed refuses the whole table.
 - Each cell is trimmed, each run of spaces or line breaks in it becomes one space, and invisible marks that set the direction of text are dropped. All the other rules see it that way.
 - Rows are named by the non-numeric column with the most different values. A row with no name is called "Row N".
@@ -28,14 +40,14 @@ None.
 - A column that never varies adds nothing to any gap, and a gap below about 1e-162 counts as none. Numbers that agree to about 16 digits may count as the same.
 - Twins and near twins are nested, with the earliest outermost. Other drops may overlap in a crowd, but a larger one is never painted over a smaller. The small print counts the drops that may be hidden, which are those with every corner covered. That count is enough: drops aren't shrunk, or columns rescaled, to bring them into sight.
 - The strange column has the largest share of the Last Drop's gap to the row that seized it. If the strangest row is the one tapped, the Last Drop can be an ordinary one.
-- That column is billed in capitals, and the line below gives its heading as it's written, as in "Its t is 40".
+- That column is billed in capitals, and the line below gives its heading as it's written, as in "Its t is 40". That line quotes numbers as their cells have them, with `*` after one that was filled.
 - If columns have exactly equal shares of the Last Drop's gap, the first is billed.
 - If the Last Drop has a twin, its strange column is found against the nearest row that differs. If all the rows are the same, it has none.
 - A table of one row gets a poster with no Pair and no Leap.
 - Up to 30 rows that were left out are named. Beyond that they're all given by number, and the poster grows to fit.
 - A quoted cell may run over several lines, as in any CSV. The small print's last paragraph lists each row that takes up more than one line, usable or not, in the table's order, as `Bob (row 3, lines 3–6)`. The header counts, and is listed under its own row number, which is 1 unless empty lines come first. If no row runs on, there's no such paragraph.
 - In that paragraph, lines count from 1, empty ones included, and end at LF, CRLF or a lone CR. Outside quotes, a lone CR only ends a row if the first row ends with one. Otherwise it's read as a space, and the lines that it joins are listed in the same words, though no quote is to blame.
-- A name or a heading that's too long for its place is cut short with "…".
+- A name, a heading or a number that's too long for its place is cut short with "…".
 - `--out` is refused if it's the table itself, even by way of a link or a pipe, or if it's an exact copy of it.
 - Any other ordinary file, by its name or through a link, is replaced only if it's empty, begins with `<svg` or already holds exactly what would be written. That goes for `--sample` too. So an SVG that begins with `<?xml` is kept, and so is a file that can't be read. A table or a tap that can't be used is reported first.
 - New files, pipes and devices are always written. So are `/dev/stdout`, `/dev/stderr` and a link straight to either, even if the stream is redirected to a file.
