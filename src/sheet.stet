@@ -1,6 +1,7 @@
 // Reads a CSV table, and sorts its rows into those that can be used and those that can't.
 import csv
 import unicode
+import ./numeral
 
 // `number` is the one that a spreadsheet shows beside the row, so the header is row 1.
 pub data Row { number: Int, name: Text, values: List<F64> }
@@ -107,7 +108,7 @@ fn split_records(text: Str, separator: csv.Separator) -> List<Record> {
 
 // This takes in 1,5 and €1 200,50, so that a table of them isn't split again at their commas.
 fn is_figure(cell: Str) -> Bool {
-  cell.to_float() is not none
+  numeral.read(cell) is not none
     or (cell.bytes.any(byte => byte.is_digit())
       and not cell.char_list().any(c => unicode.is_letter(c)))
 }
@@ -160,7 +161,7 @@ fn Record.fits(self, width: Size) -> Bool {
 }
 
 fn is_numeric(records: [Record], column: Size) -> Bool {
-  numbers = records.count(record => record.cells[column].to_float() is not none)
+  numbers = records.count(record => numeral.read(record.cells[column]) is not none)
   numbers > 0 and 2 * numbers >= records.size
 }
 
@@ -228,15 +229,15 @@ spec fn is_usable(record: Record, width: Size, judged: [Size]) -> Bool {
   record.cells.size >= width
     and (every column in width..record.cells.size { record.cells[column].size == 0 })
     and every column in judged {
-      column < record.cells.size and record.cells[column].to_float() is not none
+      column < record.cells.size and numeral.read(record.cells[column]) is not none
     }
 }
 
 spec fn holds(record: Record, judged: [Size], values: [F64]) -> Bool {
   values.size == judged.size and every at, column in judged {
     column < record.cells.size
-      and record.cells[column].to_float() is some(value)
-      and identical(value, values[at])
+      and numeral.read(record.cells[column]) is some(own)
+      and identical(own.value, values[at])
   }
 }
 
@@ -247,7 +248,7 @@ fn Record.values(self, headings: [Text], judged: [Size]) -> List<F64> {
   if not @fits(headings.size) { fail Flaw.wrong_width }
   var values = List<F64>()
   for column in judged {
-    values.push(@cells[column].to_float() else fail Flaw.no_number(headings[column]))
+    values.push(numeral.read(@cells[column])?.value else fail Flaw.no_number(headings[column]))
   }
 
   values

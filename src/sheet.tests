@@ -21,6 +21,12 @@ test "a row with a gap, a word or the wrong width is left out, with its reason" 
   ]
 }
 
+test "dressed numbers make a column numeric, and a row usable" {
+  sheet = read("n,x,y\na,\"$1,200\",5%\nb,(7),−2 %\nc,1\u{a0}000,1\u{202f}000\u{202f}%\nd,5 kg,1\n")
+  expect sheet.rows.map(row => row.values) == [[1200.0, 5.0], [-7.0, -2.0], [1000.0, 1000.0]]
+  expect sheet.left_out == [LeftOut { number: 5, name: "d", flaw: :no_number("x") }]
+}
+
 test "a column that's mostly empty doesn't cost the other rows their place" {
   sheet = read("x,bonus\n1,\n2,\n3,5\n")
   expect sheet.columns == ["x"] and sheet.rows.size == 3

@@ -1,0 +1,70 @@
+fn value(cell: Str) -> F64? { read(cell)?.value }
+
+test "digits may be grouped in threes" {
+  expect value("1,200.5") == 1200.5 and value(each("1 200", "1'200")) == 1200
+  expect value("123,456,789") == 123456789 and value("$1,200e3") == 1.2e6
+  expect read(each("12,34,567", "0,125", "1,200 000", "1234,567", "1.200,000")) is none
+}
+
+test "a unit doesn't change the value" {
+  expect read(each("22%", "22 %")) == Numeral { value: 22, unit: :percent }
+  expect read(each("£22", "£ 22", "22£", "22 £")) == Numeral { value: 22, unit: :pound }
+  expect value(each("€22", "22 ¥")) == 22
+  expect read(each("5 kg", "$5%", "%5", "$", "", "$NaN", "$1e999")) is none
+}
+
+test "there are many ways to write minus five" {
+  expect value(each("-$5", "$-5", "−5", "(5)", "($5)", "$(5)")) == -5
+  expect read(each("(-5)", "-(5)", "(5", "5-")) is none
+}
+
+// Returns every text of up to `most` pieces.
+fn all_texts(pieces: [Str], most: Size) -> List<Text> {
+  if most == 0 { return [""] }
+  var texts: List<Text> = [""]
+  for rest in all_texts(pieces, most - 1) {
+    for piece in pieces { texts.push("{piece}{rest}") }
+  }
+
+  texts
+}
+
+// Writes out every way to dress a 5 in dollars or as a percentage.
+fn wardrobe() -> Map<Text, Numeral> {
+  var outfits = Map<Text, Numeral>()
+  for (sign, value) in [("#", 5.0), ("+#", 5.0), ("-#", -5.0), ("−#", -5.0), ("(#)", -5.0)] {
+    outfits[sign.replace("#", "5")] = Numeral { value, unit: none }
+    for form in ["$#", "$ #", "#$", "# $", "#%", "# %"] {
+      dressed = Numeral { value, unit: if form.contains("$") { :dollar } else { :percent } }
+      outfits[sign.replace("#", form).replace("#", "5")] = dressed
+      outfits[form.replace("#", sign).replace("#", "5")] = dressed
+    }
+  }
+
+  outfits
+}
+
+test "of all the ways to put signs and units around a number, only the listed ones are read" {
+  (outfits, trimmings) = (wardrobe(), all_texts(["$", "%", " ", "+", "-", "−", "(", ")"], 3))
+  for before in trimmings {
+    for after in trimmings {
+      cell = "{before}5{after}"
+      expect read(cell) == outfits.get(cell)
+    }
+  }
+}
+
+test "marks among the digits are only read where writing the number out would put them" {
+  for cell in all_texts(["0", "1", "222", ",", ".", " ", "'"], 6) {
+    (whole, fraction) = cell.cut('.')
+    digits = whole.replace(",", "").replace(" ", "").replace("'", "")
+    grouped = digits.to_int()?.with_commas() else ""
+    is_written_out = [",", " ", "'"].any(mark => whole == grouped.replace(",", mark))
+    expected = if is_written_out { "{digits}.{fraction else ""}" } else { cell }
+    expect value(cell) == expected.to_float()
+  }
+}
+
+test "any text is read or refused, and a number is finite" (cell: Text) {
+  if value(cell) is some(found) { expect found.is_finite() }
+}
