@@ -81,6 +81,13 @@ test "a table that's full of numbers isn't refused for having none" with scenari
   })
 }
 
+test "a column that mixes units is refused, with the first two" with scenarios {
+  with_tool(() => {
+    expect run_command("-", input: "Item,Price,Stock\nHat,$5,3\nCape,7,4\nWig,6 €,9\nDrum,£8,2\n")
+      == refusal(1, "Price mixes $ and € (try --ignore)")
+  })
+}
+
 test "with no file, the table that --sample prints performs" with scenarios {
   with_tool(() => {
     expect run_command("-", input: run_command("--sample").stdout) == run_command("")

@@ -1,7 +1,7 @@
 // Reads a CSV table, and sorts its rows into those that can be used and those that can't.
 import csv
 import unicode
-import ./numeral
+import ./numeral { Unit }
 
 // `number` is the one that a spreadsheet shows beside the row, so the header is row 1.
 pub data Row { number: Int, name: Text, values: List<F64> }
@@ -42,6 +42,7 @@ pub type Problem =
   | no_numeric_column
   | numbers_set_aside
   | wrong_widths(rows: Int, width: Size)
+  | mixed_units(column: Text, first: Unit, second: Unit)
   | no_usable_row
 
 pub fn Problem.message(self) -> Text {
@@ -54,6 +55,8 @@ pub fn Problem.message(self) -> Text {
     :numbers_set_aside => "--label and --ignore leave no numeric column"
     :wrong_widths(rows, width) => "no numeric column was found, and "
       + "{rows.with_noun("row doesn't", "rows don't")} have the header's {width.with_noun("cell", "cells")}"
+    :mixed_units(column, first, second) =>
+      "{column} mixes {first.symbol} and {second.symbol} (try --ignore)"
     :no_usable_row => "no row has a number in every numeric column (try --ignore)"
   }
 }
@@ -169,6 +172,15 @@ fn count_distinct(records: [Record], column: Size) -> Int {
   Set.of(records.map(record => record.cells[column]).filter(cell => not cell.is_empty())).size
 }
 
+// A unit doesn't change a value, so numbers in two of them can't be compared.
+fn check_units(heading: Str, records: [Record], column: Size) {
+  units = records.filter_map(record => numeral.read(record.cells[column])?.unit)
+  first = units.first() else return
+  if units.first_where(unit => unit != first) is some(second) {
+    fail Problem.mixed_units(heading, first, second)
+  }
+}
+
 // Case and spacing only matter if a heading matches exactly.
 fn columns_called(headings: [Text], name: Str) -> List<Size> {
   is_exact = headings.any(heading => heading == name)
@@ -205,6 +217,8 @@ fn assign_roles(headings: [Text], records: [Record], choices: Choices) -> Roles 
     if misfits > 0 { fail Problem.wrong_widths(misfits, headings.size) }
     fail Problem.no_numeric_column
   }
+
+  for column in judged { check_units(headings[column], whole, column) }
 
   // The column that tells the most rows apart makes the best names.
   candidates = unjudged.filter(column => not ignored.has(column))

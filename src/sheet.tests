@@ -27,6 +27,17 @@ test "dressed numbers make a column numeric, and a row usable" {
   expect sheet.left_out == [LeftOut { number: 5, name: "d", flaw: :no_number("x") }]
 }
 
+test "a judged column can't mix units, even in a row that would be left out" {
+  text = "n,x,y\na,1%,5\nb,2,£6\nc,3%,£7\nd,?,8¥\ne,4%,$9\n"
+  expect read(text) fails :mixed_units("y", :pound, :yen)
+  expect read(text + "f,$5,1\n") fails :mixed_units("x", :percent, :dollar)
+  expect read(text, each(Choices { ignored: ["y"] }, Choices { label: "y" })).columns == ["x"]
+}
+
+test "units don't clash in a column of words, or from a row of the wrong width" {
+  expect read("n,x\n$1,$1\n€2,2\nc,3\nd,4\ne,5\nf,€6,7\n").rows.size == 5
+}
+
 test "a column that's mostly empty doesn't cost the other rows their place" {
   sheet = read("x,bonus\n1,\n2,\n3,5\n")
   expect sheet.columns == ["x"] and sheet.rows.size == 3
