@@ -6,6 +6,7 @@ import ./geometry { point }
 import ./lettering { line }
 import ./ornament
 import ./paint
+import ./sheet { Entry }
 import ./show { Show }
 import ./svg { Area }
 
@@ -68,33 +69,44 @@ fn leap(show: Show, turn: Size) -> Duet {
   }
 }
 
-// Returns a headline for the column that set the last drop apart, and the evidence.
-fn strangeness(show: Show, found: Acts) -> (Text, Text) {
+// Quotes one of two numbers that share `spare` ems. Neither is cut unless they can't both fit.
+fn quote(entry: Entry, beside: Entry, spare: F64) -> Text {
+  lettering.shorten(entry.text, 1, max(spare / 2, spare - lettering.width(beside.text, 1)))
+}
+
+// Returns a headline for the column that set the last drop apart, and the evidence, which has to
+// fit in `ems`.
+fn strangeness(show: Show, found: Acts, ems: F64) -> (Text, Text) {
   oddity = found.oddity else return ("NOT STRANGE IN THE LEAST", "Every row has the same numbers.")
   (last, rival) = (show.row(found.last), show.row(oddity.rival))
   kin = if show.drops[found.last].bond.gap() == 0 { "but its twins" } else { "of all" }
 
   // Capitals can't tell t from T, so the evidence has the heading as it's written.
   heading = show.cast.columns[oddity.column]
+  opening = "Its {lettering.shorten(heading, 1, 22)} is"
+  closing =
+    "for the most alike {kin}, {lettering.shorten(rival.name, 1, 22)} (row {rival.number}). "
+      + "That's {(100 * oddity.share).round()}% of their difference!"
+  spare = (ems - lettering.width("{opening} , against  {closing}", 1)).floor()
+  (own, other) = (last.entries[oddity.column], rival.entries[oddity.column])
   (
     "MADE STRANGE BY {unicode.upper(heading)}",
-    "Its {lettering.shorten(heading, 1, 22)} is {last.values[oddity.column]}, "
-      + "against {rival.values[oddity.column]} for the most alike {kin}, "
-      + "{lettering.shorten(rival.name, 1, 22)} (row {rival.number}). "
-      + "That's {(100 * oddity.share).round()}% of their difference!",
+    "{opening} {quote(own, other, spare)}, against {quote(other, own, spare)} {closing}",
   )
 }
 
+const evidence_size = 22.0
+
 fn finale(show: Show, found: Acts, area: Area) -> Html {
   (last, room) = (show.row(found.last), area.width - 90)
-  (headline, evidence) = strangeness(show, found)
+  (headline, evidence) = strangeness(show, found, lettering.capacity(evidence_size, room))
   parts = [
     ornament.placard(area, paint.red, paint.gold),
     line("AND FINALLY, ALL THE WAY FROM ROW {last.number}", :cream, 26, area.middle(60), room),
     line("THE LAST DROP TO FREEZE", :gold_wood, top_billing - 10, area.middle(168), room),
     line(unicode.upper(last.name), :cream_wood, top_billing, area.middle(292), room),
     line(headline, :gold, 46, area.middle(360), room - 140),
-    line(evidence, :cream, 22, area.middle(400), room),
+    line(evidence, :cream, evidence_size, area.middle(400), room),
     ornament.star(area.middle(344) - point(room / 2 - 28, 0), 24, paint.gold),
     ornament.star(area.middle(344) + point(room / 2 - 28, 0), 24, paint.gold),
   ]

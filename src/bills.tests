@@ -65,6 +65,22 @@ test "a long heading is cut short, so that the rest of the evidence isn't" {
   expect evidence.ends_with("… (row 2). That's 100% of their difference!")
 }
 
+test "numbers are quoted as their cells have them" {
+  expect words(page_for("n;Revenue\nAl;1e2\nBo;$1,250.00\n"), "last")[4]
+    .starts_with("Its Revenue is $1,250.00, against 1e2 for the most alike of all")
+}
+
+test "a long number is only cut short if the rest of the evidence would be" {
+  (long, endless) = ("9." + "0".repeat(80), "1." + "0".repeat(500))
+  expect words(page_for("n,x\nAl,1\nBo,{long}\n"), "last")[4].contains(" {long}, against 1 for")
+
+  evidence = words(page_for("n,x\nAl,{endless}\nBo,{each(long, "9")}\n"), "last")[4]
+  expect evidence.starts_with("Its x is 9")
+  expect evidence.ends_with(
+    "0… for the most alike of all, Al (row 2). That's 100% of their difference!"
+  )
+}
+
 test "a last drop that has a twin is compared with the nearest row that differs" {
   expect words(page_for("x\n1\n2\n9\n9\n"), "last")[4]
     .starts_with("Its x is 9, against 2 for the most alike but its twins")

@@ -78,6 +78,9 @@ fn set(text: Str, face: Face, size: F64, transform: Str) -> Html {
 const narrowest = 0.7
 const smallest = 0.6
 
+// Returns how many ems of text a line can take before it's cut.
+pub fn capacity(size: F64, room: F64) -> F64 { room / (size * narrowest * smallest) }
+
 // Centers one line in `room`. If it's too wide, it's condensed, then made smaller, and then cut.
 pub fn line(text: Str, face: Face, size: F64, baseline: Point, room: F64) -> Html {
   shown = shorten(text, size * narrowest * smallest, room)

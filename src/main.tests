@@ -81,6 +81,33 @@ test "a table that's full of numbers isn't refused for having none" with scenari
   })
 }
 
+// Returns the lettering in one group of a poster that was saved.
+fn saved_words(file: Str, group: Str) -> List<Text> {
+  words(elements(read_file(file) else ""), group)
+}
+
+fn saved_drops(file: Str) -> Int { audience.drops(elements(read_file(file) else "")).size }
+
+test "shops perform with their dollars, thousands and percentages" with scenarios {
+  with_tool(() => {
+    write_file(
+      "shops.csv",
+      """
+        Store,Revenue,Visitors,Margin
+        Ash,$900.00,800,22%
+        Birch,"$1,100.00","1,050",21.5 %
+        Cedar,"1,000",1 000,23%
+        Dale,($250.00),700,−4%
+        Elm,"$12,500.00",1'200,20%
+        """,
+    )
+    expect run_command("shops.csv --tap Birch -o shops.svg") == CommandResult {}
+    expect saved_drops("shops.svg") == 5
+    last = saved_words("shops.svg", "last")
+    expect last[2] == "DALE" and last[4].starts_with("Its Margin is −4%, against 22% for")
+  })
+}
+
 test "a column that mixes units is refused, with the first two" with scenarios {
   with_tool(() => {
     expect run_command("-", input: "Item,Price,Stock\nHat,$5,3\nCape,7,4\nWig,6 €,9\nDrum,£8,2\n")

@@ -50,7 +50,7 @@ test "sixty needles from one drop each get their own direction" {
 }
 
 test "no needles cross in the first performance" {
-  drops = freeze(Likeness(sheet.read(sample.table_text()).rows.map(row => row.values)), 0)
+  drops = freeze(Likeness(sheet.read(sample.table_text()).rows.map(row => row.values())), 0)
   spots = pose(drops)
   needles =
     List.filled_by(drops.size, turn => Segment { from: spots[drops[turn].anchor], to: spots[turn] })

@@ -3,8 +3,13 @@ import csv
 import unicode
 import ./numeral { Unit }
 
+// A row's number in one judged column, and how its cell writes it.
+pub data Entry { value: F64, text: Text }
+
 // `number` is the one that a spreadsheet shows beside the row, so the header is row 1.
-pub data Row { number: Int, name: Text, values: List<F64> }
+pub data Row { number: Int, name: Text, entries: List<Entry> }
+
+pub fn Row.values(self) -> List<F64> { @entries.map(entry => entry.value) }
 
 pub type Flaw = wrong_width | no_number(column: Text)
 
@@ -247,25 +252,27 @@ spec fn is_usable(record: Record, width: Size, judged: [Size]) -> Bool {
     }
 }
 
-spec fn holds(record: Record, judged: [Size], values: [F64]) -> Bool {
-  values.size == judged.size and every at, column in judged {
+spec fn holds(record: Record, judged: [Size], entries: [Entry]) -> Bool {
+  entries.size == judged.size and every at, column in judged {
     column < record.cells.size
       and numeral.read(record.cells[column]) is some(own)
-      and identical(own.value, values[at])
+      and identical(own.value, entries[at].value)
+      and entries[at].text == record.cells[column]
   }
 }
 
-fn Record.values(self, headings: [Text], judged: [Size]) -> List<F64> {
+fn Record.entries(self, headings: [Text], judged: [Size]) -> List<Entry> {
   claim succeeds == is_usable(self, headings.size, judged)
   claim if succeeds { holds(self, judged, result) }
 
   if not @fits(headings.size) { fail Flaw.wrong_width }
-  var values = List<F64>()
+  var entries = List<Entry>()
   for column in judged {
-    values.push(numeral.read(@cells[column])?.value else fail Flaw.no_number(headings[column]))
+    own = numeral.read(@cells[column]) else fail Flaw.no_number(headings[column])
+    entries.push(Entry { value: own.value, text: @cells[column] })
   }
 
-  values
+  entries
 }
 
 fn sort_out(headings: [Text], records: [Record], roles: Roles) -> (List<Row>, List<LeftOut>) {
@@ -280,7 +287,7 @@ fn sort_out(headings: [Text], records: [Record], roles: Roles) -> (List<Row>, Li
     any record in records {
       record.number == row.number
         and is_usable(record, headings.size, roles.judged)
-        and holds(record, roles.judged, row.values)
+        and holds(record, roles.judged, row.entries)
     }
   }
 
@@ -293,12 +300,12 @@ fn sort_out(headings: [Text], records: [Record], roles: Roles) -> (List<Row>, Li
   var rows = List<Row>(), left_out = List<LeftOut>()
   for record in records {
     name = record.name(roles.label)
-    values = record.values(headings, roles.judged) catch flaw {
+    entries = record.entries(headings, roles.judged) catch flaw {
       left_out.push(LeftOut { number: record.number, name, flaw })
       continue
     }
 
-    rows.push(Row { number: record.number, name, values })
+    rows.push(Row { number: record.number, name, entries })
   }
 
   (rows, left_out)

@@ -1,11 +1,13 @@
 fn names(sheet: Sheet) -> List<Text> { sheet.rows.map(row => row.name) }
 
+fn entry(value: F64, text: Str) -> Entry { Entry { value, text } }
+
 test "numeric columns are judged, and the most varied of the others names the rows" {
   sheet = read("kind,name,age,mass\ncat, Tom ,3,4.5\ncat,\"Cy,\n Jr\",-1e2, 7\n")
   expect sheet.columns == ["age", "mass"] and sheet.unjudged == ["kind", "name"]
   expect sheet.rows == [
-    Row { number: 2, name: "Tom", values: [3.0, 4.5] },
-    Row { number: 3, name: "Cy, Jr", values: [-100.0, 7.0] },
+    Row { number: 2, name: "Tom", entries: [entry(3, "3"), entry(4.5, "4.5")] },
+    Row { number: 3, name: "Cy, Jr", entries: [entry(-100, "-1e2"), entry(7, "7")] },
   ]
 }
 
@@ -23,7 +25,7 @@ test "a row with a gap, a word or the wrong width is left out, with its reason" 
 
 test "dressed numbers make a column numeric, and a row usable" {
   sheet = read("n,x,y\na,\"$1,200\",5%\nb,(7),−2 %\nc,1\u{a0}000,1\u{202f}000\u{202f}%\nd,5 kg,1\n")
-  expect sheet.rows.map(row => row.values) == [[1200.0, 5.0], [-7.0, -2.0], [1000.0, 1000.0]]
+  expect sheet.rows.map(row => row.values()) == [[1200.0, 5.0], [-7.0, -2.0], [1000.0, 1000.0]]
   expect sheet.left_out == [LeftOut { number: 5, name: "d", flaw: :no_number("x") }]
 }
 
@@ -63,14 +65,14 @@ test "a column's exact name wins, and otherwise all that are alike are meant" {
   text = "T,t,x\n1,2,3\n"
   expect read(text, Choices { ignored: ["t"] }).columns == ["T", "x"]
   expect read(text, Choices { label: "t" }).rows
-    == [Row { number: 2, name: "2", values: [1.0, 3.0] }]
+    == [Row { number: 2, name: "2", entries: [entry(1, "1"), entry(3, "3")] }]
   expect read(text, Choices { ignored: [" t"] }).columns == ["x"]
   expect names(read(text, Choices { label: " t" })) == ["1"]
 }
 
 test "other separators, line endings and stray quotes are read" {
   text = each("n;x\r\n5\" nail;1\r\n", "\u{feff}n\tx\n5\" nail\t1", "n,x\r5\" nail,1\r")
-  expect read(text).rows == [Row { number: 2, name: "5\" nail", values: [1.0] }]
+  expect read(text).rows == [Row { number: 2, name: "5\" nail", entries: [entry(1, "1")] }]
 }
 
 test "a short row and another separator in the names don't hide the header's own" {
@@ -109,7 +111,7 @@ test "a table is split at its own separator, whichever others are in its words" 
     text.add("{phrase("Al", name, separator)}{separator}{value}\n")
   }
 
-  expect read(text).rows.map(row => row.values) == [[1.0], [2.0], [3.0]]
+  expect read(text).rows.map(row => row.values()) == [[1.0], [2.0], [3.0]]
 }
 
 test "a decimal comma isn't taken for the separator" {

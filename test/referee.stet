@@ -153,7 +153,7 @@ fn Viewing.check_strangeness(self, last: Int, headline: Text, evidence: Text) {
   insist(F64(percent).is_near(100 * shares[column] / (gap * gap), 0.500001), "it isn't {percent}%")
 
   kin = if others.has(0) { "but its twins" } else { "of all" }
-  expected = "Its {heading} is {@gaps.value(last, column)}, against {@gaps.value(rival, column)} "
+  expected = "Its {heading} is {@table.cell(last, column)}, against {@table.cell(rival, column)} "
     + "for the most alike {kin}, {@billing(rival)}. That's {percent}% of their difference!"
   insist_on_words([evidence], [expected])
 }

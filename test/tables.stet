@@ -25,6 +25,8 @@ pub fn Table.name(self, row: Int) -> Text {
   if name.is_empty() { "Row {row}" } else { name }
 }
 
+pub fn Table.cell(self, row: Int, column: Int) -> Text { @lines[row - 2].cells[column] }
+
 // Returns none for a row that can't be used.
 pub fn Table.values(self, row: Int) -> List<F64>? {
   cells = @lines[row - 2].cells
@@ -64,7 +66,7 @@ pub fn Gaps.new(table: Table) -> Gaps {
   Gaps { values, deviations }
 }
 
-pub fn Gaps.value(self, row: Int, column: Int) -> F64 { @values[row - 2][column] }
+fn Gaps.value(self, row: Int, column: Int) -> F64 { @values[row - 2][column] }
 
 // Returns one column's part of the squared gap between two rows.
 pub fn Gaps.share(self, first: Int, second: Int, column: Int) -> F64 {
