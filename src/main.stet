@@ -3,6 +3,7 @@ import cli
 import file_details
 import io
 import system
+import ./numeral { DecimalMark }
 import ./poster
 import ./sample
 import ./sheet
@@ -25,6 +26,7 @@ data Options {
   out: cli.File?,         // save to this file, instead of printing
   label: Text?,           // the column that names the rows
   ignore: List<Text>,     // a column to leave out of the judging
+  decimal: DecimalMark?,  // the decimal mark (by default, whichever reads more cells as numbers)
   sample: Bool,           // print the made-up table as CSV
 }
   where not sample or file is none, "--sample takes no FILE",
@@ -32,12 +34,16 @@ data Options {
 
 Options is cli.Cli {
   file as "FILE", tap as "-t --tap NAME", row as "--row N", out as "-o --out FILE"
-  label as "--label COLUMN", ignore as "--ignore COLUMN"
+  label as "--label COLUMN", ignore as "--ignore COLUMN", decimal as "--decimal"
 }
 
 fn Options.chosen_tap(self) -> show.Tap {
   if @tap is some(name) { return :name(name) }
   if @row is some(number) { :number(number) } else { :first }
+}
+
+fn Options.choices(self) -> sheet.Choices {
+  sheet.Choices { label: @label, ignored: @ignore, decimal: @decimal }
 }
 
 table WouldOverwrite | message: Str {
@@ -70,7 +76,7 @@ fn has_contents(path: Path, contents: [u8]) -> Bool {
 fn perform(options: Options) -> Text {
   out = options.out?.path()
   input = read_table(options.file, out)
-  cast = sheet.read(input, sheet.Choices { label: options.label, ignored: options.ignore })
+  cast = sheet.read(input, options.choices())
 
   // A pipe doesn't say which file it came from, so only the contents can tell.
   if out is some(path) and has_contents(path, input) { fail WouldOverwrite.own_table }

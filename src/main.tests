@@ -108,6 +108,57 @@ test "shops perform with their dollars, thousands and percentages" with scenario
   })
 }
 
+fn saved_small_print(file: Str) -> Text { saved_words(file, "small-print").join(" ") }
+
+test "numbers that are badly dressed are left out" with scenarios {
+  with_tool(() => {
+    odd = "name,x\na,1.5\nb,\"12,34,567\"\nc,$-5\nd,5 kg\ne,-$7\nf,$5%\ng,$(9)\nh,(-5)\n"
+      + "i,\"1,200\"\nj,\"0,125\"\nk,2.5\n"
+    expect run_command("- -o odd.svg", input: odd) == CommandResult {}
+    expect saved_small_print("odd.svg")
+      .ends_with("for x: b (row 3), d (row 5), f (row 7), h (row 9), j (row 11).")
+  })
+}
+
+test "decimal commas are found and owned up to, unless --decimal says otherwise" with scenarios {
+  with_tool(() => {
+    write_file(
+      "eu.csv",
+      """
+        Name;Größe;Gewicht;Lohn
+        Anna;1,68;61,5;2.400 €
+        Ben;1,82;80;2.650,50 €
+        Cem;1,75;72,3;2.500 €
+        Dora;1,60;55;9.800 €
+        """,
+    )
+    expect run_command("eu.csv --tap Anna -o eu.svg") == CommandResult {}
+    expect saved_drops("eu.svg") == 4
+    expect saved_small_print("eu.svg").contains(" Commas are read as decimal marks. ")
+    last = saved_words("eu.svg", "last")
+    expect last[2] == "DORA" and last[4].starts_with("Its Lohn is 9.800 €, against 2.400 € for")
+    expect run_command("eu.csv --decimal comma").stdout == read_file("eu.svg")
+
+    expect run_command("eu.csv --decimal point -o point.svg") == CommandResult {}
+    expect saved_drops("point.svg") == 1 and saved_words("point.svg", "last")[2] == "DORA"
+    expect saved_small_print("point.svg").contains("Not judged: Name, Größe. THE MANAGEMENT")
+
+    for word in ["dot", "Comma", "c", ","] {
+      expect run_command("eu.csv --decimal {word}")
+        is CommandResult { exit_code: 2, stdout: "", .. }
+    }
+  })
+}
+
+test "an ignored column doesn't turn 1.200 into over a thousand" with scenarios {
+  with_tool(() => {
+    dots = "name;x;code\nAnn;1.200;1,5\nBob;900;2,5\nCat;850;3,5\n"
+    expect run_command("- --ignore code --tap Bob -o dots.svg", input: dots) == CommandResult {}
+    last = saved_words("dots.svg", "last")
+    expect last[2] == "ANN" and last[4].starts_with("Its x is 1.200, against 850 for")
+  })
+}
+
 test "a column that mixes units is refused, with the first two" with scenarios {
   with_tool(() => {
     expect run_command("-", input: "Item,Price,Stock\nHat,$5,3\nCape,7,4\nWig,6 €,9\nDrum,£8,2\n")

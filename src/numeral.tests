@@ -1,21 +1,27 @@
-fn value(cell: Str) -> F64? { read(cell)?.value }
+fn value(cell: Str) -> F64? { read(cell, :point)?.value }
 
 test "digits may be grouped in threes" {
   expect value("1,200.5") == 1200.5 and value(each("1 200", "1'200")) == 1200
   expect value("123,456,789") == 123456789 and value("$1,200e3") == 1.2e6
-  expect read(each("12,34,567", "0,125", "1,200 000", "1234,567", "1.200,000")) is none
+  expect read(each("12,34,567", "0,125", "1,200 000", "1234,567", "1.200,000"), :point) is none
 }
 
 test "a unit doesn't change the value" {
-  expect read(each("22%", "22 %")) == Numeral { value: 22, unit: :percent }
-  expect read(each("£22", "£ 22", "22£", "22 £")) == Numeral { value: 22, unit: :pound }
+  expect read(each("22%", "22 %"), :point) == Numeral { value: 22, unit: :percent }
+  expect read(each("£22", "£ 22", "22£", "22 £"), :point) == Numeral { value: 22, unit: :pound }
   expect value(each("€22", "22 ¥")) == 22
-  expect read(each("5 kg", "$5%", "%5", "$", "", "$NaN", "$1e999")) is none
+  expect read(each("5 kg", "$5%", "%5", "$", "", "$NaN", "$1e999"), :point) is none
 }
 
 test "there are many ways to write minus five" {
   expect value(each("-$5", "$-5", "−5", "(5)", "($5)", "$(5)")) == -5
-  expect read(each("(-5)", "-(5)", "(5", "5-")) is none
+  expect read(each("(-5)", "-(5)", "(5", "5-"), :point) is none
+}
+
+test "with the comma, the two marks swap jobs" {
+  expect read(each("1.200,5", "1 200,50 €", "1,2005e3"), :comma)?.value == 1200.5
+  expect read("1.200", :comma)?.value == 1200 and read("1,200", :comma)?.value == 1.2
+  expect read(each("1.5", "0.125", "1,200.5", "1.5e3", "e3", ","), :comma) is none
 }
 
 // Returns every text of up to `most` pieces.
@@ -45,11 +51,12 @@ fn wardrobe() -> Map<Text, Numeral> {
 }
 
 test "of all the ways to put signs and units around a number, only the listed ones are read" {
+  decimal = each(DecimalMark.all)
   (outfits, trimmings) = (wardrobe(), all_texts(["$", "%", " ", "+", "-", "−", "(", ")"], 3))
   for before in trimmings {
     for after in trimmings {
       cell = "{before}5{after}"
-      expect read(cell) == outfits.get(cell)
+      expect read(cell, decimal) == outfits.get(cell)
     }
   }
 }
@@ -62,9 +69,12 @@ test "marks among the digits are only read where writing the number out would pu
     is_written_out = [",", " ", "'"].any(mark => whole == grouped.replace(",", mark))
     expected = if is_written_out { "{digits}.{fraction else ""}" } else { cell }
     expect value(cell) == expected.to_float()
+
+    swapped = cell.replace(",", "#").replace(".", ",").replace("#", ".")
+    expect read(swapped, :comma) == read(cell, :point)
   }
 }
 
-test "any text is read or refused, and a number is finite" (cell: Text) {
-  if value(cell) is some(found) { expect found.is_finite() }
+test "any text is read or refused, and a number is finite" (cell: Text, decimal: DecimalMark) {
+  if read(cell, decimal) is some(found) { expect found.value.is_finite() }
 }

@@ -1,7 +1,7 @@
 // Reads a CSV table, and sorts its rows into those that can be used and those that can't.
 import csv
 import unicode
-import ./numeral { Unit }
+import ./numeral { DecimalMark, Unit, is_number }
 
 // A row's number in one judged column, and how its cell writes it.
 pub data Entry { value: F64, text: Text }
@@ -31,13 +31,18 @@ pub data RunOn { number: Int, name: Text?, lines: Lines }
 pub data Sheet {
   columns: List<Text>,   // The headings of each row's values.
   unjudged: List<Text>,  // All the other headings.
+  decimal: DecimalMark,
   rows: List<Row>,
   left_out: List<LeftOut>,
   run_ons: List<RunOn>,
 }
 
-// The columns that the user has named: one that labels the rows, and some to take no notice of.
-pub data Choices { label: Text? = none, ignored: List<Text> = [] }
+// What the user has said about the table.
+pub data Choices {
+  label: Text? = none,       // The column that names the rows.
+  ignored: List<Text> = [],  // The columns to take no notice of.
+  decimal: DecimalMark? = none,
+}
 
 pub type Problem =
   | not_utf8
@@ -114,9 +119,9 @@ fn split_records(text: Str, separator: csv.Separator) -> List<Record> {
   records
 }
 
-// This takes in 1,5 and €1 200,50, so that a table of them isn't split again at their commas.
+// This also takes in dates and the like, so that a table of them isn't split again at its commas.
 fn is_figure(cell: Str) -> Bool {
-  numeral.read(cell) is not none
+  DecimalMark.all.any(decimal => is_number(cell, decimal))
     or (cell.bytes.any(byte => byte.is_digit())
       and not cell.char_list().any(c => unicode.is_letter(c)))
 }
@@ -168,8 +173,18 @@ fn Record.fits(self, width: Size) -> Bool {
   @cells.size >= width and @cells[width..].all(cell => cell.is_empty())
 }
 
-fn is_numeric(records: [Record], column: Size) -> Bool {
-  numbers = records.count(record => numeral.read(record.cells[column]) is not none)
+fn count_numbers(records: [Record], column: Size, decimal: DecimalMark) -> Int {
+  records.count(record => is_number(record.cells[column], decimal))
+}
+
+fn guess_decimal(records: [Record], columns: [Size]) -> DecimalMark {
+  with_comma = columns.sum(column => count_numbers(records, column, :comma))
+  with_point = columns.sum(column => count_numbers(records, column, :point))
+  if with_comma > with_point { :comma } else { :point }
+}
+
+fn is_numeric(records: [Record], column: Size, decimal: DecimalMark) -> Bool {
+  numbers = count_numbers(records, column, decimal)
   numbers > 0 and 2 * numbers >= records.size
 }
 
@@ -178,8 +193,8 @@ fn count_distinct(records: [Record], column: Size) -> Int {
 }
 
 // A unit doesn't change a value, so numbers in two of them can't be compared.
-fn check_units(heading: Str, records: [Record], column: Size) {
-  units = records.filter_map(record => numeral.read(record.cells[column])?.unit)
+fn check_units(heading: Str, records: [Record], column: Size, decimal: DecimalMark) {
+  units = records.filter_map(record => numeral.read(record.cells[column], decimal)?.unit)
   first = units.first() else return
   if units.first_where(unit => unit != first) is some(second) {
     fail Problem.mixed_units(heading, first, second)
@@ -199,8 +214,8 @@ fn columns_called(headings: [Text], name: Str) -> List<Size> {
   found
 }
 
-// What each column is for, by its position.
-data Roles { judged: List<Size>, unjudged: List<Size>, label: Size? }
+// What each column is for, by its position, and how the judged ones write their numbers.
+data Roles { judged: List<Size>, unjudged: List<Size>, label: Size?, decimal: DecimalMark }
 
 fn assign_roles(headings: [Text], records: [Record], choices: Choices) -> Roles {
   // A spreadsheet may pad a table with empty rows, which say nothing about its columns.
@@ -210,20 +225,26 @@ fn assign_roles(headings: [Text], records: [Record], choices: Choices) -> Roles 
   for name in choices.ignored { ignored.append(columns_called(headings, name)) }
   if choices.label is some(name) { label = columns_called(headings, name)[0] }
 
+  var eligible = List<Size>()
+  for column in 0..headings.size {
+    if label != column and not ignored.has(column) { eligible.push(column) }
+  }
+
+  decimal = choices.decimal else guess_decimal(whole, eligible)
   var judged = List<Size>(), unjudged = List<Size>()
   for column in 0..headings.size {
-    is_judged = label != column and not ignored.has(column) and is_numeric(whole, column)
+    is_judged = eligible.has(column) and is_numeric(whole, column, decimal)
     if is_judged { judged.push(column) } else { unjudged.push(column) }
   }
 
   if judged.is_empty() {
-    if unjudged.any(column => is_numeric(whole, column)) { fail Problem.numbers_set_aside }
+    if unjudged.any(column => is_numeric(whole, column, decimal)) { fail Problem.numbers_set_aside }
     misfits = records.count(record => not record.fits(headings.size))
     if misfits > 0 { fail Problem.wrong_widths(misfits, headings.size) }
     fail Problem.no_numeric_column
   }
 
-  for column in judged { check_units(headings[column], whole, column) }
+  for column in judged { check_units(headings[column], whole, column, decimal) }
 
   // The column that tells the most rows apart makes the best names.
   candidates = unjudged.filter(column => not ignored.has(column))
@@ -231,7 +252,7 @@ fn assign_roles(headings: [Text], records: [Record], choices: Choices) -> Roles 
     label = best
   }
 
-  Roles { judged, unjudged, label }
+  Roles { judged, unjudged, label, decimal }
 }
 
 fn Record.name(self, label: Size?) -> Text {
@@ -244,31 +265,31 @@ fn Record.name(self, label: Size?) -> Text {
 
 // A usable row has as many cells as the header, apart from empty ones at its end, and a number in
 // every judged column.
-spec fn is_usable(record: Record, width: Size, judged: [Size]) -> Bool {
+spec fn is_usable(record: Record, width: Size, roles: Roles) -> Bool {
   record.cells.size >= width
     and (every column in width..record.cells.size { record.cells[column].size == 0 })
-    and every column in judged {
-      column < record.cells.size and numeral.read(record.cells[column]) is not none
+    and every column in roles.judged {
+      column < record.cells.size and is_number(record.cells[column], roles.decimal)
     }
 }
 
-spec fn holds(record: Record, judged: [Size], entries: [Entry]) -> Bool {
-  entries.size == judged.size and every at, column in judged {
+spec fn holds(record: Record, roles: Roles, entries: [Entry]) -> Bool {
+  entries.size == roles.judged.size and every at, column in roles.judged {
     column < record.cells.size
-      and numeral.read(record.cells[column]) is some(own)
+      and numeral.read(record.cells[column], roles.decimal) is some(own)
       and identical(own.value, entries[at].value)
       and entries[at].text == record.cells[column]
   }
 }
 
-fn Record.entries(self, headings: [Text], judged: [Size]) -> List<Entry> {
-  claim succeeds == is_usable(self, headings.size, judged)
-  claim if succeeds { holds(self, judged, result) }
+fn Record.entries(self, headings: [Text], roles: Roles) -> List<Entry> {
+  claim succeeds == is_usable(self, headings.size, roles)
+  claim if succeeds { holds(self, roles, result) }
 
   if not @fits(headings.size) { fail Flaw.wrong_width }
   var entries = List<Entry>()
-  for column in judged {
-    own = numeral.read(@cells[column]) else fail Flaw.no_number(headings[column])
+  for column in roles.judged {
+    own = numeral.read(@cells[column], roles.decimal) else fail Flaw.no_number(headings[column])
     entries.push(Entry { value: own.value, text: @cells[column] })
   }
 
@@ -286,21 +307,21 @@ fn sort_out(headings: [Text], records: [Record], roles: Roles) -> (List<Row>, Li
   claim every row in result.0 {
     any record in records {
       record.number == row.number
-        and is_usable(record, headings.size, roles.judged)
-        and holds(record, roles.judged, row.entries)
+        and is_usable(record, headings.size, roles)
+        and holds(record, roles, row.entries)
     }
   }
 
   claim every row in result.1 {
     any record in records {
-      record.number == row.number and not is_usable(record, headings.size, roles.judged)
+      record.number == row.number and not is_usable(record, headings.size, roles)
     }
   }
 
   var rows = List<Row>(), left_out = List<LeftOut>()
   for record in records {
     name = record.name(roles.label)
-    entries = record.entries(headings, roles.judged) catch flaw {
+    entries = record.entries(headings, roles) catch flaw {
       left_out.push(LeftOut { number: record.number, name, flaw })
       continue
     }
@@ -348,6 +369,7 @@ pub fn read(bytes: [u8], choices: Choices = Choices {}) -> Sheet {
   Sheet {
     columns: roles.judged.map(column => headings[column]),
     unjudged: roles.unjudged.map(column => headings[column]),
+    decimal: roles.decimal,
     rows,
     left_out,
     run_ons: find_run_ons(records, roles.label),

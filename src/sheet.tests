@@ -40,6 +40,23 @@ test "units don't clash in a column of words, or from a row of the wrong width" 
   expect read("n,x\n$1,$1\n€2,2\nc,3\nd,4\ne,5\nf,€6,7\n").rows.size == 5
 }
 
+test "the comma is only taken if more cells are numbers with it, or if the user says so" {
+  expect read("x;y\n1.200;1,5\n2;2.5\n3;3\n").decimal == :point
+  expect read("x;y\n1.200;1,5\n2;2.5\n3;3,5\n").rows[0].values() == [1200.0, 1.5]
+  expect read("x\n1.200\n").rows[0].values() == [1.2]
+  expect read("x\n1.200\n", Choices { decimal: :comma }).rows[0].values() == [1200.0]
+}
+
+test "the header, rows of the wrong width and named columns have no say in the decimal mark" {
+  expect read("x;1,5\n1;2\n").decimal == :point
+  expect read("x;y\n1;2\n3;4\n1,5;2,5;3,5\n").decimal == :point
+  expect read("x;y\n1;2,5\n", each(Choices { label: "y" }, Choices { ignored: ["y"] })).decimal
+    == :point
+
+  // Any other column has, even if it turns out to hold the names.
+  expect read("n;x\n1,5;1\nb;2\nc;3\n").decimal == :comma
+}
+
 test "a column that's mostly empty doesn't cost the other rows their place" {
   sheet = read("x,bonus\n1,\n2,\n3,5\n")
   expect sheet.columns == ["x"] and sheet.rows.size == 3
@@ -115,8 +132,10 @@ test "a table is split at its own separator, whichever others are in its words" 
 }
 
 test "a decimal comma isn't taken for the separator" {
-  mass = each("1,5", "1.200,50", "1 200,50", "€1,50")
-  expect read("name;mass, kg\nAl;{mass}\nBo;{mass}\n") fails :no_numeric_column
+  (mass, value) = each(("1,5", 1.5), ("1.200,50", 1200.5), ("1 200,50", 1200.5), ("€1,50", 1.5))
+  text = "name;mass, kg\nAl;{mass}\nBo;{mass}\n"
+  expect read(text).rows.map(row => row.values()) == [[value], [value]]
+  expect read(text, Choices { decimal: :point }) fails :no_numeric_column
 }
 
 test "a heading may run over two lines" {

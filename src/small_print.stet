@@ -119,6 +119,7 @@ fn method(cast: Sheet) -> Text {
     text.add(" Not judged: {cast.unjudged.map(name => brief(name)).join(", ")}.")
   }
 
+  if cast.decimal is :comma { text.add(" Commas are read as decimal marks.") }
   text
 }
 
