@@ -31,7 +31,7 @@ None.
 - A filled row is measured, and tapped by its usual name, like any other. Wherever the poster names it, `*` follows the name, even one that's cut short.
 - If any row was filled, a paragraph after the one on rows left out gives each median and the rows that got it, in the table's order. Beyond 30 filled rows, they're all given by number, as in "x is 20 for rows 3, 5–9."
 - Once a poster is printed or saved, if any row was left out or filled, standard error gets one line, such as `ice-chart: of 6 rows, 1 left out and 2 filled`. That goes for the made-up company too. Its counts have no commas, and the exit code stays 0.
-- The table has to be UTF-8, and may be separated by commas, semicolons, tabs or bars. The separator is guessed from the table's shape, and if that finds no figures, the others are tried. Its first row is the header, and is never skipped as a title. A quote that's never closed refuses the whole table.
+- The table has to be UTF-8, and may be separated by commas, semicolons, tabs or bars. The separator is guessed from the table's shape, and if that finds no figures, the others are tried. Commas inside numbers don't count against a semicolon, a tab or a bar. Its first row is the header, and is never skipped as a title. A quote that's never closed refuses the whole table.
 - Each cell is trimmed, each run of spaces or line breaks in it becomes one space, and invisible marks that set the direction of text are dropped. All the other rules see it that way.
 - Rows are named by the non-numeric column with the most different values. A row with no name is called "Row N".
 - A name or a column on the command line may differ in case and spacing, but an exact name wins. A name that several rows share is refused. If several columns share one, `--ignore` takes them all and `--label` the first.

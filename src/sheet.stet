@@ -119,9 +119,11 @@ fn split_records(text: Str, separator: csv.Separator) -> List<Record> {
   records
 }
 
+fn may_be_number(cell: Str) -> Bool { DecimalMark.all.any(decimal => is_number(cell, decimal)) }
+
 // This also takes in dates and the like, so that a table of them isn't split again at its commas.
 fn is_figure(cell: Str) -> Bool {
-  DecimalMark.all.any(decimal => is_number(cell, decimal))
+  may_be_number(cell)
     or (cell.bytes.any(byte => byte.is_digit())
       and not cell.char_list().any(c => unicode.is_letter(c)))
 }
@@ -135,18 +137,50 @@ fn shows_figures(records: [Record]) -> Bool {
 
 const separators: List<csv.Separator> = [',', ';', '\t', '|']
 
-fn read_records(bytes: [u8]) -> List<Record> {
-  text = bytes.utf8() else fail Problem.not_utf8
-  likeliest = split_records(text, likeliest_separator(text))
-  if shows_figures(likeliest) { return likeliest }
+// Returns the separator that was found, and the records.
+fn split_by_shape(text: Str) -> (csv.Separator, List<Record>) {
+  guess = likeliest_separator(text)
+  likeliest = split_records(text, guess)
+  if shows_figures(likeliest) { return (guess, likeliest) }
 
   // The guess goes by shape alone, so punctuation in the headings and names can mislead it.
   for separator in separators {
     records = split_records(text, separator) catch _ { continue }
-    if shows_figures(records) { return records }
+    if shows_figures(records) { return (separator, records) }
   }
 
-  likeliest
+  (guess, likeliest)
+}
+
+// Drops the commas from the numbers that this separator would find in a line.
+fn undress(line: Str, separator: csv.Separator) -> Text {
+  if not line.has(separator) { return line }
+  cells = line.split(separator).map(cell => {
+    is_dressed = cell.has(',') and may_be_number(tidy(cell.replace("\"", "")))
+    if is_dressed { cell.replace(",", "") } else { "{cell}" }
+  })
+
+  cells.join("{Char(separator)}")
+}
+
+// The commas in numbers can line up with commas in the headings, and pass for the separator. So
+// another one wins if it would have been found without them.
+fn separator_under_dress(text: Str) -> csv.Separator? {
+  lines = text.replace("\r\n", "\n").split_in(line_ends).map(line => "{line}")
+  for separator in separators[1..] {
+    bare = lines.map(line => undress(line, separator))
+    if bare == lines { continue }
+    (found, _) = split_by_shape(bare.join("\n")) catch _ { continue }
+    if found == separator { return separator }
+  }
+
+  none
+}
+
+fn read_records(bytes: [u8]) -> List<Record> {
+  text = bytes.utf8() else fail Problem.not_utf8
+  if separator_under_dress(text) is some(separator) { return split_records(text, separator) }
+  split_by_shape(text).1
 }
 
 // These can't be seen, but can reverse the lettering that follows them on the poster.

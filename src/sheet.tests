@@ -131,6 +131,37 @@ test "a table is split at its own separator, whichever others are in its words" 
   expect read(text).rows.map(row => row.values()) == [[1.0], [2.0], [3.0]]
 }
 
+test "commas in the numbers don't hide a table's separator, though the headings have them too" {
+  expect read("name\tpeople, 2020, est\nA\t1,200,000\nB\t3,400,000\n").columns
+    == ["people, 2020, est"]
+  expect read("last, first;mass, kg\nOx, Al;93,5\nLee, Bo;67,2\n").columns == ["mass, kg"]
+}
+
+table Outfit    | cell: Str         | value: F64 {
+  thousands     | "1,200"           | 1200
+  millions      | "($1,200,000.50)" | -1200000.5
+  quoted        | "\"1,200\""       | 1200
+  decimal_comma | "1.200,5 €"       | 1200.5
+  exponent      | "−1,5e3"          | -1500
+}
+
+test "a table is split in the same place however its numbers are dressed" (
+  mark: Mark,
+  headings: (List<Mark>, List<Mark>),
+  name: List<Mark>,
+) {
+  (separator, outfit, ending) = (marks[mark], each(Outfit.all), each("\n", "\r\n", "\r"))
+  cell = if separator == "," { "\"{outfit.cell.trim_chars("\"")}\"" } else { "{outfit.cell}" }
+  text = "{phrase("who", headings.0, separator)}{separator}{phrase("mass", headings.1, separator)}"
+    + "{ending}{phrase("Al", name, separator)}{separator}{cell}".repeat(3)
+  expect read(text).rows.map(row => row.values()) == List.filled(3, copy [outfit.value][..])
+}
+
+test "commas between a table's numbers still split it, though a heading has another separator" {
+  expect read("x{each(";", "\t", "|")}z,y\n1,200\n3,400\n").rows.map(row => row.values())
+    == [[1.0, 200.0], [3.0, 400.0]]
+}
+
 test "a decimal comma isn't taken for the separator" {
   (mass, value) = each(("1,5", 1.5), ("1.200,50", 1200.5), ("1 200,50", 1200.5), ("€1,50", 1.5))
   text = "name;mass, kg\nAl;{mass}\nBo;{mass}\n"
