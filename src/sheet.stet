@@ -3,13 +3,16 @@ import csv
 import unicode
 import ./numeral { DecimalMark, Unit, is_number }
 
-// A row's number in one judged column, and how its cell writes it.
-pub data Entry { value: F64, text: Text }
+// A row's number in one judged column, and how its cell writes it. One that's filled is the
+// column's median, and comes from another row's cell.
+pub data Entry { value: F64, text: Text, is_filled: Bool }
 
 // `number` is the one that a spreadsheet shows beside the row, so the header is row 1.
 pub data Row { number: Int, name: Text, entries: List<Entry> }
 
 pub fn Row.values(self) -> List<F64> { @entries.map(entry => entry.value) }
+
+pub fn Row.is_filled(self) -> Bool { @entries.any(entry => entry.is_filled) }
 
 pub type Flaw = wrong_width | no_number(column: Text)
 
@@ -42,6 +45,7 @@ pub data Choices {
   label: Text? = none,       // The column that names the rows.
   ignored: List<Text> = [],  // The columns to take no notice of.
   decimal: DecimalMark? = none,
+  fill: Bool = false,
 }
 
 pub type Problem =
@@ -297,40 +301,77 @@ fn Record.name(self, label: Size?) -> Text {
   "Row {@number}"
 }
 
+fn Record.entry(self, column: Size, decimal: DecimalMark) -> Entry? {
+  own = try numeral.read(@cells[column], decimal)
+  Entry { value: own.value, text: @cells[column], is_filled: false }
+}
+
+// Of two middle numbers this takes the lower, and of equal ones the first in the table.
+fn median(records: [Record], column: Size, decimal: DecimalMark) -> Entry {
+  entries = records.filter_map(record => record.entry(column, decimal))
+  middle = entries.map(entry => entry.value).sorted()[(entries.size - 1) / 2]
+  entries.first_where(entry => entry.value == middle) else panic("the median is one of the numbers")
+}
+
+// Returns the median of each judged column. Rows that will be left out count too.
+fn find_medians(records: [Record], width: Size, roles: Roles) -> List<Entry> {
+  whole = records.filter(record => record.fits(width))
+  roles.judged.map(column => median(whole, column, roles.decimal))
+}
+
 // A usable row has as many cells as the header, apart from empty ones at its end, and a number in
-// every judged column.
-spec fn is_usable(record: Record, width: Size, roles: Roles) -> Bool {
+// every judged column. If holes may be filled, half of them are enough.
+spec fn is_usable(record: Record, width: Size, roles: Roles, may_fill: Bool) -> Bool {
   record.cells.size >= width
     and (every column in width..record.cells.size { record.cells[column].size == 0 })
-    and every column in roles.judged {
-      column < record.cells.size and is_number(record.cells[column], roles.decimal)
+    and if may_fill {
+      2 * roles.judged.count(column => is_number(record.cells[column], roles.decimal))
+        >= roles.judged.size
+    } else {
+      every column in roles.judged {
+        column < record.cells.size and is_number(record.cells[column], roles.decimal)
+      }
     }
 }
 
 spec fn holds(record: Record, roles: Roles, entries: [Entry]) -> Bool {
   entries.size == roles.judged.size and every at, column in roles.judged {
-    column < record.cells.size
-      and numeral.read(record.cells[column], roles.decimal) is some(own)
-      and identical(own.value, entries[at].value)
-      and entries[at].text == record.cells[column]
+    column < record.cells.size and match numeral.read(record.cells[column], roles.decimal) {
+      some(own) => not entries[at].is_filled
+        and identical(own.value, entries[at].value)
+        and entries[at].text == record.cells[column]
+      none => entries[at].is_filled
+    }
   }
 }
 
-fn Record.entries(self, headings: [Text], roles: Roles) -> List<Entry> {
-  claim succeeds == is_usable(self, headings.size, roles)
+// There are no `medians` unless holes may be filled.
+fn Record.entries(self, headings: [Text], roles: Roles, medians: List<Entry>?) -> List<Entry> {
+  claim succeeds == is_usable(self, headings.size, roles, medians is not none)
   claim if succeeds { holds(self, roles, result) }
 
   if not @fits(headings.size) { fail Flaw.wrong_width }
+  numbers = roles.judged.count(column => is_number(@cells[column], roles.decimal))
   var entries = List<Entry>()
-  for column in roles.judged {
-    own = numeral.read(@cells[column], roles.decimal) else fail Flaw.no_number(headings[column])
-    entries.push(Entry { value: own.value, text: @cells[column] })
+  for at, column in roles.judged {
+    if @entry(column, roles.decimal) is some(own) {
+      entries.push(own)
+    } else if medians is some(stand_ins) and 2 * numbers >= roles.judged.size {
+      entries.push(Entry { ..stand_ins[at], is_filled: true })
+    } else {
+      fail Flaw.no_number(headings[column])
+    }
   }
 
   entries
 }
 
-fn sort_out(headings: [Text], records: [Record], roles: Roles) -> (List<Row>, List<LeftOut>) {
+fn sort_out(
+  headings: [Text],
+  records: [Record],
+  roles: Roles,
+  medians: List<Entry>?,
+) -> (List<Row>, List<LeftOut>) {
   // Each record ends up in one list or the other, and nothing else does.
   claim every number: Int {
     result.0.count(row => row.number == number) + result.1.count(row => row.number == number)
@@ -341,21 +382,22 @@ fn sort_out(headings: [Text], records: [Record], roles: Roles) -> (List<Row>, Li
   claim every row in result.0 {
     any record in records {
       record.number == row.number
-        and is_usable(record, headings.size, roles)
+        and is_usable(record, headings.size, roles, medians is not none)
         and holds(record, roles, row.entries)
     }
   }
 
   claim every row in result.1 {
     any record in records {
-      record.number == row.number and not is_usable(record, headings.size, roles)
+      record.number == row.number
+        and not is_usable(record, headings.size, roles, medians is not none)
     }
   }
 
   var rows = List<Row>(), left_out = List<LeftOut>()
   for record in records {
     name = record.name(roles.label)
-    entries = record.entries(headings, roles) catch flaw {
+    entries = record.entries(headings, roles, medians) catch flaw {
       left_out.push(LeftOut { number: record.number, name, flaw })
       continue
     }
@@ -397,7 +439,8 @@ pub fn read(bytes: [u8], choices: Choices = Choices {}) -> Sheet {
   }
 
   roles = assign_roles(headings, records[1..], choices)
-  (rows, left_out) = sort_out(headings, records[1..], roles)
+  medians = if choices.fill { some(find_medians(records[1..], headings.size, roles)) } else { none }
+  (rows, left_out) = sort_out(headings, records[1..], roles, medians)
   if rows.is_empty() { fail Problem.no_usable_row }
 
   Sheet {

@@ -1,6 +1,6 @@
 fn names(sheet: Sheet) -> List<Text> { sheet.rows.map(row => row.name) }
 
-fn entry(value: F64, text: Str) -> Entry { Entry { value, text } }
+fn entry(value: F64, text: Str) -> Entry { Entry { value, text, is_filled: false } }
 
 test "numeric columns are judged, and the most varied of the others names the rows" {
   sheet = read("kind,name,age,mass\ncat, Tom ,3,4.5\ncat,\"Cy,\n Jr\",-1e2, 7\n")
@@ -65,6 +65,30 @@ test "a column that's mostly empty doesn't cost the other rows their place" {
 test "empty rows are left out, and don't stop a column from being numeric" {
   sheet = read("n,x\na,1\n,\n,\n,\n")
   expect names(sheet) == ["a"] and sheet.left_out.size == 3
+}
+
+const filling = Choices { fill: true }
+
+fn filled(value: F64, text: Str) -> Entry { Entry { value, text, is_filled: true } }
+
+test "a row with half of its numbers is filled, and one with fewer is left out" {
+  sheet = read("n,w,x,y,z\na,1,2,3,4\nb,1,2,3,4\nc,5,,5 kg,6\nd,7,,,\n,,,,\ne,1,2,3\n", filling)
+  expect names(sheet) == ["a", "b", "c"]
+  expect sheet.rows[2].entries == [entry(5, "5"), filled(2, "2"), filled(3, "3"), entry(6, "6")]
+  expect sheet.left_out.map(row => row.flaw) == [:no_number("x"), :no_number("w"), :wrong_width]
+}
+
+test "the median is the lower middle, counts left-out rows, and is written like its first cell" {
+  sheet = read("x,y,z\n$30.0,,\n9,1,1\n40,1,1\n30,1,1\n,1,1\n100,,\n50,,\n1,1\n", filling)
+  expect sheet.rows.last()?.entries[0] == filled(30, "$30.0")
+}
+
+test "minus nothing and nothing are the same median" {
+  expect read("x,y\n0,1\n(0),1\n,1\n", filling).rows[2].entries[0] == filled(0, "0")
+}
+
+test "filling doesn't make a column judged" {
+  expect read("x,bonus\n1,\n2,\n3,5\n", filling) == read("x,bonus\n1,\n2,\n3,5\n")
 }
 
 test "rows and columns with no names are called by their numbers" {
