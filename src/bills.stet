@@ -6,7 +6,7 @@ import ./geometry { point }
 import ./lettering { line }
 import ./ornament
 import ./paint
-import ./sheet { Entry }
+import ./sheet { Entry, Row }
 import ./show { Show }
 import ./svg { Area }
 
@@ -26,19 +26,27 @@ pub fn figure(gap: F64) -> Text {
 pub fn tapped(show: Show, area: Area) -> Html {
   row = show.row(0)
   words = "ALL FROZEN BY ONE TAP UPON {unicode.upper(row.name)}"
-  svg.lines([ornament.ribbon(area), line(words, :gold, 40, area.middle(51), area.width - 50)])
+  svg.lines([
+    ornament.ribbon(area),
+    line(words, :gold, 40, area.middle(51), area.width - 50, row.mark()),
+  ])
 }
 
+// A line that ends with a row's name, and the mark that follows it.
+data Credit { words: Text, mark: Text }
+
+fn credit(lead: Str, row: Row) -> Credit { Credit { words: lead + row.name, mark: row.mark() } }
+
 // The words on a card for two performers.
-data Duet { title: Str, first: Text, second: Text, patter: Text }
+data Duet { title: Str, first: Credit, second: Credit, patter: Text }
 
 fn card(id: Str, duet: Duet, area: Area) -> Html {
   room = area.width - 70
   parts = [
     ornament.placard(area, paint.cream, paint.red),
     line(duet.title, :red_wood, 54, area.middle(78), room),
-    line(duet.first, :red, 36, area.middle(130), room),
-    line(duet.second, :red, 36, area.middle(172), room),
+    line(duet.first.words, :red, 36, area.middle(130), room, duet.first.mark),
+    line(duet.second.words, :red, 36, area.middle(172), room, duet.second.mark),
     line(duet.patter, :ink, 20, area.middle(208), room),
   ]
 
@@ -52,8 +60,8 @@ fn pair(show: Show, turn: Size) -> Duet {
   marvel = if gap == 0 { "no gap at all" } else { "a gap of only {figure(gap)}" }
   Duet {
     title: "THE INSEPARABLE PAIR",
-    first: first.name,
-    second: "& {second.name}",
+    first: credit("", first),
+    second: credit("& ", second),
     patter: "Rows {first.number} and {second.number}: {marvel}. No two are closer!",
   }
 }
@@ -63,15 +71,16 @@ fn leap(show: Show, turn: Size) -> Duet {
   (from, to) = (show.row(drop.anchor), show.row(turn))
   Duet {
     title: "THE DEATH-DEFYING LEAP",
-    first: "from {from.name}",
-    second: "to {to.name}",
+    first: credit("from ", from),
+    second: credit("to ", to),
     patter: "Row {from.number} to row {to.number}: a gap of {figure(drop.bond.gap())}, without a net!",
   }
 }
 
 // Quotes one of two numbers that share `spare` ems. Neither is cut unless they can't both fit.
 fn quote(entry: Entry, beside: Entry, spare: F64) -> Text {
-  lettering.shorten(entry.text, 1, max(spare / 2, spare - lettering.width(beside.text, 1)))
+  room = max(spare / 2, spare - lettering.width(beside.text + beside.mark(), 1))
+  lettering.shorten(entry.text, 1, room, entry.mark())
 }
 
 // Returns a headline for the column that set the last drop apart, and the evidence, which has to
@@ -84,9 +93,8 @@ fn strangeness(show: Show, found: Acts, ems: F64) -> (Text, Text) {
   // Capitals can't tell t from T, so the evidence has the heading as it's written.
   heading = show.cast.columns[oddity.column]
   opening = "Its {lettering.shorten(heading, 1, 22)} is"
-  closing =
-    "for the most alike {kin}, {lettering.shorten(rival.name, 1, 22)} (row {rival.number}). "
-      + "That's {(100 * oddity.share).round()}% of their difference!"
+  closing = "for the most alike {kin}, {lettering.shorten(rival.name, 1, 22, rival.mark())} (row {rival.number}). "
+    + "That's {(100 * oddity.share).round()}% of their difference!"
   spare = (ems - lettering.width("{opening} , against  {closing}", 1)).floor()
   (own, other) = (last.entries[oddity.column], rival.entries[oddity.column])
   (
@@ -104,7 +112,7 @@ fn finale(show: Show, found: Acts, area: Area) -> Html {
     ornament.placard(area, paint.red, paint.gold),
     line("AND FINALLY, ALL THE WAY FROM ROW {last.number}", :cream, 26, area.middle(60), room),
     line("THE LAST DROP TO FREEZE", :gold_wood, top_billing - 10, area.middle(168), room),
-    line(unicode.upper(last.name), :cream_wood, top_billing, area.middle(292), room),
+    line(unicode.upper(last.name), :cream_wood, top_billing, area.middle(292), room, last.mark()),
     line(headline, :gold, 46, area.middle(360), room - 140),
     line(evidence, :cream, evidence_size, area.middle(400), room),
     ornament.star(area.middle(344) - point(room / 2 - 28, 0), 24, paint.gold),
@@ -115,12 +123,12 @@ fn finale(show: Show, found: Acts, area: Area) -> Html {
 }
 
 fn solo(show: Show, area: Area) -> Html {
-  room = area.width - 90
+  (only, room) = (show.row(0), area.width - 90)
   parts = [
     ornament.placard(area, paint.red, paint.gold),
     line("THE FIRST AND", :gold, 60, area.middle(170), room),
     line("LAST DROP TO FREEZE", :gold_wood, top_billing - 10, area.middle(300), room),
-    line(unicode.upper(show.row(0).name), :cream_wood, top_billing, area.middle(440), room),
+    line(unicode.upper(only.name), :cream_wood, top_billing, area.middle(440), room, only.mark()),
     line(
       "The Pair and the Leap are cancelled, for want of a second row.",
       :cream,

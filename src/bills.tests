@@ -81,6 +81,31 @@ test "a long number is only cut short if the rest of the evidence would be" {
   )
 }
 
+fn filled_page(text: Str) -> List<audience.Element> {
+  elements(poster.draw(Show(sheet.read(text, sheet.Choices { fill: true }), :first)))
+}
+
+test "however long a filled row's name, a star follows it everywhere on the poster" {
+  name = "Ж".repeat(each(1, 15, 19, 20, 30, 31, 34, 35, 500))
+  rows = each("\"{name}\n\",1,,2\n{name},,9,5\n", "{name},1,2,\n,,,3\n")
+  page = filled_page("n,x,y,z\n{rows}")
+  mentions = page.map(element => element.text).filter(text => text.contains("Ж"))
+  expect mentions.size >= 4
+  for text in mentions {
+    endings = text.split_text("Ж").list()[1..]
+    expect endings.last() != ""
+    expect endings.all(rest => rest == "" or rest.starts_with("*") or rest.starts_with("…*"))
+  }
+}
+
+test "a star follows a filled number, even if everything on its line is cut short" {
+  (long, one) = ("W".repeat(500), "1." + "0".repeat(500))
+  page = filled_page("n,{long},y\n{long},,1\n{long},9{one},1\n{long},{one},\n")
+  evidence = words(page, "last")[4]
+  expect evidence.contains("0…, against 1.00") and evidence.contains("0…* for the most alike")
+  expect evidence.ends_with("W…* (row 2). That's 100% of their difference!")
+}
+
 test "a last drop that has a twin is compared with the nearest row that differs" {
   expect words(page_for("x\n1\n2\n9\n9\n"), "last")[4]
     .starts_with("Its x is 9, against 2 for the most alike but its twins")

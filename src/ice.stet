@@ -4,6 +4,7 @@ import markup
 import math { pi }
 import ./geometry { Circle, Point, distance, point, step }
 import ./pose { pose }
+import ./sheet { Row }
 import ./show { Show }
 import ./svg
 
@@ -144,11 +145,12 @@ pub fn count_hidden(show: Show, chart: Chart) -> Int {
   hidden
 }
 
+fn billing(row: Row) -> Text { "{row.name}{row.mark()} (row {row.number})" }
+
 fn caption(show: Show, turn: Size) -> Text {
   (row, drop) = (show.row(turn), show.drops[turn])
-  if turn == 0 { return "{row.name} (row {row.number}): tapped" }
-  seizer = show.row(drop.anchor)
-  "{row.name} (row {row.number}): drop {turn + 1}, seized by {seizer.name} (row {seizer.number})"
+  if turn == 0 { return "{billing(row)}: tapped" }
+  "{billing(row)}: drop {turn + 1}, seized by {billing(show.row(drop.anchor))}"
 }
 
 // `floor` is the colour behind the crystal.

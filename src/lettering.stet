@@ -34,17 +34,19 @@ pub fn width(text: Str, size: F64) -> F64 {
   size * text.char_list().sum(letter => char_width(letter))
 }
 
-// Cuts a text short, with an ellipsis, if it's too wide.
-pub fn shorten(text: Str, size: F64, room: F64) -> Text {
-  if width(text, size) <= room { return text }
-  var kept = "", used = width("…", size)
+// Cuts a text short, with an ellipsis, if it's too wide. The `mark` follows it either way.
+pub fn shorten(text: Str, size: F64, room: F64, mark: Str = "") -> Text {
+  claim result.ends_with(mark)
+
+  if width(text + mark, size) <= room { return text + mark }
+  var kept = "", used = width("…" + mark, size)
   for letter in unicode.graphemes(text) {
     used += width(letter, size)
     if used > room { break }
     kept.add(letter)
   }
 
-  kept + "…"
+  kept + "…" + mark
 }
 
 // Wood type has an outline and a block shadow.
@@ -81,9 +83,10 @@ const smallest = 0.6
 // Returns how many ems of text a line can take before it's cut.
 pub fn capacity(size: F64, room: F64) -> F64 { room / (size * narrowest * smallest) }
 
-// Centers one line in `room`. If it's too wide, it's condensed, then made smaller, and then cut.
-pub fn line(text: Str, face: Face, size: F64, baseline: Point, room: F64) -> Html {
-  shown = shorten(text, size * narrowest * smallest, room)
+// Centers one line in `room`. If it's too wide, it's condensed, then made smaller, and then cut,
+// though never at the cost of its `mark`.
+pub fn line(text: Str, face: Face, size: F64, baseline: Point, room: F64, mark: Str = "") -> Html {
+  shown = shorten(text, size * narrowest * smallest, room, mark)
   fit = min(room / width(shown, size), 1)
   squeeze = max(fit, narrowest)
   set(

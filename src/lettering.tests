@@ -4,6 +4,11 @@ test "a text is only cut if it's too wide, and then it fits" (text: Text) {
   if width(text, 10) <= 60 { expect shown == text } else { expect shown.ends_with("…") }
 }
 
+test "a mark follows a text even if it's cut, and fits too" (text: Text) {
+  shown = shorten(text, 10, 60, "*")
+  expect width(shown, 10) <= 60.000001 and (shown == text + "*" or shown.ends_with("…*"))
+}
+
 fn fitted(room: F64) -> Text { line("0000000000", :red, 10, point(0, 0), room).into_text() }
 
 test "a line is condensed before it's made smaller" {

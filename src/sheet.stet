@@ -7,12 +7,22 @@ import ./numeral { DecimalMark, Unit, is_number }
 // column's median, and comes from another row's cell.
 pub data Entry { value: F64, text: Text, is_filled: Bool }
 
+// What follows a number on the poster.
+pub fn Entry.mark(self) -> Str {
+  if @is_filled { "*" } else { "" }
+}
+
 // `number` is the one that a spreadsheet shows beside the row, so the header is row 1.
 pub data Row { number: Int, name: Text, entries: List<Entry> }
 
 pub fn Row.values(self) -> List<F64> { @entries.map(entry => entry.value) }
 
 pub fn Row.is_filled(self) -> Bool { @entries.any(entry => entry.is_filled) }
+
+// What follows a row's name, wherever the poster gives it.
+pub fn Row.mark(self) -> Str {
+  if @is_filled() { "*" } else { "" }
+}
 
 pub type Flaw = wrong_width | no_number(column: Text)
 

@@ -73,10 +73,15 @@ fn runs(numbers: [Int]) -> Text {
 }
 
 // No word may be too long for a line.
-fn brief(name: Str) -> Text { lettering.shorten(name, 1, 40) }
+fn brief(name: Str, mark: Str = "") -> Text { lettering.shorten(name, 1, 40, mark) }
 
-// Beyond this many, the rows that are left out are given by number alone. So are those that run on.
+// Beyond this many, the rows that are left out are given by number alone. So are those that were
+// filled, and those that run on.
 const most_named = 30
+
+fn by_number(numbers: [Int]) -> Text {
+  "{if numbers.size == 1 { "row" } else { "rows" }} {runs(numbers)}"
+}
 
 fn admissions(left_out: [LeftOut]) -> List<Text> {
   if left_out.is_empty() { return ["No row was left out."] }
@@ -87,7 +92,7 @@ fn admissions(left_out: [LeftOut]) -> List<Text> {
     listed = if left_out.size <= most_named {
       rows.map(row => "{brief(row.name)} (row {row.number})").join(", ")
     } else {
-      "{if rows.size == 1 { "row" } else { "rows" }} {runs(rows.map(row => row.number))}"
+      by_number(rows.map(row => row.number))
     }
 
     paragraphs.push("With {brief(reason)}: {listed}.")
@@ -96,17 +101,39 @@ fn admissions(left_out: [LeftOut]) -> List<Text> {
   paragraphs
 }
 
-fn billing(row: RunOn) -> Text {
-  "{brief(row.name else "the header")} (row {row.number}, lines {row.lines.first}–{row.lines.last})"
+fn footnote(cast: Sheet) -> Text? {
+  // These are places and not rows, so that a wide row isn't copied for each of its holes.
+  places = List.filled_by(cast.rows.size, at => at).filter(at => cast.rows[at].is_filled())
+  if places.is_empty() { return none }
+  var text = "* Filled with the column's median."
+  for column, heading in cast.columns {
+    holes = places.filter(at => cast.rows[at].entries[column].is_filled)
+    first = holes.first() else continue
+    listed = if places.size <= most_named {
+      holes.map(at => "{brief(cast.rows[at].name, "*")} (row {cast.rows[at].number})").join(", ")
+    } else {
+      by_number(holes.map(at => cast.rows[at].number))
+    }
+
+    text.add(" {brief(heading)} is {brief(cast.rows[first].entries[column].text)} for {listed}.")
+  }
+
+  text
+}
+
+fn billing(cast: Sheet, row: RunOn) -> Text {
+  mark = cast.rows.first_where(usable => usable.number == row.number)?.mark() else ""
+  "{brief(row.name else "the header", mark)} (row {row.number}, lines {row.lines.first}–{row.lines.last})"
 }
 
 // A table can't say whether such a row is a long note, or a slip that has swallowed other rows.
-fn run_on_warning(rows: [RunOn]) -> Text? {
+fn run_on_warning(cast: Sheet) -> Text? {
+  rows = cast.run_ons
   if rows.is_empty() { return none }
   listed = if rows.size <= most_named {
-    rows.map(row => billing(row)).join(", ")
+    rows.map(row => billing(cast, row)).join(", ")
   } else {
-    "rows {runs(rows.map(row => row.number))}"
+    by_number(rows.map(row => row.number))
   }
 
   "Quotes run {rows.size.with_noun("row", "rows")} over several lines of the file: {listed}."
@@ -152,7 +179,8 @@ pub fn Notice.new(show: Show, hidden: Int, width: F64) -> Notice {
     method(show.cast),
     admissions(show.cast.left_out).join(" "),
   ]
-  if run_on_warning(show.cast.run_ons) is some(warning) { paragraphs.push(warning) }
+  if footnote(show.cast) is some(note) { paragraphs.push(note) }
+  if run_on_warning(show.cast) is some(warning) { paragraphs.push(warning) }
   Notice {
     lines: paragraphs.flat_map(paragraph => {
       wrapping.at_spaces(paragraph, width - 2 * margin, word => lettering.width(word, type_size))

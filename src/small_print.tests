@@ -4,8 +4,9 @@ import ./geometry { distance }
 import ./poster
 import ./specimens { Points, show_of }
 
-fn printed(text: Str) -> Text {
-  words(elements(poster.draw(Show(sheet.read(text), :first))), "small-print").join(" ")
+fn printed(text: Str, fill: Bool = false) -> Text {
+  cast = sheet.read(text, sheet.Choices { fill })
+  words(elements(poster.draw(Show(cast, :first))), "small-print").join(" ")
 }
 
 test "the small print names the columns, the twins and the rows that were left out" {
@@ -30,6 +31,23 @@ test "thirty rows that are left out are named, and one more are only numbered" {
   usable = "n,x\n" + "Al,1\n".repeat(31)
   expect printed(usable + "Bo,?\n".repeat(30)).ends_with("Bo (row 61), Bo (row 62).")
   expect printed(usable + "Bo,?\n".repeat(31)).ends_with("With no number for x: rows 33–63.")
+}
+
+test "filled rows are listed by column, between those that are left out and those that run on" {
+  text = "n,x,y,z\nAl,$1,2,3\nBo,2,,3\n\"Cy\nOx\",,2,3\nDi,?,2,3\nEd,,,3\nFa,3,2,3\n"
+  expect printed(text, fill: true).ends_with(
+    "With no number for x: Ed (row 6). * Filled with the column's median. "
+      + "x is 2 for Cy Ox* (row 4), Di* (row 5). y is 2 for Bo* (row 3). "
+      + "Quotes run 1 row over several lines of the file: Cy Ox* (row 4, lines 4–5)."
+  )
+  expect printed("x\n1\n2\n", fill: true) == printed("x\n1\n2\n")
+}
+
+test "thirty filled rows are named, however many holes they have, and one more are only numbered" {
+  text = "n,w,x,y,z\n" + "Al,1,2,3,4\n".repeat(31) + "Bo,,,3,4\n".repeat(30)
+  expect printed(text, fill: true).ends_with("Bo* (row 61), Bo* (row 62).")
+  expect printed(text + "Cy,1,2,3,\n", fill: true)
+    .ends_with("median. w is 1 for rows 33–62. x is 2 for rows 33–62. z is 4 for row 63.")
 }
 
 fn count_drops(text: Str) -> Int {
