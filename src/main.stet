@@ -27,6 +27,7 @@ data Options {
   label: Text?,           // the column that names the rows
   ignore: List<Text>,     // a column to leave out of the judging
   decimal: DecimalMark?,  // the decimal mark (by default, whichever reads more cells as numbers)
+  fill: Bool,             // fill a row's holes with medians, if it has at least half of its numbers
   sample: Bool,           // print the made-up table as CSV
 }
   where not sample or file is none, "--sample takes no FILE",
@@ -43,7 +44,7 @@ fn Options.chosen_tap(self) -> show.Tap {
 }
 
 fn Options.choices(self) -> sheet.Choices {
-  sheet.Choices { label: @label, ignored: @ignore, decimal: @decimal }
+  sheet.Choices { label: @label, ignored: @ignore, decimal: @decimal, fill: @fill }
 }
 
 table WouldOverwrite | message: Str {
@@ -73,14 +74,13 @@ fn has_contents(path: Path, contents: [u8]) -> Bool {
   found.kind is :file and found.size == contents.size and io.read(path) == contents
 }
 
-fn perform(options: Options) -> Text {
-  out = options.out?.path()
+fn rehearse(options: Options, out: Path?) -> show.Show {
   input = read_table(options.file, out)
   cast = sheet.read(input, options.choices())
 
   // A pipe doesn't say which file it came from, so only the contents can tell.
   if out is some(path) and has_contents(path, input) { fail WouldOverwrite.own_table }
-  poster.draw(show.Show(cast, options.chosen_tap()))
+  show.Show(cast, options.chosen_tap())
 }
 
 const standard_streams: List<Text> = [
@@ -109,9 +109,19 @@ fn deliver(out: Path?, output: [u8]) {
   io.save_or_print(out, add => add(output))
 }
 
+fn own_up(cast: sheet.Sheet) {
+  (left_out, filled) = (cast.left_out.size, cast.rows.count(row => row.is_filled()))
+  if left_out == 0 and filled == 0 { return }
+  total = cast.rows.size + left_out
+  Log.line("ice-chart: of {total} rows, {left_out} left out and {filled} filled")
+}
+
 fn run(options: Options) {
-  output = if options.sample { sample.table_text() } else { perform(options) }
-  deliver(options.out?.path(), output)
+  out = options.out?.path()
+  if options.sample { return deliver(out, sample.table_text()) }
+  performance = rehearse(options, out)
+  deliver(out, poster.draw(performance))
+  own_up(performance.cast)
 }
 
 fn report(exit_code: u8, message: Str) -> u8 {

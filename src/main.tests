@@ -14,22 +14,30 @@ fn refusal(exit_code: u8, message: Str) -> CommandResult {
   CommandResult { exit_code, stderr: "ice-chart: {message}\n" }
 }
 
+fn tally(rows: Int, left_out: Int, filled: Int = 0) -> Text {
+  "ice-chart: of {rows} rows, {left_out} left out and {filled} filled\n"
+}
+
+// Cy has no mass.
+const pets_tally = tally(4, 1)
+
 test "a table is read from a file or from standard input" with scenarios {
   with_tool(() => {
-    expect run_command("pets.csv") == CommandResult { stdout: pets_poster(:first) }
+    expect run_command("pets.csv")
+      == CommandResult { stdout: pets_poster(:first), stderr: pets_tally }
     expect run_command("-", input: pets) == run_command("pets.csv")
   })
 }
 
 // Returns the captions of the drops on the poster that a command printed.
-fn captions(printed: CommandResult) -> List<Text> {
-  expect printed.exit_code == 0 and printed.stderr == ""
+fn captions(printed: CommandResult, stderr: Str = "") -> List<Text> {
+  expect printed.exit_code == 0 and printed.stderr == stderr
   audience.drops(elements(printed.stdout)).map(drop => drop.caption)
 }
 
 test "--row taps by the spreadsheet's number, past a row that was left out" with scenarios {
   with_tool(() => {
-    expect captions(run_command("pets.csv --row 5")) == [
+    expect captions(run_command("pets.csv --row 5"), pets_tally) == [
       "Dee (row 5): tapped",
       "Bo (row 3): drop 2, seized by Dee (row 5)",
       "Ann (row 2): drop 3, seized by Bo (row 3)",
@@ -47,7 +55,7 @@ test "--ignore takes a column out of the judging, and so can bring a row back" w
     ]
 
     nameless = run_command("pets.csv --ignore name --ignore age")
-    expect captions(nameless)[0] == "Row 2 (row 2): tapped"
+    expect captions(nameless, pets_tally)[0] == "Row 2 (row 2): tapped"
     expect words(elements(nameless.stdout), "small-print")
       .any(line => line.ends_with("across mass. Not judged: name, age."))
     expect run_command("pets.csv --ignore legs") == refusal(1, "no column is called \"legs\"")
@@ -56,7 +64,7 @@ test "--ignore takes a column out of the judging, and so can bring a row back" w
 
 test "--label names the rows by a column, which is then not judged" with scenarios {
   with_tool(() => {
-    expect captions(run_command("pets.csv --label age --tap 3")) == [
+    expect captions(run_command("pets.csv --label age --tap 3"), pets_tally) == [
       "3 (row 5): tapped",
       "1 (row 2): drop 2, seized by 3 (row 5)",
       "2 (row 3): drop 3, seized by 1 (row 2)",
@@ -114,7 +122,7 @@ test "numbers that are badly dressed are left out" with scenarios {
   with_tool(() => {
     odd = "name,x\na,1.5\nb,\"12,34,567\"\nc,$-5\nd,5 kg\ne,-$7\nf,$5%\ng,$(9)\nh,(-5)\n"
       + "i,\"1,200\"\nj,\"0,125\"\nk,2.5\n"
-    expect run_command("- -o odd.svg", input: odd) == CommandResult {}
+    expect run_command("- -o odd.svg", input: odd) == CommandResult { stderr: tally(11, 5) }
     expect saved_small_print("odd.svg")
       .ends_with("for x: b (row 3), d (row 5), f (row 7), h (row 9), j (row 11).")
   })
@@ -139,7 +147,8 @@ test "decimal commas are found and owned up to, unless --decimal says otherwise"
     expect last[2] == "DORA" and last[4].starts_with("Its Lohn is 9.800 €, against 2.400 € for")
     expect run_command("eu.csv --decimal comma").stdout == read_file("eu.svg")
 
-    expect run_command("eu.csv --decimal point -o point.svg") == CommandResult {}
+    expect run_command("eu.csv --decimal point -o point.svg")
+      == CommandResult { stderr: tally(4, 3) }
     expect saved_drops("point.svg") == 1 and saved_words("point.svg", "last")[2] == "DORA"
     expect saved_small_print("point.svg").contains("Not judged: Name, Größe. THE MANAGEMENT")
 
@@ -159,6 +168,28 @@ test "an ignored column doesn't turn 1.200 into over a thousand" with scenarios 
   })
 }
 
+test "--fill brings back the rows that have half of their numbers, and says so" with scenarios {
+  with_tool(() => {
+    write_file("holes.csv", "name,x,y\nAnn,10,1\nBob,,2\nCat,20,3\nDan,NA,?\nEve,90,\nFay,22,5\n")
+    expect run_command("holes.csv --fill --tap Bob -o holes.svg")
+      == CommandResult { stderr: "ice-chart: of 6 rows, 1 left out and 2 filled\n" }
+    expect saved_drops("holes.svg") == 5
+    expect saved_small_print("holes.svg").ends_with(
+      "With no number for x: Dan (row 5). "
+        + "* Filled with the column's median. x is 20 for Bob* (row 3). y is 2 for Eve* (row 6)."
+    )
+    last = saved_words("holes.svg", "last")
+    expect last[2] == "EVE*"
+    expect last[4].starts_with("Its x is 90, against 20* for the most alike of all, Bob* (row 3).")
+
+    expect run_command("holes.csv --fill --tap Dan")
+      == refusal(1, "row 5 can't be tapped, since it has no number for x")
+    expect run_command("holes.csv").stderr == tally(6, 3)
+    expect captions(run_command("pets.csv --fill --tap cy"), tally(4, 0, 1))[0]
+      == "Cy* (row 4): tapped"
+  })
+}
+
 test "a column that mixes units is refused, with the first two" with scenarios {
   with_tool(() => {
     expect run_command("-", input: "Item,Price,Stock\nHat,$5,3\nCape,7,4\nWig,6 €,9\nDrum,£8,2\n")
@@ -169,7 +200,7 @@ test "a column that mixes units is refused, with the first two" with scenarios {
 test "with no file, the table that --sample prints performs" with scenarios {
   with_tool(() => {
     expect run_command("-", input: run_command("--sample").stdout) == run_command("")
-    expect run_command("").exit_code == 0
+    expect run_command("").exit_code == 0 and run_command("").stderr == tally(716, 2)
     expect run_command("--sample pets.csv").exit_code == 2
   })
 }
@@ -188,7 +219,7 @@ test "a tap that doesn't name one usable row is refused" with scenarios {
 
 test "a poster can be saved, but never over its own table" with scenarios {
   with_tool(() => {
-    expect run_command("pets.csv --tap dee -o dee.svg") == CommandResult {}
+    expect run_command("pets.csv --tap dee -o dee.svg") == CommandResult { stderr: pets_tally }
     expect read_file("dee.svg") == pets_poster(:number(5))
     expect run_command("pets.csv -o ./pets.csv") == refusal(2, "--out is the table itself")
     expect read_file("pets.csv") == pets
@@ -237,7 +268,8 @@ fn expect_only_spare_files_replaced(source: Source, before: [u8]) {
   write_file("out", before)
   outcome = run_command("{source.arguments} -o out", input: pets)
   if before.is_empty() or before.starts_with("<svg") or before == output.bytes {
-    expect outcome == CommandResult {} and read_file("out") == output
+    stderr: Text = if source is :sample { "" } else { pets_tally }
+    expect outcome == CommandResult { stderr } and read_file("out") == output
   } else {
     expect outcome == refusal(2, not_a_poster) and read_file_bytes("out") == before
   }

@@ -68,12 +68,22 @@ timeout 60 cmp first.svg pipe &
 "$PROGRAM" -o pipe
 wait $!
 
-# A standard stream is added to, even if it leads to a file that has words in it.
+# A standard stream is added to, even if it leads to a file that has words in it. The count
+# of rows left out comes after the poster.
+echo 'ice-chart: of 716 rows, 2 left out and 0 filled' > tally.txt
 ln -s /dev/stdout stream
 for out in /dev/stdout /dev/stderr /dev/fd/1 /dev/fd/2 stream; do
   echo 'Roll up!' > log.txt
   "$PROGRAM" -o "$out" >> log.txt 2>&1
-  echo 'Roll up!' | cat - first.svg | cmp - log.txt
+  echo 'Roll up!' | cat - first.svg tally.txt | cmp - log.txt
+  "$PROGRAM" -o "$out" > log.txt 2>&1
+  cat first.svg tally.txt | cmp - log.txt
 done
+
+# A count that can't be written doesn't spoil the poster, and a poster that can't be has no count.
+"$PROGRAM" > told.svg 2> /dev/full
+cmp first.svg told.svg
+if "$PROGRAM" > /dev/full 2> refusal.txt; then exit 1; fi
+if grep -q 'left out' refusal.txt; then exit 1; fi
 
 "$PROGRAM" --help | grep -q usage
