@@ -142,7 +142,8 @@ type LineCount = Int where 1 <= it <= 60
 type ColumnCount = Int where 1 <= it <= 8
 
 fn poster_of(table: Table, tapped: Int, separator: Str = ",") -> Text {
-  draw(Show(sheet.read(table.csv(separator)), :number(tapped)))
+  choices = sheet.Choices { fill: not table.medians.is_empty() }
+  draw(Show(sheet.read(table.csv(separator), choices), :number(tapped)))
 }
 
 test "a poster is true to the table as it was written" (
@@ -156,6 +157,31 @@ test "a poster is true to the table as it was written" (
   tapped = usable[Int(choice) % usable.size]
   separator = [",", ";", "\t", "|"][Int(seed % 4)]
   referee.judge(table, tapped, poster_of(table, tapped, separator))
+}
+
+test "a poster is true to a table whose holes are filled" (
+  seed: u64,
+  lines: LineCount,
+  columns: ColumnCount,
+  choice: u8,
+) {
+  table = tables.holed(seed, lines, columns).filled()
+  usable = table.usable_rows()
+  tapped = usable[Int(choice) % usable.size]
+  referee.judge(table, tapped, poster_of(table, tapped))
+}
+
+test "the referee notices a filled number that's passed off, or a median that's wrong" {
+  table = tables.holed(1, 12, 3).filled()
+  tapped = table.usable_rows()[0]
+  image = poster_of(table, tapped)
+  expect referee.judge(table, tapped, image) succeeds
+  expect referee.judge(table, tapped, image.replace("*", "")) fails referee.Complaint { .. }
+  expect referee.judge(
+    Table { ..table, medians: ["7", "7", "7"] },
+    tapped,
+    image,
+  ) fails referee.Complaint { .. }
 }
 
 test "a poster is true to a table of one row, of two, or of more than the key has swatches" {

@@ -17,9 +17,14 @@ fn table_of(rows: Size, columns: Size, cell: fn(Int, Int) -> F64) -> Table {
   }
 }
 
-fn poster(tapped: Int) -> Text {
+fn poster(table: Table, tapped: Int) -> Text {
   program = Env.get("PROGRAM") else panic("PROGRAM should name the built program")
-  _ = exec.output("{program} table.csv --row {tapped} -o poster.svg", timeout: 2m)
+  _ = if table.medians.is_empty() {
+    exec.output("{program} table.csv --row {tapped} -o poster.svg", timeout: 2m)
+  } else {
+    exec.output("{program} table.csv --fill --row {tapped} -o poster.svg", timeout: 2m)
+  }
+
   image = io.read_text("poster.svg")
   if ["NaN", "Infinity", "inf"].any(word => image.contains(word)) {
     fail Complaint { about: "a number isn't finite" }
@@ -33,9 +38,9 @@ fn perform(title: Str, table: Table) {
   io.save("table.csv", table.csv(), durable: false)
   usable = table.usable_rows()
   tapped = usable[2 * usable.size / 3]
-  image = poster(tapped)
+  image = poster(table, tapped)
   referee.judge(table, tapped, image)
-  if audience.joined_rows(image) != audience.joined_rows(poster(usable[0])) {
+  if audience.joined_rows(image) != audience.joined_rows(poster(table, usable[0])) {
     fail Complaint { about: "another tap joins other rows" }
   }
 }
@@ -55,4 +60,5 @@ fn main() {
   untidy = tables.made_up(5, 6000, 9)
   if untidy.usable_rows().size > 5000 { panic("over a thousand rows should be left out") }
   perform("every kind of number, and many rows left out", untidy)
+  perform("most rows filled", tables.holed(6, 2000, 9).filled())
 }

@@ -153,7 +153,7 @@ fn Viewing.check_strangeness(self, last: Int, headline: Text, evidence: Text) {
   insist(F64(percent).is_near(100 * shares[column] / (gap * gap), 0.500001), "it isn't {percent}%")
 
   kin = if others.has(0) { "but its twins" } else { "of all" }
-  expected = "Its {heading} is {@table.cell(last, column)}, against {@table.cell(rival, column)} "
+  expected = "Its {heading} is {@table.quote(last, column)}, against {@table.quote(rival, column)} "
     + "for the most alike {kin}, {@billing(rival)}. That's {percent}% of their difference!"
   insist_on_words([evidence], [expected])
 }
@@ -279,6 +279,28 @@ fn Viewing.check_admissions(self, text: Str) {
   insist(admitted.sorted() == left_out, "the small print doesn't admit each row once")
 }
 
+fn Viewing.check_footnote(self, footnote: Str?) {
+  filled = @table.rows().filter(row => @table.is_filled(row))
+  insist(filled.is_empty() == (footnote is none), "it's wrong about whether rows were filled")
+  var sentences = (footnote else return).trim_suffix(".").split_text(". ").list()
+  for column, heading in @table.columns {
+    rows = filled.filter(row => @table.is_hole(row, column))
+    if rows.is_empty() { continue }
+    opening = "{heading} is {@table.medians[column]} for "
+    list = sentences.first()?.strip_prefix(opening)
+      else fail Complaint { about: "it lacks {opening}" }
+    if filled.size <= 30 {
+      insist_on_words(["{list}"], [rows.map(row => @billing(row)).join(", ")])
+    } else {
+      insist(audience.numbers_in_runs(list.cut(' ').1 else "") == rows, "it isn't {opening}{rows}")
+    }
+
+    _ = sentences.remove(0)
+  }
+
+  insist(sentences.is_empty(), "it lists a column that has no holes")
+}
+
 fn Viewing.check_small_print(self) {
   text = words(@page, "small-print").join(" ")
   insist(text.contains("across {@table.columns.join(", ")}. "), "it lists other columns")
@@ -286,7 +308,9 @@ fn Viewing.check_small_print(self) {
   twins = @drops[1..].count(drop => @gap(drop) == 0)
   repeats = if twins == 0 { "A gap is" } else { twins.with_noun("row repeats", "rows repeat") }
   insist(text.contains("are nested. {repeats} "), "it miscounts the twins")
-  @check_admissions(text)
+  (above, footnote) = text.cut_text(" * Filled with the column's median. ")
+  @check_admissions(above)
+  @check_footnote(footnote)
 
   bottom = @page[0].tag.get("viewBox")?.words().last()?.to_float() else 0
   lines = within(@page, "small-print", "text")

@@ -5,8 +5,23 @@ import random
 // The cells are the ones after the name. There may be too few or too many.
 pub data Line { name: Text, cells: List<Text> }
 
-// Every column is numeric. The names come before them, under "name".
-pub data Table { columns: List<Text>, lines: List<Line> }
+// Every column is numeric. The names come before them, under "name". It only has `medians` if it's
+// to be filled.
+pub data Table { columns: List<Text>, lines: List<Line>, medians: List<Text> = [] }
+
+// The lower median is the least number that at least half of them don't exceed.
+fn median(cells: [Text]) -> Text {
+  numbers = cells.filter_map(cell => cell.to_float())
+  least =
+    numbers.filter(limit => 2 * numbers.count(number => number <= limit) >= numbers.size).min()
+  cells.first_where(cell => cell.to_float() == least) else panic("a column has numbers")
+}
+
+pub fn Table.filled(self) -> Table {
+  whole = @lines.filter(line => line.cells.size == @columns.size)
+  medians = List.filled_by(@columns.size, column => median(whole.map(line => line.cells[column])))
+  Table { ..self, medians }
+}
 
 pub fn Table.csv(self, separator: Str = ",") -> Text {
   var text = "name{separator}{@columns.join(separator)}\n"
@@ -19,25 +34,40 @@ pub fn Table.csv(self, separator: Str = ",") -> Text {
   text
 }
 
-// Rows are given by their numbers, so the first line is row 2.
+// Rows are given by their numbers, so the first line is row 2. A filled one has its star.
 pub fn Table.name(self, row: Int) -> Text {
   name = @lines[row - 2].name
-  if name.is_empty() { "Row {row}" } else { name }
+  (if name.is_empty() { "Row {row}" } else { name }) + if @is_filled(row) { "*" } else { "" }
 }
 
-pub fn Table.cell(self, row: Int, column: Int) -> Text { @lines[row - 2].cells[column] }
+pub fn Table.is_hole(self, row: Int, column: Int) -> Bool {
+  @lines[row - 2].cells[column].to_float() is none
+}
+
+pub fn Table.is_filled(self, row: Int) -> Bool {
+  cells = @lines[row - 2].cells
+  holes = cells.count(cell => cell.to_float() is none)
+  not @medians.is_empty() and cells.size == @columns.size and 0 < holes <= cells.size - holes
+}
+
+// Returns a usable row's number as the Last Drop's line should have it.
+pub fn Table.quote(self, row: Int, column: Int) -> Text {
+  if @is_hole(row, column) { "{@medians[column]}*" } else { @lines[row - 2].cells[column] }
+}
 
 // Returns none for a row that can't be used.
 pub fn Table.values(self, row: Int) -> List<F64>? {
-  cells = @lines[row - 2].cells
-  values = cells.filter_map(cell => cell.to_float())
-  if cells.size == @columns.size and values.size == cells.size { values } else { none }
+  if @flaw(row) is not none { return none }
+  List.filled_by(@columns.size, column => {
+    @quote(row, column).trim_suffix("*").to_float() else panic("a usable row has numbers")
+  })
 }
 
 // Returns what the small print should say that a row has, if it can't be used.
 pub fn Table.flaw(self, row: Int) -> Text? {
   cells = @lines[row - 2].cells
   if cells.size != @columns.size { return "the wrong number of cells" }
+  if @is_filled(row) { return none }
   column = try cells.find_where(cell => cell.to_float() is none)
   "no number for {@columns[column]}"
 }
@@ -140,6 +170,20 @@ pub fn made_up(seed: u64, line_count: Size, column_count: Size) -> Table {
   }
 
   Table { columns: List.filled_by(column_count, column => heading(column)), lines }
+}
+
+// Makes a table in which up to half of each column's numbers are missing.
+pub fn holed(seed: u64, line_count: Size, column_count: Size) -> Table {
+  var rng = random.new(~seed), table = made_up(seed, line_count, column_count)
+  whole = table.rows().filter(row => table.lines[row - 2].cells.size == column_count)
+  for column in 0..column_count {
+    spare = whole.size / 2 - whole.count(row => table.is_hole(row, column))
+    for _ in 0..spare {
+      table.lines[whole[rng.below(whole.size)] - 2].cells[column] = ["", "NA", "5 kg"][rng.below(3)]
+    }
+  }
+
+  table
 }
 
 // Like the populations and areas of countries, most of these numbers are small and a few are huge.
