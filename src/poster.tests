@@ -2,7 +2,9 @@ import random
 import /test/audience { elements, within }
 import /test/referee
 import /test/tables { Table }
+import /test/tailor
 import ./geometry { distance, step }
+import ./numeral { DecimalMark }
 import ./sheet
 import ./specimens { Points, show_of }
 
@@ -197,6 +199,42 @@ test "a poster is true to a table whose few huge numbers crowd the rest together
 ) {
   table = tables.skewed(seed, 3 * lines, columns)
   referee.judge(table, 2, poster_of(table, 2))
+}
+
+// Returns the crystal and the acts, less the two numbers that are quoted from their cells.
+fn substance(image: Str) -> List<Text> {
+  page = elements(image)
+  billed = ["pair", "leap", "last"].flat_map(act => audience.words(page, act)).map(line => {
+    (heading, some(rest)) = line.cut_text(" is ") else return line
+    "{heading} … {rest.cut_text(" for the most alike ").1 else rest}"
+  })
+
+  crystal = image.cut_text("<g id='ice'").1 else panic("there's ice")
+  billed + ["{crystal}"]
+}
+
+test "the same numbers give the same crystal and acts, however they're dressed" (
+  seed: u64,
+  lines: LineCount,
+  columns: ColumnCount,
+  decimal: DecimalMark,
+  fill: Bool,
+) {
+  table = if fill {
+    tables.holed(seed, lines, columns)
+  } else {
+    tables.made_up(seed, lines, columns)
+  }
+
+  separator = [",", ";", "\t", "|"][Int(seed % 4)]
+  bare = sheet.read(table.csv(separator), sheet.Choices { fill })
+
+  // A table's cells may not show that its mark is the comma, but they never hide that it's the
+  // point.
+  choices = sheet.Choices { fill, decimal: if decimal is :comma { decimal } else { none } }
+  dressed = sheet.read(tailor.dress(seed, table, decimal.symbol, separator).csv(separator), choices)
+  expect dressed.rows.map(row => row.values()) == bare.rows.map(row => row.values())
+  expect substance(draw(Show(dressed, :first))) == substance(draw(Show(bare, :first)))
 }
 
 // The referee checks that the needles are drawn where the captions say.
