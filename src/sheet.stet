@@ -242,6 +242,14 @@ fn count_distinct(records: [Record], column: Size) -> Int {
 
 // A unit doesn't change a value, so numbers in two of them can't be compared.
 fn check_units(heading: Str, records: [Record], column: Size, decimal: DecimalMark) {
+  claim fails == any one in records {
+    any other in records {
+      numeral.read(one.cells[column], decimal)?.unit is some(first)
+        and numeral.read(other.cells[column], decimal)?.unit is some(second)
+        and first != second
+    }
+  }
+
   units = records.filter_map(record => numeral.read(record.cells[column], decimal)?.unit)
   first = units.first() else return
   if units.first_where(unit => unit != first) is some(second) {
@@ -318,6 +326,13 @@ fn Record.entry(self, column: Size, decimal: DecimalMark) -> Entry? {
 
 // Of two middle numbers this takes the lower, and of equal ones the first in the table.
 fn median(records: [Record], column: Size, decimal: DecimalMark) -> Entry {
+  // It's never made up: some cell of the column has just that number, written just that way.
+  claim any record in records {
+    numeral.read(record.cells[column], decimal) is some(own)
+      and identical(own.value, result.value)
+      and result.text == record.cells[column]
+  }
+
   entries = records.filter_map(record => record.entry(column, decimal))
   middle = entries.map(entry => entry.value).sorted()[(entries.size - 1) / 2]
   entries.first_where(entry => entry.value == middle) else panic("the median is one of the numbers")
@@ -344,13 +359,19 @@ spec fn is_usable(record: Record, width: Size, roles: Roles, may_fill: Bool) -> 
     }
 }
 
-spec fn holds(record: Record, roles: Roles, entries: [Entry]) -> Bool {
+// Each of the record's own numbers is kept as it is. Any other entry is its column's median, and
+// says that it's filled.
+spec fn holds(record: Record, roles: Roles, medians: List<Entry>?, entries: [Entry]) -> Bool {
   entries.size == roles.judged.size and every at, column in roles.judged {
     column < record.cells.size and match numeral.read(record.cells[column], roles.decimal) {
       some(own) => not entries[at].is_filled
         and identical(own.value, entries[at].value)
         and entries[at].text == record.cells[column]
       none => entries[at].is_filled
+        and medians is some(stand_ins)
+        and at < stand_ins.size
+        and identical(stand_ins[at].value, entries[at].value)
+        and entries[at].text == stand_ins[at].text
     }
   }
 }
@@ -358,7 +379,7 @@ spec fn holds(record: Record, roles: Roles, entries: [Entry]) -> Bool {
 // There are no `medians` unless holes may be filled.
 fn Record.entries(self, headings: [Text], roles: Roles, medians: List<Entry>?) -> List<Entry> {
   claim succeeds == is_usable(self, headings.size, roles, medians is not none)
-  claim if succeeds { holds(self, roles, result) }
+  claim if succeeds { holds(self, roles, medians, result) }
 
   if not @fits(headings.size) { fail Flaw.wrong_width }
   numbers = roles.judged.count(column => is_number(@cells[column], roles.decimal))
@@ -393,7 +414,7 @@ fn sort_out(
     any record in records {
       record.number == row.number
         and is_usable(record, headings.size, roles, medians is not none)
-        and holds(record, roles, row.entries)
+        and holds(record, roles, medians, row.entries)
     }
   }
 
