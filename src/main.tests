@@ -142,7 +142,7 @@ test "decimal commas are found and owned up to, unless --decimal says otherwise"
     )
     expect run_command("eu.csv --tap Anna -o eu.svg") == CommandResult {}
     expect saved_drops("eu.svg") == 4
-    expect saved_small_print("eu.svg").contains(" Commas are read as decimal marks. ")
+    expect saved_words("eu.svg", "small-print").has("Commas are read as decimal marks.")
     last = saved_words("eu.svg", "last")
     expect last[2] == "DORA" and last[4].starts_with("Its Lohn is 9.800 €, against 2.400 € for")
     expect run_command("eu.csv --decimal comma").stdout == read_file("eu.svg")

@@ -146,7 +146,6 @@ fn method(cast: Sheet) -> Text {
     text.add(" Not judged: {cast.unjudged.map(name => brief(name)).join(", ")}.")
   }
 
-  if cast.decimal is :comma { text.add(" Commas are read as decimal marks.") }
   text
 }
 
@@ -174,11 +173,9 @@ const margin = 30.0
 pub data Notice { lines: List<Text> }
 
 pub fn Notice.new(show: Show, hidden: Int, width: F64) -> Notice {
-  var paragraphs: List<Text> = [
-    reading(show, hidden),
-    method(show.cast),
-    admissions(show.cast.left_out).join(" "),
-  ]
+  var paragraphs: List<Text> = [reading(show, hidden), method(show.cast)]
+  if show.cast.decimal is :comma { paragraphs.push("Commas are read as decimal marks.") }
+  paragraphs.push(admissions(show.cast.left_out).join(" "))
   if footnote(show.cast) is some(note) { paragraphs.push(note) }
   if run_on_warning(show.cast) is some(warning) { paragraphs.push(warning) }
   Notice {
