@@ -281,12 +281,12 @@ fn assign_roles(headings: [Text], records: [Record], choices: Choices) -> Roles 
   for name in choices.ignored { ignored.append(columns_called(headings, name)) }
   if choices.label is some(name) { label = columns_called(headings, name)[0] }
 
-  var eligible = List<Size>()
+  var eligible = Set<Size>()
   for column in 0..headings.size {
-    if label != column and not ignored.has(column) { eligible.push(column) }
+    if label != column and not ignored.has(column) { eligible.add(column) }
   }
 
-  decimal = choices.decimal else guess_decimal(whole, eligible)
+  decimal = choices.decimal else guess_decimal(whole, eligible.keys())
   var judged = List<Size>(), unjudged = List<Size>()
   for column in 0..headings.size {
     is_judged = eligible.has(column) and is_numeric(whole, column, decimal)
