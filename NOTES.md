@@ -1,7 +1,8 @@
 # Notes
 
 ## Open questions about the spec
-None.
+- Should a table of one column read unquoted decimal commas? It has no semicolon to show its separator, so `1,5` is two cells, even with `--decimal comma`. For now such a row has the wrong width, and is left out.
+- Should a curly apostrophe group digits, as in `1’200`, which Swiss spreadsheets save? Only the straight one was asked for, so for now that isn't a number.
 
 ## Rules that must always hold
 1. Every usable row appears exactly once, and every other row is admitted in the small print.
@@ -28,7 +29,7 @@ None.
 - The columns count equally. Each is measured in its own standard deviations, so that grams don't outvote metres.
 - A row is usable if it has a number in every numeric column, and as many cells as the header. Extra empty cells are allowed, and empty lines aren't rows, though a line of spaces is.
 - With `--fill`, numbers in half of the judged columns are enough. Any other cell there, empty or not, is filled with the median of the column's numbers in all rows of the right width, usable or not. Of two middle numbers it's the lower, and it's written like the first cell that holds it.
-- A filled row is measured, and tapped by its usual name, like any other. Wherever the poster names it, `*` follows the name, even one that's cut short.
+- A filled row is measured, and tapped by its usual name, like any other, so it may be another's twin. Wherever the poster names it, `*` follows the name, even one that's cut short. A name that ends in `*` of its own is left as it is.
 - If any row was filled, a paragraph after the one on rows left out gives each median and the rows that got it, in the table's order. Beyond 30 filled rows, they're all given by number, as in "x is 20 for rows 3, 5–9."
 - Once a poster is printed or saved, if any row was left out or filled, standard error gets one line, such as `ice-chart: of 6 rows, 1 left out and 2 filled`. That goes for the made-up company too. Its counts have no commas, and the exit code stays 0.
 - The table has to be UTF-8, and may be separated by commas, semicolons, tabs or bars. The separator is guessed from the table's shape, and if that finds no figures, the others are tried. Commas inside numbers don't count against a semicolon, a tab or a bar. Its first row is the header, and is never skipped as a title. A quote that's never closed refuses the whole table.

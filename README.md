@@ -17,6 +17,13 @@ A quoted cell may run over several lines, so two ditto marks (`"`) in a column m
 
 Time grows with the square of the rows: 20,000 take about 5 seconds, and 60,000 about a minute.
 
+## Numbers as a spreadsheet saves them
+Digits may be grouped in threes, as in `1,200.5`, `1 200` or `1'200`. A number may have one of `$`, `€`, `£` or `¥` before or after it, or `%` after it, which doesn't change its value. `-$5`, `−5` and `(5)` are all minus five. A table is refused if a judged column mixes two units.
+
+`--decimal comma` reads `1.200,5`, and `--decimal point` reads `1,200.5`. Without the option, the comma is taken only if more cells are numbers with it than with the point, and then the small print says so. **With no other evidence, `1.200` is 1.2** and `1,200` is 1200, so give `--decimal comma` if that's not what you mean.
+
+A row that lacks a number is left out. With `--fill`, it's kept if it has numbers in at least half of the judged columns, and each one that it lacks is filled with the column's median. On the poster, `*` follows its name, and the small print says what it was given. If any row was left out or filled, standard error gets a line such as `ice-chart: of 6 rows, 1 left out and 2 filled`, and the exit code is still 0.
+
 ## Reading the poster
 - Each hexagon is one row. In a browser, hover over it for its name.
 - The *gap* between two rows is the straight-line distance across the numeric columns, each counted in its own standard deviations. A needle is as long as its gap, on the scale of the ruler.
@@ -26,7 +33,9 @@ Time grows with the square of the rows: 20,000 take about 5 seconds, and 60,000 
 
 ## What's proved, and what's tested
 These are proved:
-- Each row that was parsed is either usable or left out. It's left out only if it has the wrong width or lacks a number in a judged column, and a usable row keeps the numbers in its own cells.
+- Each row that was parsed is either usable or left out. It's left out only if it has the wrong width or lacks a number in a judged column, or with `--fill`, in more than half of them.
+- A usable row keeps the numbers in its own cells, and how they're written. Only a cell with no number is filled, and it's always recorded as filled. It gets the number that was picked as its column's median, which is one from a cell of that column. That it's the middle one is only tested, and so are the stars on the poster.
+- The check of a column's units fails if, and only if, two of its numbers have different ones. That it's made on each judged column is only tested.
 - The ice starts at the row that was asked for. A tap is refused if, and only if, it doesn't mean exactly one row, or that row is unusable.
 - The gaps are measured from the table's own usable rows, and owe nothing to the tap.
 - Each usable row freezes exactly once, and each step seizes the waiting row that's closest to any frozen one.
@@ -36,13 +45,15 @@ These are proved:
 - The colour for a turn always has at least as much blue as red.
 - No file is changed except by the save to `--out`, and that's only made after the check of that file has passed. The check itself is only tested.
 
-The proofs about the table start at the parsed cells and stop before the drawing. They take each gap and each column's share as it was computed, and don't say that it's the true distance. Nor do they rule out a panic, or say that any table is accepted.
+The proofs about the table start at the parsed cells and stop before the drawing. They take each cell's number and unit as it was read, and each gap and each column's share as it was computed, and don't say that it's the true distance. Nor do they rule out a panic, or say that any table is accepted.
 
 The rest is only tested:
 - Reading the command line, parsing the table, numbering and naming its rows, choosing its columns and matching them to their headings, handing the sorted rows on unchanged, the reason that's given for leaving a row out or refusing a table, and which names count as alike.
+- Which cells are numbers, their values and units, and the choice of decimal mark. Every short arrangement of signs, units and marks is tried, and generated tables give the same crystal and acts whether they're bare or dressed.
+- The line on standard error.
 - Which lines of the file each row takes up, and the list of those that run on. Generated files of up to 24 lines are accounted for from the poster alone.
 - Measuring the gaps and the shares, that the bits by which gaps are compared sort as the gaps do, and whether and with whom a Last Drop with a twin is compared.
-- All of the drawing. A referee (test/referee.stet) reads finished posters back, and works out the gaps for itself from the table. It checks the drops and their captions, the order of freezing, each needle against the ruler, the colours and their key, the acts and their figures, the callouts, the ribbon, the rosette, and the small print with its count of hidden drops. It reads generated tables of up to 180 rows and 8 columns, and fixed ones of up to 10,000 rows or 200 columns. Posters of two taps are also compared, to see that they join the same rows.
+- All of the drawing. A referee (test/referee.stet) reads finished posters back, and works out the medians and the gaps for itself from the table. It checks the drops and their captions, the order of freezing, each needle against the ruler, the colours and their key, the acts and their figures, the callouts, the ribbon, the rosette, the stars on filled rows and numbers, and the small print with its medians and its count of hidden drops. It reads generated tables of up to 180 rows and 8 columns, and fixed ones of up to 10,000 rows or 200 columns. Posters of two taps are also compared, to see that they join the same rows.
 - On small tables alone: that ornament never has the colour of ice and keeps off the floor, and that the Last Drop has the largest type.
 
 That `--out` isn't the table itself, or another file that has to be kept, is checked on each run. A file that another program writes between that check and the save is still replaced. No test renders a poster. The names of the Pair and the Last Drop are checked against the widths of one real font, in Latin, Greek and Cyrillic letters, and other scripts may overrun their boards.
