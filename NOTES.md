@@ -1,8 +1,8 @@
 # Notes
 
 ## Open questions about the spec
-- Should a table of one column read unquoted decimal commas? It has no semicolon to show its separator, so `1,5` is two cells, even with `--decimal comma`. For now such a row has the wrong width, and is left out.
-- Should a curly apostrophe group digits, as in `1’200`, which Swiss spreadsheets save? Only the straight one was asked for, so for now that isn't a number.
+- Should `--fill` fill a zero or a negative number in a column that's judged by ratio? It won't do there, but it's the user's own, and rule 10 says that none of those is replaced. For now its row is left out.
+- Should such a column's median count its zeros and negative numbers? It could then be one of them, which has no logarithm. For now it's the median of the numbers above zero.
 
 ## Rules that must always hold
 1. Every usable row appears exactly once, and every other row is admitted in the small print.
@@ -15,11 +15,12 @@
 8. Every line of my table that isn't empty belongs to the header, to a drop or to an admitted row, and the poster tells me wherever several lines became one row.
 9. The same numbers give the same crystal, and the same rows and column in the acts, however they're dressed.
 10. A filled number is never passed off as mine, and none of mine is ever replaced.
+11. In a column judged by ratio, a doubling counts the same at any size.
 
 ## Other rules
-- A column is numeric if at least half the rows have a number in it, not counting rows that are empty or of the wrong width. Filling never decides that.
+- A column is numeric if at least half the rows have a number in it, not counting rows that are empty or of the wrong width. Neither `--fill` nor `--ratio` has a say in that.
 - A number is a decimal, such as `-1.5` or `2e3`, and may be dressed. `NaN`, `12,34,567`, `5 kg`, `$5%` and `(-5)` aren't numbers.
-- The digits before the decimal mark may be grouped in threes, by one mark throughout: `1,200.5`, `1 200` or `1'200`. The first group has one to three digits, and doesn't begin with 0.
+- The digits before the decimal mark may be grouped in threes, by one mark throughout: `1,200.5`, `1 200`, `1'200` or `1’200`. The two apostrophes are different marks. The first group has one to three digits, and doesn't begin with 0.
 - A number may have one unit, with or without a space: `$`, `€`, `£` or `¥` before or after, or `%` after. It doesn't change the value.
 - A number may have one sign, which is `+`, `-`, `−` or brackets for minus. The unit goes inside or outside it, as in `-$5`, `$-5`, `($5)`, `$(5)` and `(5)%`. No space follows a sign.
 - A bare number goes with any unit. A table is refused if a judged column has two units in rows of the right width, even rows that would be left out. The first such column is named, with its first two units.
@@ -27,18 +28,23 @@
 - Without `--decimal`, the comma is taken only if more cells are numbers with it than with the point. The header, rows of the wrong width, and columns named by `--label` or `--ignore` aren't counted.
 - A numeric ID is judged like any other numeric column, unless `--label` or `--ignore` takes it out.
 - The columns count equally. Each is measured in its own standard deviations, so that grams don't outvote metres.
+- A column that `--ratio` names is measured by the logarithms of its numbers, in their own standard deviations over the usable rows. The small print lists it as "pop (by ratio)", and those words follow even a heading that's cut short.
+- Each `--ratio` has to name a judged column, or the table is refused with the name as it was typed. That comes before any complaint that no column is numeric, or that units are mixed. Columns that share the name but aren't judged stay that way.
+- In a column judged by ratio, only a number above zero will do. A row that's left out for lack of one has "no number above zero for pop", whatever its cell holds. If no row is left, the refusal says that `--ratio` needs such numbers.
+- With `--fill`, a cell there that has no number gets the median of the column's numbers above zero. A zero or a negative number is never filled, so its row is left out. The reason names the first column that has no number that will do, and couldn't be filled.
 - A row is usable if it has a number in every numeric column, and as many cells as the header. Extra empty cells are allowed, and empty lines aren't rows, though a line of spaces is.
 - With `--fill`, numbers in half of the judged columns are enough. Any other cell there, empty or not, is filled with the median of the column's numbers in all rows of the right width, usable or not. Of two middle numbers it's the lower, and it's written like the first cell that holds it.
 - A filled row is measured, and tapped by its usual name, like any other, so it may be another's twin. Wherever the poster names it, `*` follows the name, even one that's cut short. A name that ends in `*` of its own is left as it is.
 - If any row was filled, a paragraph after the one on rows left out gives each median and the rows that got it, in the table's order. Beyond 30 filled rows, they're all given by number, as in "x is 20 for rows 3, 5–9."
 - Once a poster is printed or saved, if any row was left out or filled, standard error gets one line, such as `ice-chart: of 6 rows, 1 left out and 2 filled`. That goes for the made-up company too. Its counts have no commas, and the exit code stays 0.
 - The table has to be UTF-8, and may be separated by commas, semicolons, tabs or bars. The separator is guessed from the table's shape, and if that finds no figures, the others are tried. Commas inside numbers don't count against a semicolon, a tab or a bar. Its first row is the header, and is never skipped as a title. A quote that's never closed refuses the whole table.
+- A table of one column has no other separator to show, so an unquoted `1,5` is two cells, even with `--decimal comma`.
 - Each cell is trimmed, each run of spaces or line breaks in it becomes one space, and invisible marks that set the direction of text are dropped. All the other rules see it that way.
 - Rows are named by the non-numeric column with the most different values. A row with no name is called "Row N".
-- A name or a column on the command line may differ in case and spacing, but an exact name wins. A name that several rows share is refused. If several columns share one, `--ignore` takes them all and `--label` the first.
+- A name or a column on the command line may differ in case and spacing, but an exact name wins. A name that several rows share is refused. If several columns share one, `--ignore` and `--ratio` take them all, and `--label` the first.
 - Equal gaps go to the two rows that come first in the table, by the earlier row and then by the later. For the Leap, they go to those that come last.
-- Gaps are worked out in binary, to about 16 digits, and two count as equal only if they come out exactly the same. They always do if the rows hold whole numbers of up to 15 digits, and the two pairs differ by the same amount in each column. Other gaps that are equal on paper may be told apart by rounding, in the same way for any tap. So of 0.1, 0.2 and 0.3, the Pair is 0.2 and 0.3.
-- A column that never varies adds nothing to any gap, and a gap below about 1e-162 counts as none. Numbers that agree to about 16 digits may count as the same.
+- Gaps are worked out in binary, to about 16 digits, and two count as equal only if they come out exactly the same. They always do if no column is judged by ratio, the rows hold whole numbers of up to 15 digits, and the two pairs differ by the same amount in each column. Other gaps that are equal on paper, such as those of equal ratios, may be told apart by rounding, in the same way for any tap. So of 0.1, 0.2 and 0.3, the Pair is 0.2 and 0.3.
+- A column that never varies adds nothing to any gap, and a gap below about 1e-162 counts as none. Numbers that agree to about 16 digits may count as the same. By ratio that can be 14 digits, or 12 in a column that spans hundreds of powers of ten.
 - Twins and near twins are nested, with the earliest outermost. Other drops may overlap in a crowd, but a larger one is never painted over a smaller. The small print counts the drops that may be hidden, which are those with every corner covered. That count is enough: drops aren't shrunk, or columns rescaled, to bring them into sight.
 - The strange column has the largest share of the Last Drop's gap to the row that seized it. If the strangest row is the one tapped, the Last Drop can be an ordinary one.
 - That column is billed in capitals, and the line below gives its heading as it's written, as in "Its t is 40". That line quotes numbers as their cells have them, with `*` after one that was filled.
