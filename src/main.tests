@@ -128,6 +128,16 @@ test "numbers that are badly dressed are left out" with scenarios {
   })
 }
 
+test "a curly apostrophe groups digits, as a straight one does" with scenarios {
+  with_tool(() => {
+    swiss = "name;x\na;1’200\nb;2’500\nc;700\nd;800\ne;12’34\n"
+    expect run_command("- -o swiss.svg", input: swiss) == CommandResult { stderr: tally(5, 1) }
+    expect saved_drops("swiss.svg") == 4
+    last = saved_words("swiss.svg", "last")
+    expect last[2] == "B" and last[4].starts_with("Its x is 2’500, against 1’200 for")
+  })
+}
+
 test "decimal commas are found and owned up to, unless --decimal says otherwise" with scenarios {
   with_tool(() => {
     write_file(

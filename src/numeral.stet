@@ -41,7 +41,7 @@ fn is_digits(text: Str) -> Bool { text.bytes.all(byte => byte.is_digit()) }
 // Returns the digits of a whole number, without the marks that group them.
 fn ungroup(whole: Str, decimal: DecimalMark) -> Text? {
   if is_digits(whole) { return whole }
-  mark = try [decimal.grouper, " ", "'"].first_where(mark => whole.contains(mark))
+  mark = try [decimal.grouper, " ", "'", "’"].first_where(mark => whole.contains(mark))
   groups = whole.split_text(mark).list()
   is_in_threes = 1 <= groups[0].size <= 3 and groups[1..].all(group => group.size == 3)
   digits = groups.join("")

@@ -1,7 +1,7 @@
 fn value(cell: Str) -> F64? { read(cell, :point)?.value }
 
 test "digits may be grouped in threes" {
-  expect value("1,200.5") == 1200.5 and value(each("1 200", "1'200")) == 1200
+  expect value("1,200.5") == 1200.5 and value(each("1 200", "1'200", "1’200")) == 1200
   expect value("123,456,789") == 123456789 and value("$1,200e3") == 1.2e6
   expect read(each("12,34,567", "0,125", "1,200 000", "1234,567", "1.200,000"), :point) is none
 }
@@ -62,11 +62,11 @@ test "of all the ways to put signs and units around a number, only the listed on
 }
 
 test "marks among the digits are only read where writing the number out would put them" {
-  for cell in all_texts(["0", "1", "222", ",", ".", " ", "'"], 6) {
+  for cell in all_texts(["0", "1", "222", ",", ".", " ", "'", "’"], 6) {
     (whole, fraction) = cell.cut('.')
-    digits = whole.replace(",", "").replace(" ", "").replace("'", "")
+    digits = whole.replace(",", "").replace(" ", "").replace("'", "").replace("’", "")
     grouped = digits.to_int()?.with_commas() else ""
-    is_written_out = [",", " ", "'"].any(mark => whole == grouped.replace(",", mark))
+    is_written_out = [",", " ", "'", "’"].any(mark => whole == grouped.replace(",", mark))
     expected = if is_written_out { "{digits}.{fraction else ""}" } else { cell }
     expect value(cell) == expected.to_float()
 

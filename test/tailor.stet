@@ -8,7 +8,7 @@ const not_in_whole = ascii_set(".e")
 fn punctuate(edit rng: random.Rng, bare: Str, decimal: Str) -> Text {
   end = bare.bytes.find_in(not_in_whole) else bare.size
   whole = bare[..end].to_int() else panic("a made-up number begins with digits")
-  grouper = ["", " ", "\u{a0}", "'", if decimal == "." { "," } else { "." }][rng.below(5)]
+  grouper = ["", " ", "\u{a0}", "'", "’", if decimal == "." { "," } else { "." }][rng.below(6)]
   whole.with_commas().replace(",", grouper) + bare[end..].replace(".", decimal)
 }
 
