@@ -20,7 +20,7 @@ Time grows with the square of the rows: 20,000 take about 5 seconds, and 60,000 
 ## Numbers as a spreadsheet saves them
 Digits may be grouped in threes, as in `1,200.5`, `1 200`, `1'200` or `1’200`. A number may have one of `$`, `€`, `£` or `¥` before or after it, or `%` after it, which doesn't change its value. `-$5`, `−5` and `(5)` are all minus five. A table is refused if a judged column mixes two units.
 
-`--decimal comma` reads `1.200,5`, and `--decimal point` reads `1,200.5`. Without the option, the comma is taken only if more cells are numbers with it than with the point, and then the small print says so. **With no other evidence, `1.200` is 1.2** and `1,200` is 1200, so give `--decimal comma` if that's not what you mean.
+`--decimal comma` reads `1.200,5`, and `--decimal point` reads `1,200.5`. Without the option, the comma is taken only if more cells are numbers with it than with the point, and then the small print says so. **With no other evidence, `1.200` is 1.2** and `1,200` is 1200, so give `--decimal comma` if that's not what you mean. In a table of one column, a number with a decimal comma needs quotes, as in `"1,5"`, or it's read as two cells.
 
 A row that lacks a number is left out. With `--fill`, it's kept if it has numbers in at least half of the judged columns, and each one that it lacks is filled with the column's median. On the poster, `*` follows its name, and the small print says what it was given. If any row was left out or filled, standard error gets a line such as `ice-chart: of 6 rows, 1 left out and 2 filled`, and the exit code is still 0.
 

@@ -193,6 +193,12 @@ test "a decimal comma isn't taken for the separator" {
   expect read(text, Choices { decimal: :point }) fails :no_numeric_column
 }
 
+test "in a table of one column, a decimal comma needs quotes" {
+  sheet = read("x\n\"1,5\"\n2,5\n3\n", Choices { decimal: each(none, some(DecimalMark.comma)) })
+  expect sheet.rows.map(row => row.values()) == [[1.5], [3.0]]
+  expect sheet.left_out == [LeftOut { number: 3, name: "Row 3", flaw: :wrong_width }]
+}
+
 test "a heading may run over two lines" {
   expect read("\"mass,\nin kg\";x\n1;2\n").columns == ["mass, in kg", "x"]
 }
