@@ -1,5 +1,6 @@
 // Measures how unlike two rows are. Their gap is the straight-line distance between them, with each
-// column counted in its own standard deviations, so that no column's units matter.
+// column counted in its own standard deviations, so that no column's units matter. A column that's
+// judged by ratio is measured by its logarithms.
 import math
 
 pub type Likeness { points: List<List<F64>>, weights: List<F64> }
@@ -12,6 +13,17 @@ fn near_unit_size(column: [F64]) -> List<F64> {
   column.map(value => value.ldexp(-exponent))
 }
 
+// These count up from the least number, since the plain logarithms of large numbers that are close
+// together have no digits left to differ in.
+fn logarithms(column: [F64]) -> List<F64> {
+  least = column.min() else return []
+  if not (least > 0) { panic("only a number above zero has a logarithm") }
+  column.map(value => {
+    growth = (value - least) / least
+    if growth.is_finite() { growth.log1p() } else { value.ln() - least.ln() }
+  })
+}
+
 // A column that never varies can't tell rows apart, and so has no weight.
 fn weight(column: [F64]) -> F64 {
   if column.all(value => value == column[0]) { return 0 }
@@ -21,11 +33,16 @@ fn weight(column: [F64]) -> F64 {
   1 / variance.sqrt()
 }
 
-pub fn Likeness.new(rows: [List<F64>]) -> Likeness {
+// `by_ratio` has the places of the columns that are judged by ratio.
+pub fn Likeness.new(rows: [List<F64>], by_ratio: Set<Size> = Set()) -> Likeness {
   require rows.size > 0 and rows.all(row => row.size == rows[0].size)
   claim result.size() == rows.size
 
-  columns = List.filled_by(rows[0].size, column => near_unit_size(rows.map(row => row[column])))
+  columns = List.filled_by(rows[0].size, column => {
+    values = rows.map(row => row[column])
+    near_unit_size(if by_ratio.has(column) { logarithms(values) } else { values })
+  })
+
   Likeness {
     points: List.filled_by(rows.size, row => columns.map(column => column[row])),
     weights: columns.map(column => weight(column)),

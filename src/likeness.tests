@@ -49,3 +49,53 @@ test "any finite numbers give finite gaps, and bonds sort as their gaps do" (
   expect first.gap().is_finite() and second.gap().is_finite()
   if first.gap() < second.gap() { expect first.is_closer_than(second) }
 }
+
+// Measures a table of one column by ratio.
+fn by_ratio(column: [F64]) -> Likeness {
+  Likeness(column.map(value => copy [value][..]), Set.of([Size(0)]))
+}
+
+test "only a column that's judged by ratio is measured by its logarithms" {
+  likeness = Likeness([[1.0, 1.0], [10.0, 10.0], [100.0, 100.0]], Set.of([Size(1)]))
+  expect likeness.shares(0, 1)[0].is_near(81.0 / 1998, 1e-12)
+  expect likeness.shares(0, 1)[1].is_near(1.5, 1e-12)
+    and likeness.shares(1, 2)[1].is_near(1.5, 1e-12)
+}
+
+test "a doubling counts the same at every size that a number can have" {
+  rungs = List.filled_by(2098, rung => 1.0.ldexp(rung - 1074))
+  ladder = by_ratio(rungs)
+
+  // The standard deviation of n whole numbers in a row is the root of (n² - 1) / 12.
+  step = (12 / (2098.0 * 2098 - 1)).sqrt()
+  for rung in 1..rungs.size {
+    expect (ladder.bond(rung - 1, rung).gap() / step).is_near(1, 1e-11)
+  }
+}
+
+type Power = Int where -1074 <= it <= 980
+
+// Any of these is above zero, and can be doubled.
+type Amount { digits: u32, power: Power }
+
+fn Amount.value(self) -> F64 { (F64(@digits) + 1).ldexp(@power) }
+
+test "a doubling counts the same whatever is doubled, and whatever else is in the column" (
+  first: Amount,
+  second: Amount,
+  others: List<Amount>,
+) {
+  (one, other) = (first.value(), second.value())
+  likeness = by_ratio([one, 2 * one, other, 2 * other] + others.map(amount => amount.value()))
+  expect (likeness.bond(0, 1).gap() / likeness.bond(2, 3).gap()).is_near(1, 1e-11)
+}
+
+test "by ratio, large numbers that are close together are still told apart" {
+  likeness = by_ratio([1e15, 1e15 + 1, 1e15 + 4])
+  expect (likeness.bond(1, 2).gap() / likeness.bond(0, 1).gap()).is_near(3, 1e-12)
+}
+
+test "by ratio, the most extreme numbers have a gap, and equal ones have none" {
+  expect by_ratio([5e-324, F64.max_value()]).bond(0, 1).gap().is_near(2, 1e-12)
+  expect by_ratio([0.3, 0.3]).bond(0, 1).gap() == 0
+}
