@@ -24,12 +24,13 @@ pub fn Row.mark(self) -> Str {
   if @is_filled() { "*" } else { "" }
 }
 
-pub type Flaw = wrong_width | no_number(column: Text)
+pub type Flaw = wrong_width | no_number(column: Text) | none_above_zero(column: Text)
 
 pub fn Flaw.description(self) -> Text {
   match self {
     :wrong_width => "the wrong number of cells"
     :no_number(column) => "no number for {column}"
+    :none_above_zero(column) => "no number above zero for {column}"
   }
 }
 
@@ -43,6 +44,7 @@ pub data RunOn { number: Int, name: Text?, lines: Lines }
 
 pub data Sheet {
   columns: List<Text>,   // The headings of each row's values.
+  by_ratio: Set<Size>,   // The places among those of the ones that are judged by ratio.
   unjudged: List<Text>,  // All the other headings.
   decimal: DecimalMark,
   rows: List<Row>,
@@ -52,8 +54,9 @@ pub data Sheet {
 
 // What the user has said about the table.
 pub data Choices {
-  label: Text? = none,       // The column that names the rows.
-  ignored: List<Text> = [],  // The columns to take no notice of.
+  label: Text? = none,        // The column that names the rows.
+  ignored: List<Text> = [],   // The columns to take no notice of.
+  by_ratio: List<Text> = [],  // The columns to judge by ratio.
   decimal: DecimalMark? = none,
   fill: Bool = false,
 }
@@ -63,11 +66,13 @@ pub type Problem =
   | bad_csv(csv.ParseError)
   | no_rows
   | no_such_column(Text)
+  | ratio_not_judged(Text)
   | no_numeric_column
   | numbers_set_aside
   | wrong_widths(rows: Int, width: Size)
   | mixed_units(column: Text, first: Unit, second: Unit)
   | no_usable_row
+  | no_usable_row_by_ratio
 
 pub fn Problem.message(self) -> Text {
   match self {
@@ -75,6 +80,7 @@ pub fn Problem.message(self) -> Text {
     :bad_csv(error) => "line {error.line}: {error.kind.message()}"
     :no_rows => "the table needs a header, and rows under it"
     :no_such_column(name) => "no column is called \"{name}\""
+    :ratio_not_judged(name) => "--ratio needs a judged column, and {name} isn't one"
     :no_numeric_column => "no column has numbers in at least half of its rows"
     :numbers_set_aside => "--label and --ignore leave no numeric column"
     :wrong_widths(rows, width) => "no numeric column was found, and "
@@ -82,6 +88,8 @@ pub fn Problem.message(self) -> Text {
     :mixed_units(column, first, second) =>
       "{column} mixes {first.symbol} and {second.symbol} (try --ignore)"
     :no_usable_row => "no row has a number in every numeric column (try --ignore)"
+    :no_usable_row_by_ratio =>
+      "{Problem.no_usable_row.message()}, and --ratio only counts numbers above zero"
   }
 }
 
@@ -270,8 +278,28 @@ fn columns_called(headings: [Text], name: Str) -> List<Size> {
   found
 }
 
+// Returns the judged columns that the names mean. Each name has to mean at least one.
+fn ratio_columns(headings: [Text], names: [Text], judged: Set<Size>) -> Set<Size> {
+  var found = Set<Size>()
+  for name in names {
+    meant = columns_called(headings, name).filter(column => judged.has(column))
+    if meant.is_empty() { fail Problem.ratio_not_judged(name) }
+    found.extend(meant)
+  }
+
+  found
+}
+
 // What each column is for, by its position, and how the judged ones write their numbers.
-data Roles { judged: List<Size>, unjudged: List<Size>, label: Size?, decimal: DecimalMark }
+data Roles {
+  judged: List<Size>,
+  by_ratio: Set<Size>,
+  unjudged: List<Size>,
+  label: Size?,
+  decimal: DecimalMark,
+}
+
+fn Roles.will_do(self, column: Size, value: F64) -> Bool { not @by_ratio.has(column) or value > 0 }
 
 fn assign_roles(headings: [Text], records: [Record], choices: Choices) -> Roles {
   // A spreadsheet may pad a table with empty rows, which say nothing about its columns.
@@ -293,6 +321,7 @@ fn assign_roles(headings: [Text], records: [Record], choices: Choices) -> Roles 
     if is_judged { judged.push(column) } else { unjudged.push(column) }
   }
 
+  by_ratio = ratio_columns(headings, choices.by_ratio, Set.of(judged))
   if judged.is_empty() {
     if unjudged.any(column => is_numeric(whole, column, decimal)) { fail Problem.numbers_set_aside }
     misfits = records.count(record => not record.fits(headings.size))
@@ -308,7 +337,7 @@ fn assign_roles(headings: [Text], records: [Record], choices: Choices) -> Roles 
     label = best
   }
 
-  Roles { judged, unjudged, label, decimal }
+  Roles { judged, by_ratio, unjudged, label, decimal }
 }
 
 fn Record.name(self, label: Size?) -> Text {
@@ -324,16 +353,24 @@ fn Record.entry(self, column: Size, decimal: DecimalMark) -> Entry? {
   Entry { value: own.value, text: @cells[column], is_filled: false }
 }
 
-// Of two middle numbers this takes the lower, and of equal ones the first in the table.
-fn median(records: [Record], column: Size, decimal: DecimalMark) -> Entry {
+// Only the numbers that will do count. Of two middle ones this takes the lower, and of equal ones
+// the first in the table.
+fn median(records: [Record], column: Size, roles: Roles) -> Entry {
   // It's never made up: some cell of the column has just that number, written just that way.
-  claim any record in records {
-    numeral.read(record.cells[column], decimal) is some(own)
-      and identical(own.value, result.value)
-      and result.text == record.cells[column]
+  claim if succeeds {
+    any record in records {
+      numeral.read(record.cells[column], roles.decimal) is some(own)
+        and identical(own.value, result.value)
+        and result.text == record.cells[column]
+    }
   }
 
-  entries = records.filter_map(record => record.entry(column, decimal))
+  entries = records
+    .filter_map(record => record.entry(column, roles.decimal))
+    .filter(entry => roles.will_do(column, entry.value))
+
+  // A judged column always has numbers, but perhaps none above zero.
+  if entries.is_empty() { fail Problem.no_usable_row_by_ratio }
   middle = entries.map(entry => entry.value).sorted()[(entries.size - 1) / 2]
   entries.first_where(entry => entry.value == middle) else panic("the median is one of the numbers")
 }
@@ -341,14 +378,22 @@ fn median(records: [Record], column: Size, decimal: DecimalMark) -> Entry {
 // Returns the median of each judged column. Rows that will be left out count too.
 fn find_medians(records: [Record], width: Size, roles: Roles) -> List<Entry> {
   whole = records.filter(record => record.fits(width))
-  roles.judged.map(column => median(whole, column, roles.decimal))
+  roles.judged.map(column => median(whole, column, roles))
 }
 
 // A usable row has as many cells as the header, apart from empty ones at its end, and a number in
-// every judged column. If holes may be filled, half of them are enough.
+// every judged column. If holes may be filled, half of them are enough. Either way, it has no
+// zero or negative number in a column that's judged by ratio.
 spec fn is_usable(record: Record, width: Size, roles: Roles, may_fill: Bool) -> Bool {
   record.cells.size >= width
     and (every column in width..record.cells.size { record.cells[column].size == 0 })
+    and (every column in roles.judged {
+      if roles.by_ratio.has(column)
+          and column < record.cells.size
+          and numeral.read(record.cells[column], roles.decimal) is some(own) {
+        own.value > 0
+      }
+    })
     and if may_fill {
       2 * roles.judged.count(column => is_number(record.cells[column], roles.decimal))
         >= roles.judged.size
@@ -386,9 +431,13 @@ fn Record.entries(self, headings: [Text], roles: Roles, medians: List<Entry>?) -
   var entries = List<Entry>()
   for at, column in roles.judged {
     if @entry(column, roles.decimal) is some(own) {
+      // Even one that won't do is the user's own number, and so is never filled over.
+      if not roles.will_do(column, own.value) { fail Flaw.none_above_zero(headings[column]) }
       entries.push(own)
     } else if medians is some(stand_ins) and 2 * numbers >= roles.judged.size {
       entries.push(Entry { ..stand_ins[at], is_filled: true })
+    } else if roles.by_ratio.has(column) {
+      fail Flaw.none_above_zero(headings[column])
     } else {
       fail Flaw.no_number(headings[column])
     }
@@ -472,10 +521,22 @@ pub fn read(bytes: [u8], choices: Choices = Choices {}) -> Sheet {
   roles = assign_roles(headings, records[1..], choices)
   medians = if choices.fill { some(find_medians(records[1..], headings.size, roles)) } else { none }
   (rows, left_out) = sort_out(headings, records[1..], roles, medians)
-  if rows.is_empty() { fail Problem.no_usable_row }
+  if rows.is_empty() {
+    fail if roles.by_ratio.is_empty() {
+      Problem.no_usable_row
+    } else {
+      Problem.no_usable_row_by_ratio
+    }
+  }
+
+  var by_ratio = Set<Size>()
+  for at, column in roles.judged {
+    if roles.by_ratio.has(column) { by_ratio.add(at) }
+  }
 
   Sheet {
     columns: roles.judged.map(column => headings[column]),
+    by_ratio,
     unjudged: roles.unjudged.map(column => headings[column]),
     decimal: roles.decimal,
     rows,

@@ -91,6 +91,53 @@ test "filling doesn't make a column judged" {
   expect read("x,bonus\n1,\n2,\n3,5\n", filling) == read("x,bonus\n1,\n2,\n3,5\n")
 }
 
+const ratio = Choices { by_ratio: ["x"] }
+const ratio_filling = Choices { ..ratio, fill: true }
+
+test "by ratio, only a number above zero will do, and other columns keep their own rule" {
+  sheet = read("n,w,x\na,0,5e-324\nb,1,0\nc,1,(0)\nd,1,-$5\ne,1,\nf,1,?\ng,,0\nh,-1,2\n", ratio)
+  expect names(sheet) == ["a", "h"] and sheet.rows[1].entries == [entry(-1, "-1"), entry(2, "2")]
+  expect sheet.left_out.map(row => row.flaw)
+    == List.filled(5, Flaw.none_above_zero("x")) + [Flaw.no_number("w")]
+}
+
+test "numbers that won't do by ratio still make a column numeric, and count for marks and units" {
+  sheet = read("x;y\n0;1\n-1,5;2\n-2;3\n4;4\n", ratio)
+  expect sheet.columns == ["x", "y"] and sheet.decimal == :comma and names(sheet) == ["Row 5"]
+  expect read("x\n$1\n€0\n", ratio) fails :mixed_units("x", :dollar, :euro)
+}
+
+// Returns the places of the columns that are judged by ratio.
+fn ratio_places(text: Str, by_ratio: List<Text>) -> List<Size> {
+  read(text, Choices { by_ratio }).by_ratio.keys()
+}
+
+test "columns to judge by ratio are found as ignored ones are" {
+  text = "n,T,t,x,x,x\na,1,2,3,four,5\n"
+  expect ratio_places(text, ["t"]) == [1] and ratio_places(text, [" t"]) == [0, 1]
+  expect ratio_places(text, ["X", "T", "x"]) == [0, 2, 3]
+  expect ratio_places(text, ["x", "z"]) fails :no_such_column("z")
+}
+
+test "each name to judge by ratio has to mean a judged column" {
+  expect ratio_places("n,x\na,1\n", ["x", "N"]) fails :ratio_not_judged("N")
+  expect ratio_places("T,t\n1,a\n", ["t"]) fails :ratio_not_judged("t")
+  expect read(
+    each("x,y\n1,2\n", "n,x\na,1\n"),
+    each(Choices { ..ratio, label: "x" }, Choices { ..ratio, ignored: ["x"] }),
+  ) fails :ratio_not_judged("x")
+}
+
+test "by ratio, a hole gets the median of the numbers above zero, and a zero is never filled" {
+  sheet = read("n,w,x\na,1,0\nb,1,-3\nc,,0\nd,1,5\ne,1,7\nf,1,9\ng,1,\n", ratio_filling)
+  expect names(sheet) == ["d", "e", "f", "g"] and sheet.rows[3].entries[1] == filled(7, "7")
+  expect sheet.left_out.map(row => row.flaw) == List.filled(3, Flaw.none_above_zero("x"))
+}
+
+test "a table is refused if no row will do by ratio, even if there's no median to fill with" {
+  expect read("x,y\n0,1\n-1,2\n,3\n", each(ratio, ratio_filling)) fails :no_usable_row_by_ratio
+}
+
 test "rows and columns with no names are called by their numbers" {
   expect names(read("x\n5\n6\n")) == ["Row 2", "Row 3"]
   expect read(",x\n1,2\n").columns == ["column 1", "x"]
