@@ -200,6 +200,75 @@ test "--fill brings back the rows that have half of their numbers, and says so" 
   })
 }
 
+const lands = "name,pop\nAlba,\"1,000\"\nBria,\"2,000\"\nCora,\"5,000\"\nDune,10\nElba,\"9,000\"\n"
+
+test "--ratio changes the acts, and the Last Drop's line still quotes the cells" with scenarios {
+  with_tool(() => {
+    write_file("lands.csv", lands)
+    expect run_command("lands.csv --ratio pop -o ratio.svg") == CommandResult {}
+    expect saved_words("ratio.svg", "pair")[1..3].join(" ") == "Cora & Elba"
+    last = saved_words("ratio.svg", "last")
+    expect last[2] == "DUNE" and last[4].starts_with("Its pop is 10, against 1,000 for")
+    expect saved_small_print("ratio.svg").contains("across pop (by ratio). Not judged: name.")
+
+    expect run_command("lands.csv -o plain.svg") == CommandResult {}
+    expect saved_words("plain.svg", "pair")[1..3].join(" ") == "Alba & Dune"
+    expect saved_words("plain.svg", "last")[2] == "ELBA"
+    expect saved_small_print("plain.svg").contains("across pop. Not judged: name.")
+  })
+}
+
+test "--ratio may be repeated, and its holes may be filled" with scenarios {
+  with_tool(() => {
+    shops = """
+      Shop,Sales,Staff,Growth
+      Ash,"$40,000",8,1%
+      Birch,"$90,000",,-1%
+      Kiosk,$300,6,1%
+      Dale,"$150,000",20,0%
+      Elm,"$600,000",45,0%
+      """
+    expect run_command("- --ratio sales --ratio Staff --fill -o shops.svg", input: shops)
+      == CommandResult { stderr: tally(5, 0, 1) }
+    expect saved_drops("shops.svg") == 5
+    expect saved_small_print("shops.svg")
+      .contains("across Sales (by ratio), Staff (by ratio), Growth.")
+    expect saved_words("shops.svg", "last")[2..4].join(", ") == "KIOSK, MADE STRANGE BY SALES"
+  })
+}
+
+test "--ratio leaves out rows with no number above zero, and --fill replaces no zero"
+    with scenarios {
+  with_tool(() => {
+    write_file("holes.csv", "name,x,y\na,1,0\nb,0,2\nc,10,-1\nd,(5),4\ne,1000,1\nf,,3\n")
+    expect run_command("holes.csv --ratio x -o holes.svg") == CommandResult { stderr: tally(6, 3) }
+    expect saved_small_print("holes.svg")
+      .ends_with("With no number above zero for x: b (row 3), d (row 5), f (row 7).")
+    expect run_command("holes.csv --ratio x --tap b")
+      == refusal(1, "row 3 can't be tapped, since it has no number above zero for x")
+
+    expect run_command("holes.csv --ratio x --fill -o filled.svg")
+      == CommandResult { stderr: tally(6, 2, 1) }
+    expect saved_small_print("filled.svg").ends_with(
+      "With no number above zero for x: b (row 3), d (row 5). "
+        + "* Filled with the column's median. x is 10 for f* (row 7)."
+    )
+  })
+}
+
+test "--ratio is refused without a judged column, or a number above zero in it" with scenarios {
+  with_tool(() => {
+    expect run_command("- --ratio name", input: lands)
+      == refusal(1, "--ratio needs a judged column, and name isn't one")
+    expect run_command("- --ratio area", input: lands) == refusal(1, "no column is called \"area\"")
+    expect run_command("- --ratio x", input: "x\n0\n-1\n") == refusal(
+      1,
+      "no row has a number in every numeric column (try --ignore), "
+        + "and --ratio only counts numbers above zero",
+    )
+  })
+}
+
 test "a column that mixes units is refused, with the first two" with scenarios {
   with_tool(() => {
     expect run_command("-", input: "Item,Price,Stock\nHat,$5,3\nCape,7,4\nWig,6 €,9\nDrum,£8,2\n")

@@ -140,8 +140,12 @@ fn run_on_warning(cast: Sheet) -> Text? {
 }
 
 fn method(cast: Sheet) -> Text {
+  judged = List.filled_by(cast.columns.size, column => {
+    brief(cast.columns[column]) + if cast.by_ratio.has(column) { " (by ratio)" } else { "" }
+  })
+
   var text = "A gap is the straight-line distance between two rows, in standard deviations, across "
-    + "{cast.columns.map(name => brief(name)).join(", ")}."
+    + "{judged.join(", ")}."
   if not cast.unjudged.is_empty() {
     text.add(" Not judged: {cast.unjudged.map(name => brief(name)).join(", ")}.")
   }

@@ -20,6 +20,12 @@ test "the small print names the columns, the twins and the rows that were left o
   expect printed("x\n1\n2\n").ends_with("No row was left out.")
 }
 
+test "a heading that's cut short is still said to be judged by ratio" {
+  heading = "population ".repeat(20)
+  cast = sheet.read("x,{heading}\n1,2\n", sheet.Choices { by_ratio: [heading] })
+  expect method(cast).contains("across x, population ") and method(cast).ends_with("… (by ratio).")
+}
+
 test "however many rows are left out, each is admitted" {
   var text = "x,y\n"
   for at in 0..400 { text.add("{at},1\n{at},\n") }
