@@ -144,7 +144,8 @@ type LineCount = Int where 1 <= it <= 60
 type ColumnCount = Int where 1 <= it <= 8
 
 fn poster_of(table: Table, tapped: Int, separator: Str = ",") -> Text {
-  choices = sheet.Choices { fill: not table.medians.is_empty() }
+  by_ratio = table.by_ratio.map(column => table.columns[column])
+  choices = sheet.Choices { by_ratio, fill: not table.medians.is_empty() }
   draw(Show(sheet.read(table.csv(separator), choices), :number(tapped)))
 }
 
@@ -184,6 +185,35 @@ test "the referee notices a filled number that's passed off, or a median that's 
     tapped,
     image,
   ) fails referee.Complaint { .. }
+}
+
+test "a poster is true to a table that has columns judged by ratio, and perhaps holes" (
+  seed: u64,
+  lines: LineCount,
+  columns: ColumnCount,
+  fill: Bool,
+  choices: (u8, u8),
+) {
+  plain = if fill {
+    tables.holed(seed, lines, columns).filled()
+  } else {
+    tables.made_up(seed, lines, columns)
+  }
+
+  table = tables.with_ratios(seed, plain)
+  usable = table.usable_rows()
+  expect_same_rows_joined(
+    table,
+    [choices.0, choices.1].map(choice => usable[Int(choice) % usable.size]),
+  )
+}
+
+test "the referee notices a poster that only says that it's judged by ratio" {
+  plain = tables.skewed(1, 12, 1)
+  table = Table { ..plain, by_ratio: [0] }
+  expect referee.judge(table, 2, poster_of(table, 2)) succeeds
+  forged = poster_of(plain, 2).replace("across feat 0", "across feat 0 (by ratio)")
+  expect referee.judge(table, 2, forged) fails referee.Complaint { .. }
 }
 
 test "a poster is true to a table of one row, of two, or of more than the key has swatches" {

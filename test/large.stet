@@ -17,9 +17,12 @@ fn table_of(rows: Size, columns: Size, cell: fn(Int, Int) -> F64) -> Table {
   }
 }
 
+// Only the first column of a table from `table_of` can be judged by ratio here.
 fn poster(table: Table, tapped: Int) -> Text {
   program = Env.get("PROGRAM") else panic("PROGRAM should name the built program")
-  _ = if table.medians.is_empty() {
+  _ = if not table.by_ratio.is_empty() {
+    exec.output("{program} table.csv --ratio c1 --row {tapped} -o poster.svg", timeout: 2m)
+  } else if table.medians.is_empty() {
     exec.output("{program} table.csv --row {tapped} -o poster.svg", timeout: 2m)
   } else {
     exec.output("{program} table.csv --fill --row {tapped} -o poster.svg", timeout: 2m)
@@ -56,6 +59,11 @@ fn main() {
   perform("a wide table", table_of(1000, 200, (_, _) => rng.float()))
   perform("gaps of every size", table_of(600, 1, (row, _) => 3.0.powi(row)))
   perform("tenths, which tie only on paper", table_of(3000, 3, (_, _) => F64(rng.below(20)) / 10))
+
+  giants = table_of(5000, 2, (_, _) => (1000 * (4 * rng.normal()).exp()).round())
+  perform("a few giants and many zeros, by ratio", Table { ..giants, by_ratio: [0] })
+  ladder = table_of(2000, 1, (row, _) => 1.0.ldexp(row - 1000))
+  perform("doublings of every size, by ratio", Table { ..ladder, by_ratio: [0] })
 
   untidy = tables.made_up(5, 6000, 9)
   if untidy.usable_rows().size > 5000 { panic("over a thousand rows should be left out") }

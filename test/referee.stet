@@ -303,7 +303,9 @@ fn Viewing.check_footnote(self, footnote: Str?) {
 
 fn Viewing.check_small_print(self) {
   text = words(@page, "small-print").join(" ")
-  insist(text.contains("across {@table.columns.join(", ")}. "), "it lists other columns")
+  var listed = @table.columns
+  for column in @table.by_ratio { listed[column].add(" (by ratio)") }
+  insist(text.contains("across {listed.join(", ")}. "), "it lists other columns")
 
   twins = @drops[1..].count(drop => @gap(drop) == 0)
   repeats = if twins == 0 { "A gap is" } else { twins.with_noun("row repeats", "rows repeat") }

@@ -6,8 +6,18 @@ import random
 pub data Line { name: Text, cells: List<Text> }
 
 // Every column is numeric. The names come before them, under "name". It only has `medians` if it's
-// to be filled.
-pub data Table { columns: List<Text>, lines: List<Line>, medians: List<Text> = [] }
+// to be filled. `by_ratio` has the places of the columns to judge that way.
+pub data Table {
+  columns: List<Text>,
+  lines: List<Line>,
+  medians: List<Text> = [],
+  by_ratio: List<Int> = [],
+}
+
+// Whether a cell has a number, but one that its column can't use.
+fn Table.is_too_low(self, cell: Str, column: Int) -> Bool {
+  @by_ratio.has(column) and cell.to_float() is some(number) and number <= 0
+}
 
 // The lower median is the least number that at least half of them don't exceed.
 fn median(cells: [Text]) -> Text {
@@ -19,7 +29,10 @@ fn median(cells: [Text]) -> Text {
 
 pub fn Table.filled(self) -> Table {
   whole = @lines.filter(line => line.cells.size == @columns.size)
-  medians = List.filled_by(@columns.size, column => median(whole.map(line => line.cells[column])))
+  medians = List.filled_by(@columns.size, column => {
+    median(whole.map(line => line.cells[column]).filter(cell => not @is_too_low(cell, column)))
+  })
+
   Table { ..self, medians }
 }
 
@@ -44,11 +57,13 @@ pub fn Table.is_hole(self, row: Int, column: Int) -> Bool {
   @lines[row - 2].cells[column].to_float() is none
 }
 
-pub fn Table.is_filled(self, row: Int) -> Bool {
+fn Table.may_fill(self, row: Int) -> Bool {
   cells = @lines[row - 2].cells
   holes = cells.count(cell => cell.to_float() is none)
   not @medians.is_empty() and cells.size == @columns.size and 0 < holes <= cells.size - holes
 }
+
+pub fn Table.is_filled(self, row: Int) -> Bool { @may_fill(row) and @flaw(row) is none }
 
 // Returns a usable row's number as the Last Drop's line should have it.
 pub fn Table.quote(self, row: Int, column: Int) -> Text {
@@ -67,9 +82,14 @@ pub fn Table.values(self, row: Int) -> List<F64>? {
 pub fn Table.flaw(self, row: Int) -> Text? {
   cells = @lines[row - 2].cells
   if cells.size != @columns.size { return "the wrong number of cells" }
-  if @is_filled(row) { return none }
-  column = try cells.find_where(cell => cell.to_float() is none)
-  "no number for {@columns[column]}"
+  may_fill = @may_fill(row)
+  for column, cell in cells {
+    if @is_too_low(cell, column) or (@is_hole(row, column) and not may_fill) {
+      return "no number{if @by_ratio.has(column) { " above zero" } else { "" }} for {@columns[column]}"
+    }
+  }
+
+  none
 }
 
 pub fn Table.rows(self) -> List<Int> { List.filled_by(@lines.size, at => at + 2) }
@@ -85,15 +105,32 @@ fn standard_deviation(column: [F64]) -> F64 {
   (most - least) * (parts.sum(part => (part - mean).powi(2)) / F64(parts.size)).sqrt()
 }
 
+// Returns the logarithm of one number over another, which keeps its digits if they're close.
+fn log_ratio(one: F64, other: F64) -> F64 {
+  if 0.5 < one / other < 2 {
+    2 * ((one - other) / (one + other)).atanh()
+  } else {
+    one.ln() - other.ln()
+  }
+}
+
 // `values` has each line's numbers, and is empty for one that can't be used.
-pub type Gaps { values: List<List<F64>>, deviations: List<F64> }
+pub type Gaps { values: List<List<F64>>, deviations: List<F64>, by_ratio: List<Int> }
 
 pub fn Gaps.new(table: Table) -> Gaps {
   values = table.rows().map(row => table.values(row) else [])
   usable = values.filter(row => not row.is_empty())
-  deviations =
-    List.filled_by(table.columns.size, column => standard_deviation(usable.map(row => row[column])))
-  Gaps { values, deviations }
+  deviations = List.filled_by(table.columns.size, column => {
+    standard_deviation(usable.map(row => {
+      if table.by_ratio.has(column) {
+        log_ratio(row[column], usable[0][column])
+      } else {
+        row[column]
+      }
+    }))
+  })
+
+  Gaps { values, deviations, by_ratio: table.by_ratio }
 }
 
 fn Gaps.value(self, row: Int, column: Int) -> F64 { @values[row - 2][column] }
@@ -101,7 +138,9 @@ fn Gaps.value(self, row: Int, column: Int) -> F64 { @values[row - 2][column] }
 // Returns one column's part of the squared gap between two rows.
 pub fn Gaps.share(self, first: Int, second: Int, column: Int) -> F64 {
   if @deviations[column] == 0 { return 0 }
-  apart = (@value(first, column) - @value(second, column)) / @deviations[column]
+  (one, other) = (@value(first, column), @value(second, column))
+  difference = if @by_ratio.has(column) { log_ratio(one, other) } else { one - other }
+  apart = difference / @deviations[column]
   apart * apart
 }
 
@@ -184,6 +223,31 @@ pub fn holed(seed: u64, line_count: Size, column_count: Size) -> Table {
   }
 
   table
+}
+
+// Has the first column judged by ratio, and about half of the others. Their numbers are put above
+// zero, and then up to a quarter are made zero or negative. One usable row is always spared.
+pub fn with_ratios(seed: u64, take table: Table) -> Table {
+  var rng = random.new(seed +% 1)
+  spared = table.usable_rows()[0]
+  whole = table.rows().filter(row => table.lines[row - 2].cells.size == table.columns.size)
+  for column in 0..table.columns.size {
+    if column > 0 and rng.chance(0.5) { continue }
+    table.by_ratio.push(column)
+    for row in whole {
+      edit cell = table.lines[row - 2].cells[column]
+      cell = if cell.to_float() == 0 { "3" } else { "{cell.trim_prefix("-")}" }
+    }
+
+    for _ in 0..rng.below(whole.size / 4 + 1) {
+      row = whole[rng.below(whole.size)]
+      if row != spared {
+        table.lines[row - 2].cells[column] = ["0", "-0.0", "-7"][rng.below(3)]
+      }
+    }
+  }
+
+  if table.medians.is_empty() { table } else { table.filled() }
 }
 
 // Like the populations and areas of countries, most of these numbers are small and a few are huge.
