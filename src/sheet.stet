@@ -365,6 +365,8 @@ fn median(records: [Record], column: Size, roles: Roles) -> Entry {
     }
   }
 
+  claim if succeeds and roles.by_ratio.has(column) { result.value > 0 }
+
   entries = records
     .filter_map(record => record.entry(column, roles.decimal))
     .filter(entry => roles.will_do(column, entry.value))
@@ -507,6 +509,15 @@ pub fn read(bytes: [u8], choices: Choices = Choices {}) -> Sheet {
       result.rows.count(row => row.number == number)
           + result.left_out.count(row => row.number == number)
         == parsed[1..].count(record => record.number == number)
+    }
+  }
+
+  // No logarithm is ever asked of a number that has none, whether it's a row's own or was filled.
+  claim if succeeds {
+    every row in result.rows {
+      every at, entry in row.entries {
+        if result.by_ratio.has(at) { entry.value > 0 }
+      }
     }
   }
 
