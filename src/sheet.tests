@@ -107,6 +107,30 @@ test "numbers that won't do by ratio still make a column numeric, and count for 
   expect read("x\n$1\n€0\n", ratio) fails :mixed_units("x", :dollar, :euro)
 }
 
+table Reading | text: Str {
+  above       | "2"
+  comma       | "1,5"
+  zero        | "0"
+  below       | "-1,5"
+  missing     | "?"
+}
+
+test "judging by ratio never changes which columns are judged, or the decimal mark" (
+  body: List<(Reading, Reading)>,
+  fill: Bool,
+) {
+  text = "x;y\n1;1\n" + body.map(((x, y)) => "{x.text};{y.text}\n").join("")
+  plain = read(text, Choices { fill }) catch :no_numeric_column { return }
+  choices = Choices { ..ratio, fill }
+  if not plain.columns.has("x") {
+    expect read(text, choices) fails :ratio_not_judged("x")
+    return
+  }
+
+  sheet = read(text, choices)
+  expect sheet.columns == plain.columns and sheet.decimal == plain.decimal
+}
+
 // Returns the places of the columns that are judged by ratio.
 fn ratio_places(text: Str, by_ratio: List<Text>) -> List<Size> {
   read(text, Choices { by_ratio }).by_ratio.keys()
