@@ -8,8 +8,9 @@ Tap one row of a CSV file and the rest freeze onto it by likeness, forming a bra
     ./ice-chart --sample > company.csv       # its table
     ./ice-chart company.csv --tap "Baron von Splat" -o baron.svg
     ./ice-chart company.csv --row 200 --ignore "custard pies" > no-pies.svg
+    ./ice-chart countries.csv --ratio pop --ratio area > countries.svg
 
-The table needs a header. Rows are numbered as in a spreadsheet, so the header is row 1. With no `--tap` or `--row`, the first usable row is tapped. `--label COLUMN` chooses the column that names the rows, `--ignore COLUMN` leaves one out, and `-` reads standard input. The exit code is 1 for a table or a tap that can't be used, and 2 for a wrong option or a file that can't be read or written.
+The table needs a header. Rows are numbered as in a spreadsheet, so the header is row 1. With no `--tap` or `--row`, the first usable row is tapped. `--label COLUMN` chooses the column that names the rows, `--ignore COLUMN` leaves one out, `--ratio COLUMN` judges one by ratio, and `-` reads standard input. The exit code is 1 for a table or a tap that can't be used, and 2 for a wrong option or a file that can't be read or written.
 
 `--out` only replaces a file that's empty, begins with `<svg`, or already holds exactly what would be written. It leaves any other untouched, and exits with 2.
 
@@ -24,16 +25,22 @@ Digits may be grouped in threes, as in `1,200.5`, `1 200`, `1'200` or `1’200`.
 
 A row that lacks a number is left out. With `--fill`, it's kept if it has numbers in at least half of the judged columns, and each one that it lacks is filled with the column's median. On the poster, `*` follows its name, and the small print says what it was given. If any row was left out or filled, standard error gets a line such as `ice-chart: of 6 rows, 1 left out and 2 filled`, and the exit code is still 0.
 
+## Judging a column by ratio
+If a few giants set a column's scale, all the other rows look alike in it. `--ratio COLUMN` measures that column by the logarithms of its numbers, so that a doubling counts the same at any size. It may be repeated. The small print lists the column as "pop (by ratio)", and the Last Drop's line still quotes its cells. The option never changes which columns are judged, and is refused if it names none of them.
+
+In such a column, only a number above zero will do. With `--fill`, a cell with no number gets the median of the numbers above zero. **A row with a zero or a negative number there is left out even with `--fill`,** which never replaces a number of yours.
+
 ## Reading the poster
 - Each hexagon is one row. In a browser, hover over it for its name.
-- The *gap* between two rows is the straight-line distance across the numeric columns, each counted in its own standard deviations. A needle is as long as its gap, on the scale of the ruler.
+- The *gap* between two rows is the straight-line distance across the numeric columns, each counted in its own standard deviations, or by ratio in those of its logarithms. A needle is as long as its gap, on the scale of the ruler.
 - Colour is the order of freezing, from white through blue to orchid.
 - Angles, widths and the spaces between branches mean nothing. Gold in the ring only points at things.
 - **The Inseparable Pair** are the two most alike rows, and **the Death-Defying Leap** is the longest needle. **The Last Drop to Freeze** is billed with the column that has the largest share of its squared gap from the most alike row.
 
 ## What's proved, and what's tested
 These are proved:
-- Each row that was parsed is either usable or left out. It's left out only if it has the wrong width or lacks a number in a judged column, or with `--fill`, in more than half of them.
+- Each row that was parsed is either usable or left out. It's left out only if it has the wrong width or lacks a number in a judged column, or with `--fill`, in more than half of them, or if it has a zero or a negative number in a column that's judged by ratio.
+- In a column that's judged by ratio, every usable row has a number above zero, whether it's the row's own or was filled. Which columns those are is only tested.
 - A usable row keeps the numbers in its own cells, and how they're written. Only a cell with no number is filled, and it's always recorded as filled. It gets the number that was picked as its column's median, which is one from a cell of that column. That it's the middle one is only tested, and so are the stars on the poster.
 - The check of a column's units fails if, and only if, two of its numbers have different ones. That it's made on each judged column is only tested.
 - The ice starts at the row that was asked for. A tap is refused if, and only if, it doesn't mean exactly one row, or that row is unusable.
@@ -50,10 +57,12 @@ The proofs about the table start at the parsed cells and stop before the drawing
 The rest is only tested:
 - Reading the command line, parsing the table, numbering and naming its rows, choosing its columns and matching them to their headings, handing the sorted rows on unchanged, the reason that's given for leaving a row out or refusing a table, and which names count as alike.
 - Which cells are numbers, their values and units, and the choice of decimal mark. Every short arrangement of signs, units and marks is tried, and generated tables give the same crystal and acts whether they're bare or dressed.
+- That a doubling counts the same at any size, by ratio. It's tried from the smallest number to the largest, and holds to 11 digits.
+- That `--ratio` doesn't change which columns are judged.
 - The line on standard error.
 - Which lines of the file each row takes up, and the list of those that run on. Generated files of up to 24 lines are accounted for from the poster alone.
 - Measuring the gaps and the shares, that the bits by which gaps are compared sort as the gaps do, and whether and with whom a Last Drop with a twin is compared.
-- All of the drawing. A referee (test/referee.stet) reads finished posters back, and works out the medians and the gaps for itself from the table. It checks the drops and their captions, the order of freezing, each needle against the ruler, the colours and their key, the acts and their figures, the callouts, the ribbon, the rosette, the stars on filled rows and numbers, and the small print with its medians and its count of hidden drops. It reads generated tables of up to 180 rows and 8 columns, and fixed ones of up to 10,000 rows or 200 columns. Posters of two taps are also compared, to see that they join the same rows.
+- All of the drawing. A referee (test/referee.stet) reads finished posters back, and works out the medians and the gaps, plain or by ratio, for itself from the table. It checks the drops and their captions, the order of freezing, each needle against the ruler, the colours and their key, the acts and their figures, the callouts, the ribbon, the rosette, the stars on filled rows and numbers, and the small print with its medians and its count of hidden drops. It reads generated tables of up to 180 rows and 8 columns, and fixed ones of up to 10,000 rows or 200 columns. Posters of two taps are also compared, to see that they join the same rows.
 - On small tables alone: that ornament never has the colour of ice and keeps off the floor, and that the Last Drop has the largest type.
 
 That `--out` isn't the table itself, or another file that has to be kept, is checked on each run. A file that another program writes between that check and the save is still replaced. No test renders a poster. The names of the Pair and the Last Drop are checked against the widths of one real font, in Latin, Greek and Cyrillic letters, and other scripts may overrun their boards.
