@@ -367,6 +367,12 @@ fn median(records: [Record], column: Size, roles: Roles) -> Entry {
 
   claim if succeeds and roles.by_ratio.has(column) { result.value > 0 }
 
+  // There's always a median, unless no number in the column will do.
+  claim succeeds == any record in records {
+    numeral.read(record.cells[column], roles.decimal) is some(own)
+      and (own.value > 0 or not roles.by_ratio.has(column))
+  }
+
   entries = records
     .filter_map(record => record.entry(column, roles.decimal))
     .filter(entry => roles.will_do(column, entry.value))
