@@ -21,15 +21,15 @@ claim before io.save_or_print(out, _) {
 // company performs.
 data Options {
   file: cli.FileOrDash?,  // a CSV table with a header, or - for standard input
-  tap: Text?,  // the name of the row to tap (by default, the first usable row)
-  row: Int?,  // tap by number instead, as in a spreadsheet, where the header is row 1
-  out: cli.File?,  // save to this file, instead of printing
-  label: Text?,  // the column that names the rows
-  ignore: List<Text>,  // a column to leave out of the judging
-  ratio: List<Text>,  // a column to judge by ratio, so that a doubling counts the same at any size
+  tap: Text?,             // the name of the row to tap (by default, the first usable row)
+  row: Int?,              // tap by number instead, as in a spreadsheet, where the header is row 1
+  out: cli.File?,         // save to this file, instead of printing
+  label: Text?,           // the column that names the rows
+  ignore: List<Text>,     // a column to leave out of the judging
+  ratio: List<Text>,      // a column to judge by ratio, so that every doubling counts the same
   decimal: DecimalMark?,  // the decimal mark (by default, whichever reads more cells as numbers)
-  fill: Bool,  // fill a row's holes with medians, if it has at least half of its numbers
-  sample: Bool,  // print the made-up table as CSV
+  fill: Bool,             // fill a row's holes with medians, if it has at least half of its numbers
+  sample: Bool,           // print the made-up table as CSV
 }
   where not sample or file is none, "--sample takes no FILE",
     tap is none or row is none, "give --tap or --row, but not both"

@@ -44,7 +44,7 @@ pub data RunOn { number: Int, name: Text?, lines: Lines }
 
 pub data Sheet {
   columns: List<Text>,   // The headings of each row's values.
-  by_ratio: Set<Size>,   // The places among those of the ones that are judged by ratio.
+  by_ratio: Set<Size>,   // Which of those are judged by ratio, by their places.
   unjudged: List<Text>,  // All the other headings.
   decimal: DecimalMark,
   rows: List<Row>,
