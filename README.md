@@ -39,9 +39,11 @@ In such a column, only a number above zero will do. With `--fill`, a cell with n
 
 ## What's proved, and what's tested
 These are proved:
-- Each row that was parsed is either usable or left out. It's left out only if it has the wrong width or lacks a number in a judged column, or with `--fill`, in more than half of them, or if it has a zero or a negative number in a column that's judged by ratio.
+- Each row that was parsed is either usable or left out.
+- A row is left out only if it has the wrong width, lacks a number in a judged column, or has a zero or a negative number in one that's judged by ratio. If holes are being filled, numbers in half of the judged columns are enough.
 - In a column that's judged by ratio, every usable row has a number above zero, whether it's the row's own or was filled. Which columns those are is only tested.
-- A usable row keeps the numbers in its own cells, and how they're written. Only a cell with no number is filled, and it's always recorded as filled. It gets the number that was picked as its column's median, which is one from a cell of that column. That it's the middle one is only tested, and so are the stars on the poster.
+- A usable row keeps the numbers in its own cells, and how they're written. Only a cell that isn't read as a number is filled, and it's always recorded as filled.
+- A column's median is never made up: it's the number in one of that column's cells. That it's the middle one, that a hole gets its own column's median, and that holes are filled just when you give `--fill`, are only tested.
 - The check of a column's units fails if, and only if, two of its numbers have different ones. That it's made on each judged column is only tested.
 - The ice starts at the row that was asked for. A tap is refused if, and only if, it doesn't mean exactly one row, or that row is unusable.
 - The gaps are measured from the table's own usable rows, and owe nothing to the tap.
@@ -49,10 +51,10 @@ These are proved:
 - The same rows stay joined whichever is tapped, even if gaps tie.
 - No two rows are closer than the Pair, no needle is longer than the Leap, and the Last Drop is the last in the order. Gaps that come out exactly equal go by the rows' places in the table.
 - Unless it has a twin, the Last Drop is compared with the most alike of all the rows. No column has a larger share of their gap than the one that's billed.
-- The colour for a turn always has at least as much blue as red.
-- No file is changed except by the save to `--out`, and that's only made after the check of that file has passed. The check itself is only tested.
+- The colour that's chosen for a drop is never red or gold: it always has at least as much blue as red.
+- No file is changed unless it has passed the check that it's safe to replace. The check itself, and that the file is the one that `--out` names, are only tested.
 
-The proofs about the table start at the parsed cells and stop before the drawing. They take each cell's number and unit as it was read, and each gap and each column's share as it was computed, and don't say that it's the true distance. Nor do they rule out a panic, or say that any table is accepted.
+The proofs about the table start at the parsed cells and stop before the drawing. They don't say that the table was split into the right cells, that a cell's number and unit were read rightly, or that a gap and each column's share of it were worked out rightly. Nor do they rule out a crash, or the refusal of a sound table. The separator is guessed, and REVIEWS.md has tables for which the guess is wrong.
 
 The rest is only tested:
 - Reading the command line, parsing the table, numbering and naming its rows, choosing its columns and matching them to their headings, handing the sorted rows on unchanged, the reason that's given for leaving a row out or refusing a table, and which names count as alike.
