@@ -1,8 +1,7 @@
 # Notes
 
 ## Open questions about the spec
-- Should `--fill` fill a zero or a negative number in a column that's judged by ratio? It won't do there, but it's the user's own, and rule 10 says that none of those is replaced. For now its row is left out.
-- Should such a column's median count its zeros and negative numbers? It could then be one of them, which has no logarithm. For now it's the median of the numbers above zero.
+None.
 
 ## Rules that must always hold
 1. Every usable row appears exactly once, and every other row is admitted in the small print.
