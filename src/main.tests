@@ -138,6 +138,26 @@ test "a curly apostrophe groups digits, as a straight one does" with scenarios {
   })
 }
 
+test "an accounting zero is judged and quoted, and --fill doesn't replace it" with scenarios {
+  with_tool(() => {
+    write_file(
+      "ledger.csv",
+      "Shop,Sales,Refunds\nAsh,$900.00, $-   \nBirch,\"$1,000.00\",$ -\n"
+        + "Cedar,\"$1,100.00\",$800.00\nDale,\"$1,250.00\",$-\nElm,\"$1,450.00\",$20.00\n"
+        + "Fir,$700.00,-\n",
+    )
+    expect run_command("ledger.csv -o ledger.svg") == CommandResult { stderr: tally(6, 1) }
+    last = saved_words("ledger.svg", "last")
+    expect last[2] == "CEDAR" and last[4].starts_with("Its Refunds is $800.00, against $ - for")
+    expect saved_small_print("ledger.svg").ends_with("With no number for Refunds: Fir (row 7).")
+
+    expect run_command("ledger.csv --ratio Refunds --fill -o ratio.svg")
+      == CommandResult { stderr: tally(6, 3, 1) }
+    drops = audience.drops(elements(read_file("ratio.svg") else ""))
+    expect drops.map(drop => "{drop.caption.cut(' ').0}").sorted() == ["Cedar", "Elm", "Fir*"]
+  })
+}
+
 test "decimal commas are found and owned up to, unless --decimal says otherwise" with scenarios {
   with_tool(() => {
     write_file(
