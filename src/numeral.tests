@@ -61,6 +61,20 @@ test "of all the ways to put signs and units around a number, only the listed on
   }
 }
 
+test "of all the cells with no digit, only a currency sign with one dash is read, as zero" {
+  var zeros = Map<Text, Numeral>()
+  for (sign, unit) in [("$", Unit.dollar), ("€", Unit.euro), ("£", Unit.pound), ("¥", Unit.yen)] {
+    for form in ["#-", "# -", "-#", "- #", "#−", "# −", "−#", "− #"] {
+      zeros[form.replace("#", sign)] = Numeral { value: 0, unit }
+    }
+  }
+
+  decimal = each(DecimalMark.all)
+  for cell in all_texts(["$", "€", "£", "¥", "%", " ", "+", "-", "−", "–", "(", ")", "."], 4) {
+    expect read(cell, decimal) == zeros.get(cell)
+  }
+}
+
 test "marks among the digits are only read where writing the number out would put them" {
   for cell in all_texts(["0", "1", "222", ",", ".", " ", "'", "’"], 6) {
     (whole, fraction) = cell.cut('.')

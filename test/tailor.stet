@@ -18,6 +18,12 @@ fn add_unit(edit rng: random.Rng, text: Str, unit: Str) -> Text {
 }
 
 fn dress_number(edit rng: random.Rng, bare: Str, unit: Str, decimal: Str) -> Text {
+  // An accountant writes a dash for no money at all.
+  if bare.to_float() == 0 and unit != "%" and rng.chance(0.5) {
+    dash = ["-", "−"][rng.below(2)]
+    return add_unit(edit rng, dash, unit)
+  }
+
   sign = if bare.starts_with("-") { ["-#", "−#", "(#)"][rng.below(3)] } else { "#" }
   digits = punctuate(edit rng, bare.trim_prefix("-"), decimal)
   match rng.below(3) {
