@@ -22,6 +22,7 @@ None.
 - The digits before the decimal mark may be grouped in threes, by one mark throughout: `1,200.5`, `1 200`, `1'200` or `1’200`. The two apostrophes are different marks. The first group has one to three digits, and doesn't begin with 0.
 - A number may have one unit, with or without a space: `$`, `€`, `£` or `¥` before or after, or `%` after. It doesn't change the value.
 - A number may have one sign, which is `+`, `-`, `−` or brackets for minus. The unit goes inside or outside it, as in `-$5`, `$-5`, `($5)`, `$(5)` and `(5)%`. No space follows a sign.
+- A currency sign and one `-` or `−`, in either order and with or without a space, is zero in that currency. `-`, `-%` and `($-)` aren't numbers.
 - A bare number goes with any unit. A table is refused if a judged column has two units in rows of the right width, even rows that would be left out. The first such column is named, with its first two units.
 - One decimal mark holds for the whole table. With the comma, the two marks swap jobs, as in `1.200,5`, and the small print says so after its list of columns.
 - Without `--decimal`, the comma is taken only if more cells are numbers with it than with the point. The header, rows of the wrong width, and columns named by `--label` or `--ignore` aren't counted.

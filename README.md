@@ -19,7 +19,7 @@ A quoted cell may run over several lines, so two ditto marks (`"`) in a column m
 Time grows with the square of the rows: 20,000 take about 5 seconds, and 60,000 about a minute.
 
 ## Numbers as a spreadsheet saves them
-Digits may be grouped in threes, as in `1,200.5`, `1 200`, `1'200` or `1’200`. A number may have one of `$`, `€`, `£` or `¥` before or after it, or `%` after it, which doesn't change its value. `-$5`, `−5` and `(5)` are all minus five. A table is refused if a judged column mixes two units.
+Digits may be grouped in threes, as in `1,200.5`, `1 200`, `1'200` or `1’200`. A number may have one of `$`, `€`, `£` or `¥` before or after it, or `%` after it, which doesn't change its value. `-$5`, `−5` and `(5)` are all minus five. A currency sign with just a dash, as in `$-` or `− €`, is zero, but a dash alone isn't a number. A table is refused if a judged column mixes two units.
 
 `--decimal comma` reads `1.200,5`, and `--decimal point` reads `1,200.5`. Without the option, the comma is taken only if more cells are numbers with it than with the point, and then the small print says so. **With no other evidence, `1.200` is 1.2** and `1,200` is 1200, so give `--decimal comma` if that's not what you mean. In a table of one column, a number with a decimal comma needs quotes, as in `"1,5"`, or it's read as two cells.
 

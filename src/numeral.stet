@@ -1,6 +1,6 @@
 // Reads a number as a spreadsheet dresses it, such as $1,200.50, 22 % or (5).
 
-pub table Unit | symbol: Str | may_lead: Bool {
+pub table Unit | symbol: Str | is_currency: Bool {
   dollar       | "$"         | true
   euro         | "€"         | true
   pound        | "£"         | true
@@ -18,7 +18,7 @@ pub data Numeral { value: F64, unit: Unit? }
 
 fn strip_unit(text: Str) -> (Unit?, Str) {
   for unit in Unit.all {
-    if unit.may_lead and text.strip_prefix(unit.symbol) is some(rest) {
+    if unit.is_currency and text.strip_prefix(unit.symbol) is some(rest) {
       return (unit, rest.trim_prefix(" "))
     }
 
@@ -65,6 +65,12 @@ pub fn read(cell: Str, decimal: DecimalMark) -> Numeral? {
 
   // The unit may stand outside the sign, as in $-5, or inside it, as in -$5.
   (outer, signed) = strip_unit(cell)
+
+  // Accounts have a dash for no money at all.
+  if outer is some(unit) and unit.is_currency and signed is "-" | "−" {
+    return Numeral { value: 0, unit }
+  }
+
   (is_negative, unsigned) = strip_sign(signed)
   (inner, bare) = strip_unit(unsigned)
   if outer is not none and inner is not none { return none }
