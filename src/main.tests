@@ -198,6 +198,41 @@ test "an ignored column doesn't turn 1.200 into over a thousand" with scenarios 
   })
 }
 
+test "a table that two marks could split is refused, until its headings are quoted" with scenarios {
+  with_tool(() => {
+    unclear =
+      refusal(1, "can't tell which mark separates the cells (put quotes round the headings)")
+    wages = "\nAnn,1;2,30\nBob,1;9,31\nCat,1;3,90\n"
+    expect run_command("-", input: "name,home;away,pay{wages}") == unclear
+    expect run_command("- -o pay.svg", input: "\"name\",\"home;away\",\"pay\"{wages}")
+      == CommandResult {}
+    expect saved_words("pay.svg", "last")[2..4].join(", ") == "CAT, MADE STRANGE BY PAY"
+
+    teams = "\nAsh,10|2,30\nElm,9|3,27\nOak,2|10,6\n"
+    expect run_command("-", input: "team,W|L,points{teams}") == unclear
+    expect run_command("- --tap Ash -o teams.svg", input: "team,\"W|L\",points{teams}")
+      == CommandResult {}
+    expect saved_words("teams.svg", "last")[2..4].join(", ") == "OAK, MADE STRANGE BY POINTS"
+  })
+}
+
+test "a comma table that's lined up with tabs keeps all its columns" with scenarios {
+  with_tool(() => {
+    lined =
+      "name,age,height\nAnn,30,1.65\nBob,31,1.70\nCat,90,1.66\nDan,32,1.76\n".replace(",", ",\t")
+    expect run_command("- --tap Ann -o lined.svg", input: lined) == CommandResult {}
+    expect saved_words("lined.svg", "last")[2..4].join(", ") == "CAT, MADE STRANGE BY AGE"
+  })
+}
+
+test "commas in a heading and in the names don't hide a table's bars" with scenarios {
+  with_tool(() => {
+    films = "Title, year|score\nAlien, 1979|85\nJaws, 1975|81\nCats, 2019|28\n"
+    expect run_command("- --tap 'Alien, 1979' -o films.svg", input: films) == CommandResult {}
+    expect saved_words("films.svg", "last")[2] == "CATS, 2019"
+  })
+}
+
 test "--fill brings back the rows that have half of their numbers, and says so" with scenarios {
   with_tool(() => {
     write_file("holes.csv", "name,x,y\nAnn,10,1\nBob,,2\nCat,20,3\nDan,NA,?\nEve,90,\nFay,22,5\n")
