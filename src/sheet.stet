@@ -64,6 +64,7 @@ pub data Choices {
 pub type Problem =
   | not_utf8
   | bad_csv(csv.ParseError)
+  | unclear_separator
   | no_rows
   | no_such_column(Text)
   | ratio_not_judged(Text)
@@ -78,6 +79,8 @@ pub fn Problem.message(self) -> Text {
   match self {
     :not_utf8 => "the table isn't UTF-8 text"
     :bad_csv(error) => "line {error.line}: {error.kind.message()}"
+    :unclear_separator =>
+      "can't tell which mark separates the cells (put quotes round the headings)"
     :no_rows => "the table needs a header, and rows under it"
     :no_such_column(name) => "no column is called \"{name}\""
     :ratio_not_judged(name) => "--ratio needs a judged column, and {name} isn't one"

@@ -1,3 +1,5 @@
+import random
+
 fn names(sheet: Sheet) -> List<Text> { sheet.rows.map(row => row.name) }
 
 fn entry(value: F64, text: Str) -> Entry { Entry { value, text, is_filled: false } }
@@ -255,6 +257,65 @@ test "a table is split in the same place however its numbers are dressed" (
 test "commas between a table's numbers still split it, though a heading has another separator" {
   expect read("x{each(";", "\t", "|")}z,y\n1,200\n3,400\n").rows.map(row => row.values())
     == [[1.0, 200.0], [3.0, 400.0]]
+}
+
+// Each joint begins with its mark. Whatever follows that is a space, or padding.
+const odd_joints = [",", ",", ", ", ",\t", ",\t\t", ";", "; ", "\t", "\t ", "|", "| "]
+const odd_headings = ["x", "x", "5\"", "\"a,b\"", "\"a;b\"", "\"a\tb|c\"", "\"\"\"a\"\",\nb|\""]
+const odd_cells = ["7", "7", "30", "1.5", "Al", "", "\"2,5\""]
+
+// Returns a table that may have several marks, and the joints between its headings.
+fn motley(edit rng: random.Rng) -> (Text, List<Text>) {
+  own = List.filled_by(1 + rng.below(4), _ => "{odd_joints[rng.below(odd_joints.size)]}")
+  var text = ""
+  for line in 0..2 + rng.below(3) {
+    words = if line == 0 { odd_headings[..] } else { odd_cells[..] }
+    for joint in own + ["\n"] {
+      text.add(words[rng.below(words.size)])
+      if line > 0 and rng.chance(0.1) { text.add("{odd_joints[rng.below(odd_joints.size)]}8") }
+      text.add(joint)
+    }
+  }
+
+  (text, own)
+}
+
+fn would_give_numbers(text: Str, mark: csv.Separator) -> Bool {
+  records = split_records(text, mark) catch _ { return false }
+  width = records[0].cells.size
+  rows = records[1..].filter(row => row.fits(width) and row.cells.join("") != "")
+  for column in 0..width {
+    for decimal in DecimalMark.all {
+      numbers = rows.count(row => is_number(row.cells[column], decimal))
+      if numbers >= max(1, rows.size - numbers) { return true }
+    }
+  }
+
+  false
+}
+
+test "a table with any mix of marks is split at the one that the rule leaves, or refused" (
+  seed: u64,
+) {
+  var rng = random.new(seed)
+  all_marks: List<csv.Separator> = [',', ';', '\t', '|']
+  for _ in 0..20 {
+    (text, own) = motley(edit rng)
+    candidates = all_marks.filter(
+      mark => own.any(joint => joint[0] == mark) and would_give_numbers(text, mark)
+    )
+    left = candidates.filter(mark => {
+      candidates.size == 1 or own.any(joint => joint[0] == mark and not joint.ends_with(" "))
+    })
+
+    if candidates.is_empty() {
+      expect read(text) fails :no_numeric_column | :wrong_widths(_, _) | :bad_csv(_) | :no_rows
+    } else if left is [mark] {
+      expect read_records(text) == split_records(text, mark)
+    } else {
+      expect read(text) fails :unclear_separator
+    }
+  }
 }
 
 test "a decimal comma isn't taken for the separator" {
