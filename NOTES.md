@@ -1,7 +1,8 @@
 # Notes
 
 ## Open questions about the spec
-None.
+- Should other tabs count as padding too? For now only those straight after a comma do, as the rule says. So a table lined up with a comma, a space and a tab is split at its tabs, and can lose columns. One lined up with a semicolon and a tab is refused, and quotes don't help.
+- Should a spaced mark be set aside even if it isn't the comma? For now it is, as the rule says. So `name; mass,kg` over `Al; 1,5` is split at the comma, but over `Al; 1.5` at the semicolon, which is at odds with rule 9.
 
 ## Rules that must always hold
 1. Every usable row appears exactly once, and every other row is admitted in the small print.
@@ -15,6 +16,7 @@ None.
 9. The same numbers give the same crystal, and the same rows and column in the acts, however they're dressed.
 10. A filled number is never passed off as mine, and none of mine is ever replaced.
 11. In a column judged by ratio, a doubling counts the same at any size.
+12. My table is split by the rule in README.md, or refused.
 
 ## Other rules
 - A column is numeric if at least half the rows have a number in it, not counting rows that are empty or of the wrong width. Neither `--fill` nor `--ratio` has a say in that.
@@ -37,7 +39,10 @@ None.
 - A filled row is measured, and tapped by its usual name, like any other, so it may be another's twin. Wherever the poster names it, `*` follows the name, even one that's cut short. A name that ends in `*` of its own is left as it is.
 - If any row was filled, a paragraph after the one on rows left out gives each median and the rows that got it, in the table's order. Beyond 30 filled rows, they're all given by number, as in "x is 20 for rows 3, 5–9."
 - Once a poster is printed or saved, if any row was left out or filled, standard error gets one line, such as `ice-chart: of 6 rows, 1 left out and 2 filled`. That goes for the made-up company too. Its counts have no commas, and the exit code stays 0.
-- The table has to be UTF-8, and may be separated by commas, semicolons, tabs or bars. The separator is guessed from the table's shape, and if that finds no figures, the others are tried. Commas inside numbers don't count against a semicolon, a tab or a bar. Its first row is the header, and is never skipped as a title. A quote that's never closed refuses the whole table.
+- The table has to be UTF-8, and may be separated by commas, semicolons, tabs or bars. Its first row is the header, and is never skipped as a title. A quote that's never closed refuses the whole table.
+- No option has a say in which marks are candidates. Nor is a mark one if splitting at it leaves a quote unclosed or misplaced.
+- In the header, a quote only opens at the start, or after one of the four marks, with or without spaces between. So the one in `5"` hides no mark. Only a plain space sets a mark aside, and a tab doesn't.
+- A table has one column if its header has no mark outside quotes, so a lone heading such as `mass, kg` needs them.
 - A table of one column has no other separator to show, so an unquoted `1,5` is two cells, even with `--decimal comma`.
 - Each cell is trimmed, each run of spaces or line breaks in it becomes one space, and invisible marks that set the direction of text are dropped. All the other rules see it that way.
 - Rows are named by the non-numeric column with the most different values. A row with no name is called "Row N".

@@ -18,6 +18,11 @@ A quoted cell may run over several lines, so two ditto marks (`"`) in a column m
 
 Time grows with the square of the rows: 20,000 take about 5 seconds, and 60,000 about a minute.
 
+## Which mark separates the cells
+A comma, a semicolon, a tab or a bar is a candidate if the header has it outside quotes, and splitting at it gives a numeric column, with either decimal mark. Tabs straight after a comma are only padding. A lone candidate is the separator. Of several, each that the header always follows with a space is set aside, so `name;mass, kg` over `Al;1,5` splits at the semicolon. With no candidate, only a table of one column is read.
+
+**A table can't always settle this.** `team,W|L,points` over `Ash,10|2,30` gives numbers at the commas and at the bar. Unless exactly one of several candidates is left, the table is refused with `can't tell which mark separates the cells`. **Put quotes round the headings,** as in `team,"W|L",points`. If a second mark stands between the headings, as tabs that line up a table of semicolons do, take it out.
+
 ## Numbers as a spreadsheet saves them
 Digits may be grouped in threes, as in `1,200.5`, `1 200`, `1'200` or `1’200`. A number may have one of `$`, `€`, `£` or `¥` before or after it, or `%` after it, which doesn't change its value. `-$5`, `−5` and `(5)` are all minus five. A currency sign with just a dash, as in `$-` or `− €`, is zero, but a dash alone isn't a number. A table is refused if a judged column mixes two units.
 
@@ -39,6 +44,7 @@ In such a column, only a number above zero will do. With `--fill`, a cell with n
 
 ## What's proved, and what's tested
 These are proved:
+- A candidate for the separator is only passed over if the header always follows it with a space, and then only for a mark that isn't so spaced and gives a numeric column too. A table is only refused as unclear if it has two candidates. Finding the header's marks, and whether a split gives a numeric column, are only tested, as is the whole rule on generated tables with a mix of marks.
 - Each row that was parsed is either usable or left out.
 - A row is left out only if it has the wrong width, lacks a number in a judged column, or has a zero or a negative number in one that's judged by ratio. If holes are being filled, numbers in half of the judged columns are enough.
 - In a column that's judged by ratio, every usable row has a number above zero, whether it's the row's own or was filled. Which columns those are is only tested.
@@ -54,7 +60,7 @@ These are proved:
 - The colour that's chosen for a drop is never red or gold: it always has at least as much blue as red.
 - No file is changed unless it has passed the check that it's safe to replace. The check itself, and that the file is the one that `--out` names, are only tested.
 
-The proofs about the table start at the parsed cells and stop before the drawing. They don't say that the table was split into the right cells, that a cell's number and unit were read rightly, or that a gap and each column's share of it were worked out rightly. Nor do they rule out a crash, or the refusal of a sound table. The separator is guessed, and REVIEWS.md has tables for which the guess is wrong.
+Apart from the choice among candidates, the proofs about the table start at the parsed cells and stop before the drawing. They don't say that the table was split into the right cells, that a cell's number and unit were read rightly, or that a gap and each column's share of it were worked out rightly. Nor do they rule out a crash, or the refusal of a sound table.
 
 The rest is only tested:
 - Reading the command line, parsing the table, numbering and naming its rows, choosing its columns and matching them to their headings, handing the sorted rows on unchanged, the reason that's given for leaving a row out or refusing a table, and which names count as alike.

@@ -1,6 +1,7 @@
 // Reads a CSV table, and sorts its rows into those that can be used and those that can't.
 import csv
 import unicode
+import ./header { Header, separators }
 import ./numeral { DecimalMark, Unit, is_number }
 
 // A row's number in one judged column, and how its cell writes it. One that's filled is the
@@ -144,68 +145,64 @@ fn split_records(text: Str, separator: csv.Separator) -> List<Record> {
   records
 }
 
-fn may_be_number(cell: Str) -> Bool { DecimalMark.all.any(decimal => is_number(cell, decimal)) }
-
-// This also takes in dates and the like, so that a table of them isn't split again at its commas.
-fn is_figure(cell: Str) -> Bool {
-  may_be_number(cell)
-    or (cell.bytes.any(byte => byte.is_digit())
-      and not cell.char_list().any(c => unicode.is_letter(c)))
-}
-
-// Whether a split has found columns, with a figure under them.
-fn shows_figures(records: [Record]) -> Bool {
+fn gives_numeric_column(text: Str, separator: csv.Separator) -> Bool {
+  records = split_records(text, separator) catch _ { return false }
   width = records.first()?.cells.size else return false
-  width > 1
-    and records[1..].any(record => record.fits(width) and record.cells.any(cell => is_figure(cell)))
-}
-
-const separators: List<csv.Separator> = [',', ';', '\t', '|']
-
-// Returns the separator that was found, and the records.
-fn split_by_shape(text: Str) -> (csv.Separator, List<Record>) {
-  guess = likeliest_separator(text)
-  likeliest = split_records(text, guess)
-  if shows_figures(likeliest) { return (guess, likeliest) }
-
-  // The guess goes by shape alone, so punctuation in the headings and names can mislead it.
-  for separator in separators {
-    records = split_records(text, separator) catch _ { continue }
-    if shows_figures(records) { return (separator, records) }
+  whole = whole_rows(records[1..], width)
+  for column in 0..width {
+    if DecimalMark.all.any(decimal => is_numeric(whole, column, decimal)) { return true }
   }
 
-  (guess, likeliest)
+  false
 }
 
-// Drops the commas from the numbers that this separator would find in a line.
-fn undress(line: Str, separator: csv.Separator) -> Text {
-  if not line.has(separator) { return line }
-  cells = line.split(separator).map(cell => {
-    is_dressed = cell.has(',') and may_be_number(tidy(cell.replace("\"", "")))
-    if is_dressed { cell.replace(",", "") } else { "{cell}" }
-  })
-
-  cells.join("{Char(separator)}")
-}
-
-// The commas in numbers can line up with commas in the headings, and pass for the separator. So
-// another one wins if it would have been found without them.
-fn separator_under_dress(text: Str) -> csv.Separator? {
-  lines = text.replace("\r\n", "\n").split_in(line_ends).map(line => "{line}")
-  for separator in separators[1..] {
-    bare = lines.map(line => undress(line, separator))
-    if bare == lines { continue }
-    (found, _) = split_by_shape(bare.join("\n")) catch _ { continue }
-    if found == separator { return separator }
+fn find_separator(text: Str, header: Header) -> csv.Separator {
+  // No mark in the header that would give a numeric column is ever passed over, unless it's always
+  // spaced, and the one that's taken isn't and gives such a column too.
+  claim if succeeds {
+    every mark in separators {
+      if mark != result and header.has(mark) and gives_numeric_column(text, mark) {
+        header.always_spaces(mark)
+          and not header.always_spaces(result)
+          and gives_numeric_column(text, result)
+      }
+    }
   }
 
-  none
+  // A table is only refused here if two of the header's marks would each give a numeric column.
+  claim if fails {
+    any one in separators {
+      any other in separators {
+        one != other
+          and header.has(one)
+          and header.has(other)
+          and gives_numeric_column(text, one)
+          and gives_numeric_column(text, other)
+      }
+    }
+  }
+
+  marks = separators.filter(mark => header.has(mark))
+
+  // Most tables needn't be split twice. If this mark gives no numbers, that's found out later.
+  if marks is [only] { return only }
+
+  candidates = marks.filter(mark => gives_numeric_column(text, mark))
+  if candidates is [only] { return only }
+  if candidates.is_empty() {
+    // The table has one column, or else this split will only show why it's refused.
+    guess = likeliest_separator(text)
+    return if marks.is_empty() or marks.has(guess) { guess } else { marks[0] }
+  }
+
+  unspaced = candidates.filter(mark => not header.always_spaces(mark))
+  [only] = unspaced else fail Problem.unclear_separator
+  only
 }
 
 fn read_records(bytes: [u8]) -> List<Record> {
   text = bytes.utf8() else fail Problem.not_utf8
-  if separator_under_dress(text) is some(separator) { return split_records(text, separator) }
-  split_by_shape(text).1
+  split_records(text, find_separator(text, Header(text)))
 }
 
 // These can't be seen, but can reverse the lettering that follows them on the poster.
@@ -230,6 +227,11 @@ pub fn name_key(name: Str) -> Text { unicode.name_key(tidy(name)) }
 // A row of another width may have had its cells shifted, unless it only adds empty ones.
 fn Record.fits(self, width: Size) -> Bool {
   @cells.size >= width and @cells[width..].all(cell => cell.is_empty())
+}
+
+// A spreadsheet may pad a table with empty rows, which say nothing about its columns.
+fn whole_rows(records: [Record], width: Size) -> List<Record> {
+  records.filter(record => record.fits(width) and record.cells.any(cell => cell != ""))
 }
 
 fn count_numbers(records: [Record], column: Size, decimal: DecimalMark) -> Int {
@@ -305,9 +307,7 @@ data Roles {
 fn Roles.will_do(self, column: Size, value: F64) -> Bool { not @by_ratio.has(column) or value > 0 }
 
 fn assign_roles(headings: [Text], records: [Record], choices: Choices) -> Roles {
-  // A spreadsheet may pad a table with empty rows, which say nothing about its columns.
-  whole =
-    records.filter(record => record.fits(headings.size) and record.cells.any(cell => cell != ""))
+  whole = whole_rows(records, headings.size)
   var ignored = List<Size>(), label: Size? = none
   for name in choices.ignored { ignored.append(columns_called(headings, name)) }
   if choices.label is some(name) { label = columns_called(headings, name)[0] }
