@@ -233,6 +233,17 @@ test "commas in a heading and in the names don't hide a table's bars" with scena
   })
 }
 
+test "an empty row is skipped above the header, and admitted below it" with scenarios {
+  with_tool(() => {
+    years = ",,\nname,2023,2024\nAnn,1,2\nBob,2,3\n,,\nCat,9,2\n"
+    expect run_command("- --label name --row 3 -o years.svg", input: years)
+      == CommandResult { stderr: tally(4, 1) }
+    last = saved_words("years.svg", "last")
+    expect last[0].ends_with("FROM ROW 6") and last[2..4].join(", ") == "CAT, MADE STRANGE BY 2023"
+    expect saved_small_print("years.svg").ends_with("With no number for 2023: Row 5 (row 5).")
+  })
+}
+
 test "--fill brings back the rows that have half of their numbers, and says so" with scenarios {
   with_tool(() => {
     write_file("holes.csv", "name,x,y\nAnn,10,1\nBob,,2\nCat,20,3\nDan,NA,?\nEve,90,\nFay,22,5\n")
