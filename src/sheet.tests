@@ -318,6 +318,50 @@ test "a table with any mix of marks is split at the one that the rule leaves, or
   }
 }
 
+const empty_cells = ["", "", "", " ", "\u{a0}\u{200e}", "\"\"", " \" \" ", "\"\n\"", "\"\r \r\n\""]
+
+// Returns a row that has no words, with any one mark between its cells.
+fn empty_row(edit rng: random.Rng) -> Text {
+  cells = List.filled_by(1 + rng.below(4), _ => empty_cells[rng.below(empty_cells.size)])
+  cells.join(odd_joints[rng.below(odd_joints.size)])
+}
+
+fn Record.moved_down(self, rows: Int, lines: Int) -> Record {
+  Record {
+    number: @number + rows,
+    lines: Lines { first: @lines.first + lines, last: @lines.last + lines },
+    cells: @cells,
+  }
+}
+
+test "empty rows above any table only move it down" (seed: u64) {
+  var rng = random.new(seed)
+  for ending in ["\n", "\r\n", "\r"] {
+    text = motley(edit rng).0.replace("\n", ending)
+    rows = List.filled_by(1 + rng.below(3), _ => empty_row(edit rng) + ending)
+    lines = rows.join("").replace("\r\n", "\n").replace("\r", "\n").count("\n")
+    lowered = ["", "\u{feff}"][rng.below(2)] + rows.join("") + text
+    records = read_records(text) catch problem {
+      expect read_records(lowered) fails _
+      if problem is :unclear_separator { expect read_records(lowered) fails :unclear_separator }
+      continue
+    }
+
+    expect read_records(lowered) == records.map(record => record.moved_down(rows.size, lines))
+  }
+}
+
+test "a first row with anything in a cell is the header, even if that's a title or a mark" {
+  (first, heading) =
+    each((",,Sales", "Sales"), (",,\",\"", ","), (",,\"\"\"\"", "\""), (",,;", ";"))
+  sheet = read(",,\n{first}\nname,x,2024\nAnn,1,2\n")
+  expect sheet.columns == ["column 2", heading] and sheet.left_out.map(row => row.number) == [3]
+}
+
+test "a file of empty rows has no header" {
+  expect read(",,\n,,\n{each("", ",,", "x,y\n")}") fails :no_rows
+}
+
 test "a decimal comma isn't taken for the separator" {
   (mass, value) = each(("1,5", 1.5), ("1.200,50", 1200.5), ("1 200,50", 1200.5), ("€1,50", 1.5))
   text = "name;mass, kg\nAl;{mass}\nBo;{mass}\n"
