@@ -12,11 +12,12 @@
 5. Ornament can never be mistaken for data: ice is never red or gold, and nothing in the ring has the colour of ice but rows and their needles.
 6. The acts are true: no two rows are more alike than the Pair, no needle is longer than the Leap, and the Last Drop, in the largest type, froze last.
 7. `--out` never destroys a file that isn't a poster or other SVG.
-8. Every line of my table that isn't empty belongs to the header, to a drop or to an admitted row, and the poster tells me wherever several lines became one row.
+8. Every line of my table that isn't empty belongs to the header, to a drop or to an admitted row, and the poster tells me wherever several lines became one row. An empty row above the header counts as an empty line.
 9. The same numbers give the same crystal, and the same rows and column in the acts, however they're dressed.
 10. A filled number is never passed off as mine, and none of mine is ever replaced.
 11. In a column judged by ratio, a doubling counts the same at any size.
 12. My table is split by the rule in README.md, or refused.
+13. Writing a zero as `$-`, or adding empty rows above the header, changes no join and no act, but for quoted figures and row numbers.
 
 ## Other rules
 - A column is numeric if at least half the rows have a number in it, not counting rows that are empty or of the wrong width. Neither `--fill` nor `--ratio` has a say in that.
@@ -34,12 +35,13 @@
 - Each `--ratio` has to name a judged column, or the table is refused with the name as it was typed. That comes before any complaint that no column is numeric, or that units are mixed. Columns that share the name but aren't judged stay that way.
 - In a column judged by ratio, only a number above zero will do. A row that's left out for lack of one has "no number above zero for pop", whatever its cell holds. If no row is left, the refusal says that `--ratio` needs such numbers.
 - With `--fill`, a cell there that has no number gets the median of the column's numbers above zero. A zero or a negative number is never filled, so its row is left out. The reason names the first column that has no number that will do, and couldn't be filled.
-- A row is usable if it has a number in every numeric column, and as many cells as the header. Extra empty cells are allowed, and empty lines aren't rows, though a line of spaces is.
+- A row is usable if it has a number in every numeric column, and as many cells as the header. Extra empty cells are allowed, and empty lines aren't rows, though below the header a line of spaces or `,,` is.
 - With `--fill`, numbers in half of the judged columns are enough. Any other cell there, empty or not, is filled with the median of the column's numbers in all rows of the right width, usable or not. Of two middle numbers it's the lower, and it's written like the first cell that holds it.
 - A filled row is measured, and tapped by its usual name, like any other, so it may be another's twin. Wherever the poster names it, `*` follows the name, even one that's cut short. A name that ends in `*` of its own is left as it is.
 - If any row was filled, a paragraph after the one on rows left out gives each median and the rows that got it, in the table's order. Beyond 30 filled rows, they're all given by number, as in "x is 20 for rows 3, 5–9."
 - Once a poster is printed or saved, if any row was left out or filled, standard error gets one line, such as `ice-chart: of 6 rows, 1 left out and 2 filled`. That goes for the made-up company too. Its counts have no commas, and the exit code stays 0.
-- The table has to be UTF-8, and may be separated by commas, semicolons, tabs or bars. Its first row is the header, and is never skipped as a title. A quote that's never closed refuses the whole table.
+- The table has to be UTF-8, and may be separated by commas, semicolons, tabs or bars. Its first row that isn't empty is the header, and is never skipped as a title. A quote that's never closed refuses the whole table.
+- Above the header, a row is empty if splitting it at any one of the four marks leaves only empty cells. So `,,` is skipped even above a table of semicolons, and so is a line of spaces, but `,;` isn't. Such a row has no say in the separator, and the poster doesn't mention it.
 - No option has a say in which marks are candidates. Nor is a mark one if splitting at it leaves a quote unclosed or misplaced.
 - In the header, a quote only opens at the start, or after one of the four marks, with or without spaces between. So the one in `5"` hides no mark. Only a plain space sets a mark aside, and a tab doesn't.
 - A table has one column if its header has no mark outside quotes, so a lone heading such as `mass, kg` needs them.
@@ -57,7 +59,7 @@
 - If the Last Drop has a twin, its strange column is found against the nearest row that differs. If all the rows are the same, it has none.
 - A table of one row gets a poster with no Pair and no Leap.
 - Up to 30 rows that were left out are named. Beyond that they're all given by number, and the poster grows to fit.
-- A quoted cell may run over several lines, as in any CSV. The small print's last paragraph lists each row that takes up more than one line, usable or not, in the table's order, as `Bob (row 3, lines 3–6)`. The header counts, and is listed under its own row number, which is 1 unless empty lines come first. If no row runs on, there's no such paragraph.
+- A quoted cell may run over several lines, as in any CSV. The small print's last paragraph lists each row that takes up more than one line, usable or not, in the table's order, as `Bob (row 3, lines 3–6)`. The header counts, and is listed under its own row number, which is 1 unless empty lines or rows come first. If no row runs on, there's no such paragraph.
 - In that paragraph, lines count from 1, empty ones included, and end at LF, CRLF or a lone CR. Outside quotes, a lone CR only ends a row if the first row ends with one. Otherwise it's read as a space, and the lines that it joins are listed in the same words, though no quote is to blame.
 - A name, a heading or a number that's too long for its place is cut short with "…".
 - `--out` is refused if it's the table itself, even by way of a link or a pipe, or if it's an exact copy of it.

@@ -10,7 +10,7 @@ Tap one row of a CSV file and the rest freeze onto it by likeness, forming a bra
     ./ice-chart company.csv --row 200 --ignore "custard pies" > no-pies.svg
     ./ice-chart countries.csv --ratio pop --ratio area > countries.svg
 
-The table needs a header. Rows are numbered as in a spreadsheet, so the header is row 1. With no `--tap` or `--row`, the first usable row is tapped. `--label COLUMN` chooses the column that names the rows, `--ignore COLUMN` leaves one out, `--ratio COLUMN` judges one by ratio, and `-` reads standard input. The exit code is 1 for a table or a tap that can't be used, and 2 for a wrong option or a file that can't be read or written.
+The table needs a header. Empty rows above it, such as `,,`, are skipped, but a title isn't. Rows are numbered as in a spreadsheet, so the header is row 1 unless empty ones come first. With no `--tap` or `--row`, the first usable row is tapped. `--label COLUMN` chooses the column that names the rows, `--ignore COLUMN` leaves one out, `--ratio COLUMN` judges one by ratio, and `-` reads standard input. The exit code is 1 for a table or a tap that can't be used, and 2 for a wrong option or a file that can't be read or written.
 
 `--out` only replaces a file that's empty, begins with `<svg`, or already holds exactly what would be written. It leaves any other untouched, and exits with 2.
 
@@ -68,6 +68,7 @@ The rest is only tested:
 - That a doubling counts the same at any size, by ratio. It's tried from the smallest number to the largest, and holds to 11 digits.
 - That `--ratio` doesn't change which columns are judged.
 - The line on standard error.
+- That empty rows above the header only move the table down.
 - Which lines of the file each row takes up, and the list of those that run on. Generated files of up to 24 lines are accounted for from the poster alone.
 - Measuring the gaps and the shares, that the bits by which gaps are compared sort as the gaps do, and whether and with whom a Last Drop with a twin is compared.
 - All of the drawing. A referee (test/referee.stet) reads finished posters back, and works out the medians and the gaps, plain or by ratio, for itself from the table. It checks the drops and their captions, the order of freezing, each needle against the ruler, the colours and their key, the acts and their figures, the callouts, the ribbon, the rosette, the stars on filled rows and numbers, and the small print with its medians and its count of hidden drops. It reads generated tables of up to 180 rows and 8 columns, and fixed ones of up to 10,000 rows or 200 columns. Posters of two taps are also compared, to see that they join the same rows.

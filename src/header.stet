@@ -1,4 +1,5 @@
-// Finds the marks that might separate a table's headings, before it's known which of them does.
+// Finds a table's header, and the marks that might separate its headings, before it's known which
+// of them does.
 import csv
 import scan { Scanner }
 
@@ -58,4 +59,24 @@ pub fn Header.new(text: Str) -> Header {
   // A lone CR only ends a row if the first row ends with one.
   cr_ends_row = above.is_empty() or starts_with_lone_cr(above)
   Header { marks: read_marks(edit scanner, cr_ends_row) }
+}
+
+// Rewrites the rows above the header as empty lines. A row with a line break in a cell becomes
+// several, so this also returns how many rows it has added.
+pub fn blank_empty_rows(file: Str, is_empty_row: fn(Str) -> Bool) -> (Text, Int) {
+  var scanner = scan.new(file.trim_prefix("\u{feff}"))
+  var blanked = "", rows = 0, cr_ends_row = true
+  loop {
+    (start, rest) = (scanner.offset(), scanner.rest)
+    _ = read_marks(edit scanner, cr_ends_row)
+    if rows == 0 { cr_ends_row = starts_with_lone_cr(scanner.rest) }
+    row = scanner.text_since(start)
+    is_ended = scanner.eat("\r\n") or scanner.eat("\n") or scanner.eat("\r")
+    if not (is_ended and is_empty_row(row)) { return (blanked + rest, blanked.size - rows) }
+
+    taken = scanner.text_since(start)
+    lines = taken.count("\n") + taken.count("\r") - taken.count("\r\n")
+    blanked.add((if cr_ends_row { "\r" } else { "\n" }).repeat(lines))
+    rows += 1
+  }
 }

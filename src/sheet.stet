@@ -1,7 +1,7 @@
 // Reads a CSV table, and sorts its rows into those that can be used and those that can't.
 import csv
 import unicode
-import ./header { Header, separators }
+import ./header { Header, blank_empty_rows, separators }
 import ./numeral { DecimalMark, Unit, is_number }
 
 // A row's number in one judged column, and how its cell writes it. One that's filled is the
@@ -13,7 +13,7 @@ pub fn Entry.mark(self) -> Str {
   if @is_filled { "*" } else { "" }
 }
 
-// `number` is the one that a spreadsheet shows beside the row, so the header is row 1.
+// `number` is the one that a spreadsheet shows beside the row, so the header counts.
 pub data Row { number: Int, name: Text, entries: List<Entry> }
 
 pub fn Row.values(self) -> List<F64> { @entries.map(entry => entry.value) }
@@ -98,6 +98,8 @@ pub fn Problem.message(self) -> Text {
 }
 
 data Record { number: Int, lines: Lines, cells: List<Text> }
+
+fn Record.is_empty(self) -> Bool { @cells.all(cell => cell.is_empty()) }
 
 const line_ends = ascii_set("\r\n")
 
@@ -200,9 +202,21 @@ fn find_separator(text: Str, header: Header) -> csv.Separator {
   only
 }
 
+// The separator can't be chosen until the header is found, so any of them will do here.
+fn is_empty_row(row: Str) -> Bool {
+  separators.any(mark => {
+    records = split_records(row, mark) catch _ { return false }
+    records.all(record => record.is_empty())
+  })
+}
+
+// The first record is the header.
 fn read_records(bytes: [u8]) -> List<Record> {
-  text = bytes.utf8() else fail Problem.not_utf8
-  split_records(text, find_separator(text, Header(text)))
+  file = bytes.utf8() else fail Problem.not_utf8
+  (text, added_rows) = blank_empty_rows(file, is_empty_row)
+  var records = split_records(text, find_separator(text, Header(text)))
+  for edit record in records { record.number -= added_rows }
+  records
 }
 
 // These can't be seen, but can reverse the lettering that follows them on the poster.
@@ -231,7 +245,7 @@ fn Record.fits(self, width: Size) -> Bool {
 
 // A spreadsheet may pad a table with empty rows, which say nothing about its columns.
 fn whole_rows(records: [Record], width: Size) -> List<Record> {
-  records.filter(record => record.fits(width) and record.cells.any(cell => cell != ""))
+  records.filter(record => record.fits(width) and not record.is_empty())
 }
 
 fn count_numbers(records: [Record], column: Size, decimal: DecimalMark) -> Int {
