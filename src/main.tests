@@ -244,6 +244,18 @@ test "an empty row is skipped above the header, and admitted below it" with scen
   })
 }
 
+test "the Leap doesn't double back along the needle before it" with scenarios {
+  with_tool(() => {
+    nine =
+      "name,x,y\nAnn,7,6\nBob,6,9\nCat,6,6\nDan,9,4\nEve,5,4\nFay,2,3\nGus,5,3\nHal,9,3\nIvy,5,3\n"
+    expect run_command("- -o nine.svg", input: nine) == CommandResult {}
+    expect saved_words("nine.svg", "leap")[1..3].join(" ") == "from Cat to Bob"
+    drops = audience.drops(elements(read_file("nine.svg") else "")).sorted_by(drop => drop.row)
+    (ann, bob, cat) = (drops[0].center, drops[1].center, drops[2].center)
+    expect audience.degrees_between(ann - cat, bob - cat) >= 10
+  })
+}
+
 test "--fill brings back the rows that have half of their numbers, and says so" with scenarios {
   with_tool(() => {
     write_file("holes.csv", "name,x,y\nAnn,10,1\nBob,,2\nCat,20,3\nDan,NA,?\nEve,90,\nFay,22,5\n")

@@ -152,6 +152,11 @@ pub fn needles(page: [Element]) -> List<Needle> {
   })
 }
 
+// Returns the angle between two directions, from 0 to 180.
+pub fn degrees_between(one: Point, other: Point) -> F64 {
+  one.cross(other).atan2(one.dot(other)).abs().to_degrees()
+}
+
 // Returns the pixels in a gap of 1, by the ruler.
 pub fn scale(page: [Element]) -> F64 {
   gap = numbers_after(words(page, "ruler")[0], "A NEEDLE THIS LONG IS A GAP OF ")[0]
