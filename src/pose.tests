@@ -1,6 +1,8 @@
+import random
+import /test/audience { degrees_between }
 import /test/tables
 import ./freeze { freeze }
-import ./likeness { Likeness }
+import ./likeness { Bond, Likeness }
 import ./sample
 import ./sheet
 import ./specimens { Points, likeness_of }
@@ -34,6 +36,58 @@ test "drops share a spot only if their rows are the same" (points: Points, choic
       expect (distance(spots[turn], spots[other]) < 1e-6) == are_twins
     }
   }
+}
+
+// Makes a crystal of any shape, often with one busy drop, in which some drops are twins or near
+// twins.
+fn any_crystal(edit rng: random.Rng, size: Size) -> List<Drop> {
+  gaps = [1.0, 1 + rng.float() / 2, 0.0, 0.001, 2.0, 1 + 4 * rng.float()]
+  (hub, pull, variety) = (rng.below(3), rng.float().sqrt(), 1 + rng.below(gaps.size))
+  List.filled_by(size, turn => {
+    anchor = if turn == 0 {
+      0
+    } else if rng.chance(pull) {
+      min(hub, turn - 1)
+    } else {
+      rng.below(turn)
+    }
+
+    gap = if turn == 0 { 0.0 } else { gaps[rng.below(variety)] }
+    Drop { row: turn, anchor, bond: Bond { strain: (gap * gap).bits(), low: anchor, high: turn } }
+  })
+}
+
+// Needles meet if they have ends in the same family, which is a drop with its twins and near twins.
+fn expect_needles_apart(drops: [Drop]) {
+  spots = pose(drops)
+  var families = List<Size>(), rays = List<(Size, Point)>()
+  for turn, drop in drops {
+    if turn > 0 and drop.bond.gap() < 0.01 {
+      families.push(families[drop.anchor])
+      continue
+    }
+
+    families.push(turn)
+    if turn == 0 { continue }
+    rays.push((families[drop.anchor], spots[turn] - spots[drop.anchor]))
+    rays.push((turn, spots[drop.anchor] - spots[turn]))
+  }
+
+  for at, (family, ray) in rays {
+    for (other_family, other_ray) in rays[..at] {
+      if family == other_family { expect degrees_between(ray, other_ray) >= 10 }
+    }
+  }
+}
+
+test "in any crystal of up to 20 drops, needles that meet are 10 degrees apart" (seed: u64) {
+  var rng = random.new(seed)
+  for size in 3..=20 { expect_needles_apart(any_crystal(edit rng, size)) }
+}
+
+test "nineteen needles from one drop are 10 degrees apart, whichever drop is tapped" {
+  rows = List.filled_by(20, row => List.filled_by(19, column => F64(Int(row == column))))
+  expect_needles_apart(freeze(Likeness(rows), each(0..20)))
 }
 
 test "sixty needles from one drop each get their own direction" {

@@ -231,6 +231,11 @@ test "a poster is true to a table whose few huge numbers crowd the rest together
   referee.judge(table, 2, poster_of(table, 2))
 }
 
+test "a poster is true to a small table whose needles crowd round one drop" (seed: u64) {
+  table = tables.starry(seed, 20)
+  for tapped in 2..=5 { referee.judge(table, tapped, poster_of(table, tapped)) }
+}
+
 // Returns the crystal and the acts, less the two numbers that are quoted from their cells.
 fn substance(image: Str) -> List<Text> {
   page = elements(image)

@@ -93,6 +93,29 @@ fn Viewing.check_needles(self) {
   insist(drawn == needles.size, "a needle joins no rows")
 }
 
+// In a small crystal, needles that leave one drop, or twins, or drops that are nearly as alike, are
+// at least 10 degrees apart.
+fn Viewing.check_angles(self) {
+  if @drops.size > 20 { return }
+  scale = audience.scale(@page)
+  radius = @drops.map(drop => drop.radius).min() else panic("a poster has drops")
+
+  // Each needle that reaches beyond a drop, by its rows, as it's seen from either end.
+  rays = @drops
+    .filter(drop => scale * @gap(drop) > radius)
+    .flat_map(drop => copy [(drop.seizer, drop.row), (drop.row, drop.seizer)][..])
+  for at, (from, to) in rays {
+    for (other_from, other_to) in rays[..at] {
+      if scale * @gaps.between(from, other_from) > radius { continue }
+      degrees = audience.degrees_between(
+        @drop(to).center - @drop(from).center,
+        @drop(other_to).center - @drop(other_from).center,
+      )
+      insist(degrees >= 10, "the needles to rows {to} and {other_to} are {degrees} degrees apart")
+    }
+  }
+}
+
 fn Viewing.check_pair(self) {
   lines = words(@page, "pair")
   (first, second) = (integers_after(lines[3], "Rows ")[0], integers_after(lines[3], " and ")[0])
@@ -329,6 +352,7 @@ pub fn judge(table: Table, tapped: Int, image: Str) {
   viewing.check_captions(tapped)
   viewing.check_closest_first()
   viewing.check_needles()
+  viewing.check_angles()
   viewing.check_in_sight()
   viewing.check_hidden()
   viewing.check_colours()

@@ -261,3 +261,19 @@ pub fn skewed(seed: u64, line_count: Size, column_count: Size) -> Table {
     }),
   }
 }
+
+// Most of these rows differ from the first in just a column of their own, so that one drop has many
+// needles. The others branch off later rows, or are twins or near twins.
+pub fn starry(seed: u64, line_count: Size) -> Table {
+  var rng = random.new(seed), rows: List<List<F64>> = [List.filled(line_count, 0.0)]
+  for own in 1..line_count {
+    var row = copy rows[if rng.chance(0.8) { 0 } else { rng.below(own) }]
+    if rng.chance(0.8) { row[own] = 1 } else { row[own - 1] += [0.0, 0.001][rng.below(2)] }
+    rows.push(row)
+  }
+
+  Table {
+    columns: List.filled_by(line_count, column => "feat {column}"),
+    lines: rows.map(row => Line { name: "", cells: row.map(value => "{value}") }),
+  }
+}
