@@ -18,6 +18,7 @@
 11. In a column judged by ratio, a doubling counts the same at any size.
 12. My table is split by the rule in README.md, or refused.
 13. Writing a zero as `$-`, or adding empty rows above the header, changes no join and no act, but for quoted figures and row numbers.
+14. In a crystal of up to 20 rows, no needle lies along another that it meets.
 
 ## Other rules
 - A column is numeric if at least half the rows have a number in it, not counting rows that are empty or of the wrong width. Neither `--fill` nor `--ratio` has a say in that.
@@ -53,6 +54,7 @@
 - Gaps are worked out in binary, to about 16 digits, and two count as equal only if they come out exactly the same. They always do if no column is judged by ratio, the rows hold whole numbers of up to 15 digits, and the two pairs differ by the same amount in each column. Other gaps that are equal on paper, such as those of equal ratios, may be told apart by rounding, in the same way for any tap. So of 0.1, 0.2 and 0.3, the Pair is 0.2 and 0.3.
 - A column that never varies adds nothing to any gap, and a gap below about 1e-162 counts as none. Numbers that agree to about 16 digits may count as the same. By ratio that can be 14 digits, or 12 in a column that spans hundreds of powers of ten.
 - Twins and near twins are nested, with the earliest outermost. Other drops may overlap in a crowd, but a larger one is never painted over a smaller. The small print counts the drops that may be hidden, which are those with every corner covered. That count is enough: drops aren't shrunk, or columns rescaled, to bring them into sight.
+- Only usable rows count towards the 20 of a small crystal, and each twin counts. Needles that meet at near twins are kept apart too.
 - The strange column has the largest share of the Last Drop's gap to the row that seized it. If the strangest row is the one tapped, the Last Drop can be an ordinary one.
 - That column is billed in capitals, and the line below gives its heading as it's written, as in "Its t is 40". That line quotes numbers as their cells have them, with `*` after one that was filled.
 - If columns have exactly equal shares of the Last Drop's gap, the first is billed.

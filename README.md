@@ -71,9 +71,11 @@ The rest is only tested:
 - That empty rows above the header only move the table down.
 - Which lines of the file each row takes up, and the list of those that run on. Generated files of up to 24 lines are accounted for from the poster alone.
 - Measuring the gaps and the shares, that the bits by which gaps are compared sort as the gaps do, and whether and with whom a Last Drop with a twin is compared.
-- All of the drawing. A referee (test/referee.stet) reads finished posters back, and works out the medians and the gaps, plain or by ratio, for itself from the table. It checks the drops and their captions, the order of freezing, each needle against the ruler, the colours and their key, the acts and their figures, the callouts, the ribbon, the rosette, the stars on filled rows and numbers, and the small print with its medians and its count of hidden drops. It reads generated tables of up to 180 rows and 8 columns, and fixed ones of up to 10,000 rows or 200 columns. Posters of two taps are also compared, to see that they join the same rows.
+- All of the drawing. A referee (test/referee.stet) reads finished posters back, and works out the medians and the gaps, plain or by ratio, for itself from the table. It checks the drops and their captions, the order of freezing, each needle against the ruler, the angles between needles in a small crystal, the colours and their key, the acts and their figures, the callouts, the ribbon, the rosette, the stars on filled rows and numbers, and the small print with its medians and its count of hidden drops. It reads generated tables of up to 180 rows and 8 columns, and fixed ones of up to 10,000 rows or 200 columns. Posters of two taps are also compared, to see that they join the same rows.
 - On small tables alone: that ornament never has the colour of ice and keeps off the floor, and that the Last Drop has the largest type.
 
 That `--out` isn't the table itself, or another file that has to be kept, is checked on each run. A file that another program writes between that check and the save is still replaced. No test renders a poster. The names of the Pair and the Last Drop are checked against the widths of one real font, in Latin, Greek and Cyrillic letters, and other scripts may overrun their boards.
+
+In a crystal of up to 20 rows, any two needles that meet at a drop or at twins, and reach beyond it, are at least 10 degrees apart. **In a larger crystal they may be closer, or one may lie along another,** so that a drop seems to hang from the wrong one. Its hover caption always names the row that seized it.
 
 The layout tries to keep needles from crossing, but in a crowded crystal some do, and drops overlap. If any may be wholly hidden, the small print says how many.

@@ -4,6 +4,7 @@
 import math { pi, tau }
 import ./freeze { Drop }
 import ./geometry { Circle, Point, Segment, distance, point, step }
+import ./meetings { Meeting, find_meetings }
 
 // What grows from one drop. `reach` is the longest chain and `bulk` is the total length, both with
 // the drop's own needle. The `heir` carries on the longest chain, and `side_reach` is the next
@@ -157,10 +158,21 @@ fn Frond.crowding(self, strokes: [Segment], neighbors: [Neighbor], limit: F64) -
   total
 }
 
-// A crystal that's being laid out. It tries to keep its `extent` within `ring_radius`.
+// In a crystal of up to this many drops, needles that meet are always kept apart. There every
+// heading is on a grid of 15 degrees, so each of the 18 other needles rules out at most one of a
+// straight frond's 23 forks, and some shape is always left.
+const small_crystal = 20
+
+// Drops may touch on the page if their gap is this part of the crystal's longest chain.
+const touching = 0.02
+
+// A crystal that's being laid out. It tries to keep its `extent` within `ring_radius`, and never
+// lets one of its `meetings` be too narrow.
 type Layout {
   ring_radius: F64,
+  meetings: List<Meeting>,
   placements: List<Placement>,
+  is_placed: List<Bool>,
   extent: Circle,
   strokes: List<Segment> = [],
   crowding: F64 = 0,
@@ -169,14 +181,34 @@ type Layout {
 // Each tapped row starts off in a direction of its own.
 const golden_angle = pi * (3 - 5.0.sqrt())
 
-fn Layout.new(drops: [Drop], ring_radius: F64) -> Layout {
+fn Layout.new(drops: [Drop], ring_radius: F64, meetings: [Meeting]) -> Layout {
   start = Placement {
     spot: point(0, 0),
     heading: (F64(drops[0].row) * golden_angle).floor_mod(tau),
   }
 
   extent = Circle { center: start.spot, radius: 0 }
-  Layout { ring_radius, placements: List.filled(drops.size, start), extent }
+  Layout {
+    ring_radius,
+    meetings,
+    placements: List.filled(drops.size, start),
+    is_placed: List.filled(drops.size, false),
+    extent,
+  }
+}
+
+// Returns the heading that a needle would have if a frond took this path, unless it's yet to come.
+fn Layout.heading(self, turn: Size, frond: Frond, path: [Placement]) -> F64? {
+  if @is_placed[turn] { return @placements[turn].heading }
+  path[try frond.turns.find(turn)].heading
+}
+
+fn Layout.would_lie_along(self, frond: Frond, path: [Placement]) -> Bool {
+  @meetings.any(meeting => {
+    @heading(meeting.earlier, frond, path) is some(earlier)
+      and @heading(meeting.later, frond, path) is some(later)
+      and meeting.is_too_narrow(earlier, later)
+  })
 }
 
 data Trial { shape: Shape, cost: F64 = F64.infinity(), crowding: F64 = 0 }
@@ -190,6 +222,7 @@ fn Layout.audition(self, frond: Frond, shape: Shape, neighbors: [Neighbor], edit
 
   base = @placements[frond.base]
   path = frond.follow(base, shape)
+  if @would_lie_along(frond, path) { return }
   overflow = frond.widen(@extent, path).radius - max(@ring_radius, @extent.radius)
   if overflow > 0 {
     cost += 20 * overflow / (frond.reach() * @ring_radius).sqrt()
@@ -222,8 +255,9 @@ fn Layout.choose_shape(self, frond: Frond) -> Trial {
     }
   }
 
-  // Around a busy drop the usual angles run out, so look between them.
-  if best.crowding > 6 {
+  // Around a busy drop the usual angles run out, so look between them. A small crystal has to
+  // stay on its grid.
+  if best.crowding > 6 and @placements.size > small_crystal {
     for attempt in 0..48 {
       fork = (F64(frond.turns[0] + attempt) * golden_angle).floor_mod(tau) - pi
       @audition(frond, Shape { fork, curl: 0 }, neighbors, edit best)
@@ -237,7 +271,11 @@ fn Layout.place(edit self, frond: Frond) {
   best = @choose_shape(frond)
   base = @placements[frond.base]
   path = frond.follow(base, best.shape)
-  for at, placement in path { @placements[frond.turns[at]] = placement }
+  for at, turn in frond.turns {
+    @placements[turn] = path[at]
+    @is_placed[turn] = true
+  }
+
   if frond.reach() > 0 { @strokes.append(frond.strokes(base.spot, path)) }
   @extent = frond.widen(@extent, path)
   @crowding += min(best.crowding, 30) * frond.bulk()
@@ -255,9 +293,15 @@ pub fn pose(drops: [Drop]) -> List<Point> {
   longest_chain = growths.map(growth => growth.reach - growth.length + growth.side_reach).max()
     else panic("a crystal has its tapped drop")
 
+  meetings = if drops.size <= small_crystal {
+    find_meetings(drops, touching * longest_chain)
+  } else {
+    []
+  }
+
   leading = fronds.first_items(rehearsed_fronds)
   var rehearsals = ring_sizes.map(size => {
-    var rehearsal = Layout(drops, size * longest_chain)
+    var rehearsal = Layout(drops, size * longest_chain, meetings)
     for frond in leading { rehearsal.place(frond) }
     rehearsal
   })
