@@ -3,6 +3,7 @@
 ## Open questions about the spec
 - Should other tabs count as padding too? For now only those straight after a comma do, as the rule says. So a table lined up with a comma, a space and a tab is split at its tabs, and can lose columns. One lined up with a semicolon and a tab is refused, and quotes don't help.
 - Should a spaced mark be set aside even if it isn't the comma? For now it is, as the rule says. So `name; mass,kg` over `Al; 1,5` is split at the comma, but over `Al; 1.5` at the semicolon, which is at odds with rule 9.
+- What if a zero is the only cell that shows the decimal mark? For now `- €` counts like `0 €`, and shows none. So `1.200 €` is 1200 beside `0,00 €`, but 1.2 beside `- €` unless `--decimal comma` is given, which is at odds with rule 13.
 
 ## Rules that must always hold
 1. Every usable row appears exactly once, and every other row is admitted in the small print.
