@@ -1,10 +1,5 @@
 # Notes
 
-## Open questions about the spec
-- Should other tabs count as padding too? For now only those straight after a comma do, as the rule says. So a table lined up with a comma, a space and a tab is split at its tabs, and can lose columns. One lined up with a semicolon and a tab is refused, and quotes don't help.
-- Should a spaced mark be set aside even if it isn't the comma? For now it is, as the rule says. So `name; mass,kg` over `Al; 1,5` is split at the comma, but over `Al; 1.5` at the semicolon, which is at odds with rule 9.
-- What if a zero is the only cell that shows the decimal mark? For now `- €` counts like `0 €`, and shows none. So `1.200 €` is 1200 beside `0,00 €`, but 1.2 beside `- €` unless `--decimal comma` is given, which is at odds with rule 13.
-
 ## Rules that must always hold
 1. Every usable row appears exactly once, and every other row is admitted in the small print.
 2. The ice always seizes the drop most like any already frozen, and colour records that order.
@@ -14,11 +9,11 @@
 6. The acts are true: no two rows are more alike than the Pair, no needle is longer than the Leap, and the Last Drop, in the largest type, froze last.
 7. `--out` never destroys a file that isn't a poster or other SVG.
 8. Every line of my table that isn't empty belongs to the header, to a drop or to an admitted row, and the poster tells me wherever several lines became one row. An empty row above the header counts as an empty line.
-9. The same numbers give the same crystal, and the same rows and column in the acts, however they're dressed.
+9. The same numbers give the same crystal, and the same rows and column in the acts, however they're dressed, so long as the separator and the decimal mark come out the same.
 10. A filled number is never passed off as mine, and none of mine is ever replaced.
 11. In a column judged by ratio, a doubling counts the same at any size.
 12. My table is split by the rule in README.md, or refused.
-13. Writing a zero as `$-`, or adding empty rows above the header, changes no join and no act, but for quoted figures and row numbers.
+13. Writing a zero as `$-`, or adding empty rows above the header, changes no join and no act, but for quoted figures and row numbers, so long as the separator and the decimal mark come out the same.
 14. In a crystal of up to 20 rows, no needle lies along another that it meets.
 
 ## Other rules

@@ -79,3 +79,11 @@ That `--out` isn't the table itself, or another file that has to be kept, is che
 In a crystal of up to 20 rows, any two needles that meet at a drop or at twins, and reach beyond it, are at least 10 degrees apart. **In a larger crystal they may be closer, or one may lie along another,** so that a drop seems to hang from the wrong one. Its hover caption always names the row that seized it.
 
 The layout tries to keep needles from crossing, but in a crowded crystal some do, and drops overlap. If any may be wholly hidden, the small print says how many.
+
+## Limits
+- **Only tabs straight after a comma are padding.** Other lining up with tabs can lose columns, as with a comma, a space and a tab, or be refused, as with a semicolon and a tab. Quotes don't help, so take the tabs out, or line the table up with spaces.
+- **Any mark that's always spaced is set aside,** and not just the comma. So `name; mass,kg` over `Al; 1,5` is split at the comma. Write the header as `name; "mass,kg"`.
+- **`- €` shows no decimal mark, just as `0 €` shows none.** So `1.200 €` is 1200 beside `0,00 €`, but 1.2 beside `- €`, unless you give `--decimal comma`. The way that numbers are dressed makes no difference to the crystal only where the separator and the decimal mark come out the same.
+- **Tables of ones and zeros are slower.** One with 16,384 rows and 14 such columns took about 30 seconds.
+- **The count of hidden drops leaves out those under gold callouts.** Another tap moves the drops and the callouts, and may uncover them.
+- **`--help` and one refusal say "the header is row 1",** even if empty rows come first. Give `--row` the number that a spreadsheet shows beside the row.
