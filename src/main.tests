@@ -347,6 +347,70 @@ test "--ratio is refused without a judged column, or a number above zero in it" 
   })
 }
 
+test "a tap's exact name wins, and counts the rows that were left out" with scenarios {
+  with_tool(() => {
+    expect run_command("- --tap Al", input: "name,x\nAl,1\nBo,2\nAl,\nal,9\n")
+      == refusal(1, "2 rows are called \"Al\": choose one with --row, such as 2, 4")
+  })
+}
+
+test "--ratio and --fill find their column among others that aren't judged" with scenarios {
+  with_tool(() => {
+    runs = "id,name,T,t\n1,Ann,20,1\n2,Bob,0,10\n3,Cat,21,\n4,Dan,22,0\n5,Eve,-5,1000\n"
+    expect run_command("- --ignore ID --ratio t --fill -o runs.svg", input: runs)
+      == CommandResult { stderr: tally(5, 1, 1) }
+    expect saved_small_print("runs.svg").contains("across T, t (by ratio).")
+    expect saved_small_print("runs.svg").ends_with(
+      "With no number above zero for t: Dan (row 5). "
+        + "* Filled with the column's median. t is 10 for Cat* (row 4)."
+    )
+  })
+}
+
+test "a filled row that runs on has its star in both lists" with scenarios {
+  with_tool(() => {
+    expect run_command("- --fill -o star.svg", input: "n,x,y\n\"Cy\nOx\",,2\nAl,1,3\nBo,3,5\n")
+      == CommandResult { stderr: tally(3, 0, 1) }
+    expect saved_small_print("star.svg").ends_with(
+      "x is 1 for Cy Ox* (row 2). "
+        + "Quotes run 1 row over several lines of the file: Cy Ox* (row 2, lines 2–3)."
+    )
+  })
+}
+
+test "empty rows above the header count towards row numbers and lines" with scenarios {
+  with_tool(() => {
+    old_mac = "\u{feff}\"\r\",\r;;\rname;\"mass,\rkg\"\rAnn;1,5\rBob;2,5\rCat;9\r"
+    expect run_command("- --row 4 -o cr.svg", input: old_mac) == CommandResult {}
+    expect captions(run_command("- --row 4", input: old_mac))[0] == "Ann (row 4): tapped"
+    expect saved_words("cr.svg", "last")[2] == "CAT"
+    expect saved_small_print("cr.svg").ends_with("the header (row 3, lines 4–5).")
+
+    expect run_command("-", input: ",,\nname,x\nAnn,1\n\"Bob,2\n")
+      == refusal(1, "line 4: a quote isn't closed")
+  })
+}
+
+test "an accounting zero shows no decimal mark" with scenarios {
+  with_tool(() => {
+    euros = "name;x\nAnn;- €\nBob;1.200 €\nCat;900 €\n"
+    expect run_command("- -o euros.svg", input: euros) == CommandResult {}
+    expect saved_words("euros.svg", "last")[2] == "CAT"
+    expect run_command("- --decimal comma -o euros.svg", input: euros) == CommandResult {}
+    expect saved_words("euros.svg", "last")[2] == "BOB"
+  })
+}
+
+test "a lone heading with a comma is refused, and so are semicolons that are lined up with tabs"
+    with scenarios {
+  with_tool(() => {
+    expect run_command("-", input: "mass, kg\n1\n2\n")
+      == refusal(1, "no numeric column was found, and 2 rows don't have the header's 2 cells")
+    expect run_command("-", input: "name;\tage\nAnn;\t30\nBob;\t31\n")
+      == refusal(1, "can't tell which mark separates the cells (put quotes round the headings)")
+  })
+}
+
 test "a column that mixes units is refused, with the first two" with scenarios {
   with_tool(() => {
     expect run_command("-", input: "Item,Price,Stock\nHat,$5,3\nCape,7,4\nWig,6 €,9\nDrum,£8,2\n")
