@@ -8,6 +8,7 @@ import ./poster
 import ./sample
 import ./sheet
 import ./show
+import ./problem { Problem }
 
 // There's one way to change a file, and it's only taken once that file has been found safe to
 // write.
@@ -140,7 +141,7 @@ fn main() -> u8 {
   options = cli.read<Options>("ice-chart") catch error { return cli.report(error) }
   run(options) catch failure {
     return match failure {
-      sheet.Problem(problem) => report(1, problem.message())
+      Problem(problem) => report(1, problem.message())
       show.BadTap(problem) => report(1, problem.message())
       WouldOverwrite(loss) => report(2, loss.message)
       io.Error(error) => report(2, "{error}")

@@ -1,8 +1,9 @@
 // Reads a CSV table, and sorts its rows into those that can be used and those that can't.
-import csv
 import unicode
-import ./header { Header, blank_empty_rows, separators }
-import ./numeral { DecimalMark, Unit, is_number }
+import ./numeral { DecimalMark, is_number }
+import ./problem { Problem }
+import ./split/record { Lines, Record, count_numbers, is_numeric, tidy, whole_rows }
+import ./split/separator { read_records }
 
 // A row's number in one judged column, and how its cell writes it. One that's filled is the
 // column's median, and comes from another row's cell.
@@ -37,9 +38,6 @@ pub fn Flaw.description(self) -> Text {
 
 pub data LeftOut { number: Int, name: Text, flaw: Flaw }
 
-// The first and last lines of the file that a row takes up, counted from 1.
-pub data Lines { first: Int, last: Int }
-
 // A row that takes up more than one line. The header has no name.
 pub data RunOn { number: Int, name: Text?, lines: Lines }
 
@@ -62,205 +60,13 @@ pub data Choices {
   fill: Bool = false,
 }
 
-pub type Problem =
-  | not_utf8
-  | bad_csv(csv.ParseError)
-  | unclear_separator
-  | no_rows
-  | no_such_column(Text)
-  | ratio_not_judged(Text)
-  | no_numeric_column
-  | numbers_set_aside
-  | wrong_widths(rows: Int, width: Size)
-  | mixed_units(column: Text, first: Unit, second: Unit)
-  | no_usable_row
-  | no_usable_row_by_ratio
-
-pub fn Problem.message(self) -> Text {
-  match self {
-    :not_utf8 => "the table isn't UTF-8 text"
-    :bad_csv(error) => "line {error.line}: {error.kind.message()}"
-    :unclear_separator =>
-      "can't tell which mark separates the cells (put quotes round the headings)"
-    :no_rows => "the table needs a header, and rows under it"
-    :no_such_column(name) => "no column is called \"{name}\""
-    :ratio_not_judged(name) => "--ratio needs a judged column, and {name} isn't one"
-    :no_numeric_column => "no column has numbers in at least half of its rows"
-    :numbers_set_aside => "--label and --ignore leave no numeric column"
-    :wrong_widths(rows, width) => "no numeric column was found, and "
-      + "{rows.with_noun("row doesn't", "rows don't")} have the header's {width.with_noun("cell", "cells")}"
-    :mixed_units(column, first, second) =>
-      "{column} mixes {first.symbol} and {second.symbol} (try --ignore)"
-    :no_usable_row => "no row has a number in every numeric column (try --ignore)"
-    :no_usable_row_by_ratio =>
-      "{Problem.no_usable_row.message()}, and --ratio only counts numbers above zero"
-  }
-}
-
-data Record { number: Int, lines: Lines, cells: List<Text> }
-
-fn Record.is_empty(self) -> Bool { @cells.all(cell => cell.is_empty()) }
-
-const line_ends = ascii_set("\r\n")
-
-// The library's guess may skip the first rows as a title. Here the first row is always the header,
-// so a separator that isn't in it is wrong.
-fn likeliest_separator(text: Str) -> csv.Separator {
-  guess = csv.guess_separator(text)
-  header = text.split_in(line_ends).first_where(line => not line.is_empty()) else return guess
-  may_go_on = header.count("\"") % 2 == 1
-  if may_go_on or header.has(guess) { guess } else { csv.guess_separator(header) }
-}
-
-// The reader only counts the lines that end in LF, but a lone CR ends one too. So this returns the
-// lines of the file within each of the reader's, without any empty ones at either end.
-fn file_lines(text: Str) -> List<Lines> {
-  var found = List<Lines>(), first = 1
-  for stretch in text.split('\n') {
-    parts = stretch.trim_suffix("\r").split('\r').list()
-    from = parts.find_where(part => not part.is_empty()) else 0
-    to = parts.find_last_where(part => not part.is_empty()) else 0
-    found.push(Lines { first: first + from, last: first + to })
-    first += parts.size
-  }
-
-  found
-}
-
-fn split_records(text: Str, separator: csv.Separator) -> List<Record> {
-  leniency = csv.Leniency { quotes: :allow_stray, trim_around_quotes: true, allow_lone_cr: true }
-  repaired = csv.repair(text, separator, leniency)
-
-  // The repair either turns each lone CR outside quotes into LF, which keeps the file's lines, or
-  // turns none of them, and then they're blanked out and have to be counted in the original.
-  places = file_lines(if repaired.count("\n") > text.count("\n") { repaired[..] } else { text })
-  var reader = csv.reader(repaired, separator), records = List<Record>()
-  while reader.next() catch error { fail Problem.bad_csv(error) } {
-    (start, breaks) = (reader.line - 1, reader.row.sum(cell => cell.count("\n")))
-    records.push(Record {
-      number: reader.row_number,
-      lines: Lines { first: places[start].first, last: places[start + breaks].last },
-      cells: reader.row.map(cell => tidy(cell)),
-    })
-  }
-
-  records
-}
-
-fn gives_numeric_column(text: Str, separator: csv.Separator) -> Bool {
-  records = split_records(text, separator) catch _ { return false }
-  width = records.first()?.cells.size else return false
-  whole = whole_rows(records[1..], width)
-  for column in 0..width {
-    if DecimalMark.all.any(decimal => is_numeric(whole, column, decimal)) { return true }
-  }
-
-  false
-}
-
-fn find_separator(text: Str, header: Header) -> csv.Separator {
-  // No mark in the header that would give a numeric column is ever passed over, unless it's always
-  // spaced, and the one that's taken isn't and gives such a column too.
-  claim if succeeds {
-    every mark in separators {
-      if mark != result and header.has(mark) and gives_numeric_column(text, mark) {
-        header.always_spaces(mark)
-          and not header.always_spaces(result)
-          and gives_numeric_column(text, result)
-      }
-    }
-  }
-
-  // A table is only refused here if two of the header's marks would each give a numeric column.
-  claim if fails {
-    any one in separators {
-      any other in separators {
-        one != other
-          and header.has(one)
-          and header.has(other)
-          and gives_numeric_column(text, one)
-          and gives_numeric_column(text, other)
-      }
-    }
-  }
-
-  marks = separators.filter(mark => header.has(mark))
-
-  // Most tables needn't be split twice. If this mark gives no numbers, that's found out later.
-  if marks is [only] { return only }
-
-  candidates = marks.filter(mark => gives_numeric_column(text, mark))
-  if candidates is [only] { return only }
-  if candidates.is_empty() {
-    // The table has one column, or else this split will only show why it's refused.
-    guess = likeliest_separator(text)
-    return if marks.is_empty() or marks.has(guess) { guess } else { marks[0] }
-  }
-
-  unspaced = candidates.filter(mark => not header.always_spaces(mark))
-  [only] = unspaced else fail Problem.unclear_separator
-  only
-}
-
-// The separator can't be chosen until the header is found, so any of them will do here.
-fn is_empty_row(row: Str) -> Bool {
-  separators.any(mark => {
-    records = split_records(row, mark) catch _ { return false }
-    records.all(record => record.is_empty())
-  })
-}
-
-// The first record is the header.
-fn read_records(bytes: [u8]) -> List<Record> {
-  file = bytes.utf8() else fail Problem.not_utf8
-  (text, added_rows) = blank_empty_rows(file, is_empty_row)
-  var records = split_records(text, find_separator(text, Header(text)))
-  for edit record in records { record.number -= added_rows }
-  records
-}
-
-// These can't be seen, but can reverse the lettering that follows them on the poster.
-fn is_direction_mark(letter: Char) -> Bool {
-  letter is '\u{61c}' | '\u{200e}' | '\u{200f}' | '\u{202a}'..='\u{202e}' | '\u{2066}'..='\u{2069}'
-}
-
-// Drops a cell's direction marks, trims it, and turns each run of spaces or line breaks in it into
-// one space.
-fn tidy(cell: Str) -> Text {
-  var unmarked = ""
-  for letter in cell.chars {
-    if not is_direction_mark(letter) { unmarked.push_char(letter) }
-  }
-
-  unicode.words(unmarked).join(" ")
-}
-
 // Names that differ only in case or spacing have the same key.
 pub fn name_key(name: Str) -> Text { unicode.name_key(tidy(name)) }
-
-// A row of another width may have had its cells shifted, unless it only adds empty ones.
-fn Record.fits(self, width: Size) -> Bool {
-  @cells.size >= width and @cells[width..].all(cell => cell.is_empty())
-}
-
-// A spreadsheet may pad a table with empty rows, which say nothing about its columns.
-fn whole_rows(records: [Record], width: Size) -> List<Record> {
-  records.filter(record => record.fits(width) and not record.is_empty())
-}
-
-fn count_numbers(records: [Record], column: Size, decimal: DecimalMark) -> Int {
-  records.count(record => is_number(record.cells[column], decimal))
-}
 
 fn guess_decimal(records: [Record], columns: [Size]) -> DecimalMark {
   with_comma = columns.sum(column => count_numbers(records, column, :comma))
   with_point = columns.sum(column => count_numbers(records, column, :point))
   if with_comma > with_point { :comma } else { :point }
-}
-
-fn is_numeric(records: [Record], column: Size, decimal: DecimalMark) -> Bool {
-  numbers = count_numbers(records, column, decimal)
-  numbers > 0 and 2 * numbers >= records.size
 }
 
 fn count_distinct(records: [Record], column: Size) -> Int {
@@ -341,6 +147,7 @@ fn assign_roles(headings: [Text], records: [Record], choices: Choices) -> Roles 
   by_ratio = ratio_columns(headings, choices.by_ratio, Set.of(judged))
   if judged.is_empty() {
     if unjudged.any(column => is_numeric(whole, column, decimal)) { fail Problem.numbers_set_aside }
+
     misfits = records.count(record => not record.fits(headings.size))
     if misfits > 0 { fail Problem.wrong_widths(misfits, headings.size) }
     fail Problem.no_numeric_column
@@ -357,17 +164,17 @@ fn assign_roles(headings: [Text], records: [Record], choices: Choices) -> Roles 
   Roles { judged, by_ratio, unjudged, label, decimal }
 }
 
-fn Record.name(self, label: Size?) -> Text {
-  if label is some(column) and @cells.get(column) is some(cell) and not cell.is_empty() {
+fn name_of(record: Record, label: Size?) -> Text {
+  if label is some(column) and record.cells.get(column) is some(cell) and not cell.is_empty() {
     return cell
   }
 
-  "Row {@number}"
+  "Row {record.number}"
 }
 
-fn Record.entry(self, column: Size, decimal: DecimalMark) -> Entry? {
-  own = try numeral.read(@cells[column], decimal)
-  Entry { value: own.value, text: @cells[column], is_filled: false }
+fn own_entry(record: Record, column: Size, decimal: DecimalMark) -> Entry? {
+  own = try numeral.read(record.cells[column], decimal)
+  Entry { value: own.value, text: record.cells[column], is_filled: false }
 }
 
 // Only the numbers that will do count. Of two middle ones this takes the lower, and of equal ones
@@ -391,7 +198,7 @@ fn median(records: [Record], column: Size, roles: Roles) -> Entry {
   }
 
   entries = records
-    .filter_map(record => record.entry(column, roles.decimal))
+    .filter_map(record => own_entry(record, column, roles.decimal))
     .filter(entry => roles.will_do(column, entry.value))
 
   // A judged column always has numbers, but perhaps none above zero.
@@ -447,15 +254,20 @@ spec fn holds(record: Record, roles: Roles, medians: List<Entry>?, entries: [Ent
 }
 
 // There are no `medians` unless holes may be filled.
-fn Record.entries(self, headings: [Text], roles: Roles, medians: List<Entry>?) -> List<Entry> {
-  claim succeeds == is_usable(self, headings.size, roles, medians is not none)
-  claim if succeeds { holds(self, roles, medians, result) }
+fn entries_of(
+  record: Record,
+  headings: [Text],
+  roles: Roles,
+  medians: List<Entry>?,
+) -> List<Entry> {
+  claim succeeds == is_usable(record, headings.size, roles, medians is not none)
+  claim if succeeds { holds(record, roles, medians, result) }
 
-  if not @fits(headings.size) { fail Flaw.wrong_width }
-  numbers = roles.judged.count(column => is_number(@cells[column], roles.decimal))
+  if not record.fits(headings.size) { fail Flaw.wrong_width }
+  numbers = roles.judged.count(column => is_number(record.cells[column], roles.decimal))
   var entries = List<Entry>()
   for at, column in roles.judged {
-    if @entry(column, roles.decimal) is some(own) {
+    if own_entry(record, column, roles.decimal) is some(own) {
       // Even one that won't do is the user's own number, and so is never filled over.
       if not roles.will_do(column, own.value) { fail Flaw.none_above_zero(headings[column]) }
       entries.push(own)
@@ -501,8 +313,8 @@ fn sort_out(
 
   var rows = List<Row>(), left_out = List<LeftOut>()
   for record in records {
-    name = record.name(roles.label)
-    entries = record.entries(headings, roles, medians) catch flaw {
+    name = name_of(record, roles.label)
+    entries = entries_of(record, headings, roles, medians) catch flaw {
       left_out.push(LeftOut { number: record.number, name, flaw })
       continue
     }
@@ -518,7 +330,7 @@ fn find_run_ons(records: [Record], label: Size?) -> List<RunOn> {
   var found = List<RunOn>()
   for at, record in records {
     if record.lines.first == record.lines.last { continue }
-    name = if at == 0 { none } else { some(record.name(label)) }
+    name = if at == 0 { none } else { some(name_of(record, label)) }
     found.push(RunOn { number: record.number, name, lines: record.lines })
   }
 

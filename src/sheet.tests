@@ -1,5 +1,3 @@
-import random
-
 fn names(sheet: Sheet) -> List<Text> { sheet.rows.map(row => row.name) }
 
 fn entry(value: F64, text: Str) -> Entry { Entry { value, text, is_filled: false } }
@@ -259,98 +257,6 @@ test "commas between a table's numbers still split it, though a heading has anot
     == [[1.0, 200.0], [3.0, 400.0]]
 }
 
-// Each joint begins with its mark. Whatever follows that is a space, or padding.
-const odd_joints = [",", ",", ", ", ",\t", ",\t\t", ";", "; ", "\t", "\t ", "|", "| "]
-const odd_headings = ["x", "x", "5\"", "\"a,b\"", "\"a;b\"", "\"a\tb|c\"", "\"\"\"a\"\",\nb|\""]
-const odd_cells = ["7", "7", "30", "1.5", "Al", "", "\"2,5\""]
-
-// Returns a table that may have several marks, and the joints between its headings.
-fn motley(edit rng: random.Rng) -> (Text, List<Text>) {
-  own = List.filled_by(1 + rng.below(4), _ => "{odd_joints[rng.below(odd_joints.size)]}")
-  var text = ""
-  for line in 0..2 + rng.below(3) {
-    words = if line == 0 { odd_headings[..] } else { odd_cells[..] }
-    for joint in own + ["\n"] {
-      text.add(words[rng.below(words.size)])
-      if line > 0 and rng.chance(0.1) { text.add("{odd_joints[rng.below(odd_joints.size)]}8") }
-      text.add(joint)
-    }
-  }
-
-  (text, own)
-}
-
-fn would_give_numbers(text: Str, mark: csv.Separator) -> Bool {
-  records = split_records(text, mark) catch _ { return false }
-  width = records[0].cells.size
-  rows = records[1..].filter(row => row.fits(width) and row.cells.join("") != "")
-  for column in 0..width {
-    for decimal in DecimalMark.all {
-      numbers = rows.count(row => is_number(row.cells[column], decimal))
-      if numbers >= max(1, rows.size - numbers) { return true }
-    }
-  }
-
-  false
-}
-
-test "a table with any mix of marks is split at the one that the rule leaves, or refused" (
-  seed: u64,
-) {
-  var rng = random.new(seed)
-  all_marks: List<csv.Separator> = [',', ';', '\t', '|']
-  for _ in 0..20 {
-    (text, own) = motley(edit rng)
-    candidates = all_marks.filter(
-      mark => own.any(joint => joint[0] == mark) and would_give_numbers(text, mark)
-    )
-    left = candidates.filter(mark => {
-      candidates.size == 1 or own.any(joint => joint[0] == mark and not joint.ends_with(" "))
-    })
-
-    if candidates.is_empty() {
-      expect read(text) fails :no_numeric_column | :wrong_widths(_, _) | :bad_csv(_) | :no_rows
-    } else if left is [mark] {
-      expect read_records(text) == split_records(text, mark)
-    } else {
-      expect read(text) fails :unclear_separator
-    }
-  }
-}
-
-const empty_cells = ["", "", "", " ", "\u{a0}\u{200e}", "\"\"", " \" \" ", "\"\n\"", "\"\r \r\n\""]
-
-// Returns a row that has no words, with any one mark between its cells.
-fn empty_row(edit rng: random.Rng) -> Text {
-  cells = List.filled_by(1 + rng.below(4), _ => empty_cells[rng.below(empty_cells.size)])
-  cells.join(odd_joints[rng.below(odd_joints.size)])
-}
-
-fn Record.moved_down(self, rows: Int, lines: Int) -> Record {
-  Record {
-    number: @number + rows,
-    lines: Lines { first: @lines.first + lines, last: @lines.last + lines },
-    cells: @cells,
-  }
-}
-
-test "empty rows above any table only move it down" (seed: u64) {
-  var rng = random.new(seed)
-  for ending in ["\n", "\r\n", "\r"] {
-    text = motley(edit rng).0.replace("\n", ending)
-    rows = List.filled_by(1 + rng.below(3), _ => empty_row(edit rng) + ending)
-    lines = rows.join("").replace("\r\n", "\n").replace("\r", "\n").count("\n")
-    lowered = ["", "\u{feff}"][rng.below(2)] + rows.join("") + text
-    records = read_records(text) catch problem {
-      expect read_records(lowered) fails _
-      if problem is :unclear_separator { expect read_records(lowered) fails :unclear_separator }
-      continue
-    }
-
-    expect read_records(lowered) == records.map(record => record.moved_down(rows.size, lines))
-  }
-}
-
 test "a first row with anything in a cell is the header, even if that's a title or a mark" {
   (first, heading) =
     each((",,Sales", "Sales"), (",,\",\"", ","), (",,\"\"\"\"", "\""), (",,;", ";"))
@@ -384,33 +290,6 @@ test "a lone CR counts as a line, even where it doesn't end a row" {
     == [RunOn { number: 3, name: "Bo", lines: Lines { first: 5, last: 6 } }]
   expect read("n,x\r\"Al\r\rOx\",1\rBo,2\r").run_ons
     == [RunOn { number: 2, name: "Al Ox", lines: Lines { first: 2, last: 4 } }]
-}
-
-table Scrap | text: Str {
-  figure    | "7"
-  comma     | ","
-  quote     | "\""
-  space     | " "
-  lf        | "\n"
-  cr        | "\r"
-}
-
-test "however a file is punctuated, each line that isn't empty is in exactly one record" (
-  scraps: List<Scrap>,
-) {
-  text = scraps.map(scrap => scrap.text).join("")
-  records = split_records(text, ',') catch _ { return }
-  lines = text.replace("\r\n", "\n").replace("\r", "\n").split('\n').map(line => "{line}")
-  var done = 0
-  for record in records {
-    own = lines[record.lines.first - 1..record.lines.last]
-    expect lines[done..record.lines.first - 1].all(line => line.is_empty())
-    expect own.first() != "" and own.last() != ""
-    expect own.sum(line => line.count("7")) == record.cells.sum(cell => cell.count("7"))
-    done = record.lines.last
-  }
-
-  expect lines[done..].all(line => line.is_empty())
 }
 
 test "a table with nothing to freeze is refused" {
