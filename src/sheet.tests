@@ -200,22 +200,22 @@ test "commas in the headings and the names don't hide a table's tabs" {
   expect sheet.columns == ["mass, kg"] and names(sheet) == ["Ox, Al", "Lee, Bo"]
 }
 
-type Mark = Int where 0 <= it <= 3
-const marks = [",", ";", "\t", "|"]
+type SeparatorIndex = Int where 0 <= it <= 3
+const separators = [",", ";", "\t", "|"]
 
 // Words that are joined by separators, which are only quoted if the table's own is among them.
-fn phrase(word: Str, joints: [Mark], separator: Str) -> Text {
-  text = word + joints.first_items(2).map(joint => "{marks[joint]} {word}").join("")
+fn phrase(word: Str, joints: [SeparatorIndex], separator: Str) -> Text {
+  text = word + joints.first_items(2).map(joint => "{separators[joint]} {word}").join("")
   if text.contains(separator) { "\"{text}\"" } else { text }
 }
 
 test "a table is split at its own separator, whichever others are in its words" (
-  mark: Mark,
-  headings: (List<Mark>, List<Mark>),
-  name: List<Mark>,
+  own: SeparatorIndex,
+  headings: (List<SeparatorIndex>, List<SeparatorIndex>),
+  name: List<SeparatorIndex>,
   has_short_row: Bool,
 ) {
-  separator = marks[mark]
+  separator = separators[own]
   var text = each("", "\u{feff}", "\n", "\u{feff}\r\n")
     + "{phrase("who", headings.0, separator)}{separator}{phrase("mass", headings.1, separator)}\n"
   if has_short_row { text.add("short\n") }
@@ -241,11 +241,11 @@ table Outfit    | cell: Str         | value: F64 {
 }
 
 test "a table is split in the same place however its numbers are dressed" (
-  mark: Mark,
-  headings: (List<Mark>, List<Mark>),
-  name: List<Mark>,
+  own: SeparatorIndex,
+  headings: (List<SeparatorIndex>, List<SeparatorIndex>),
+  name: List<SeparatorIndex>,
 ) {
-  (separator, outfit, ending) = (marks[mark], each(Outfit.all), each("\n", "\r\n", "\r"))
+  (separator, outfit, ending) = (separators[own], each(Outfit.all), each("\n", "\r\n", "\r"))
   cell = if separator == "," { "\"{outfit.cell.trim_chars("\"")}\"" } else { "{outfit.cell}" }
   text = "{phrase("who", headings.0, separator)}{separator}{phrase("mass", headings.1, separator)}"
     + "{ending}{phrase("Al", name, separator)}{separator}{cell}".repeat(3)
@@ -257,7 +257,7 @@ test "commas between a table's numbers still split it, though a heading has anot
     == [[1.0, 200.0], [3.0, 400.0]]
 }
 
-test "a first row with anything in a cell is the header, even if that's a title or a mark" {
+test "a first row with anything in a cell is the header, even if that's a title or a separator" {
   (first, heading) =
     each((",,Sales", "Sales"), (",,\",\"", ","), (",,\"\"\"\"", "\""), (",,;", ";"))
   sheet = read(",,\n{first}\nname,x,2024\nAnn,1,2\n")

@@ -1,25 +1,17 @@
-// Finds a table's header, and the marks that might separate its headings, before it's known which
-// of them does.
+// Finds a file's header, and the separators that stand in it, before it's known which of them
+// separates the cells.
 import csv
 import scan { Scanner }
+import ./record { Record, split_records }
 
 pub const separators: List<csv.Separator> = [',', ';', '\t', '|']
 
-// One of the separators, where it stands outside quotes, and whether a space follows it.
-data Mark { separator: csv.Separator, is_spaced: Bool }
-
-pub type Header { marks: List<Mark> }
-
-pub fn Header.has(self, separator: csv.Separator) -> Bool {
-  @marks.any(mark => mark.separator == separator)
-}
-
-pub fn Header.always_spaces(self, separator: csv.Separator) -> Bool {
-  @marks.all(mark => mark.separator != separator or mark.is_spaced)
-}
-
 const line_ends = ascii_set("\r\n")
 const cell_ends = ascii_set(",;\t|\r\n")
+const byte_order_mark = "\u{feff}"
+
+// One of the separators, where it stands outside quotes, and whether a space follows it.
+data Joint { separator: csv.Separator, is_spaced: Bool }
 
 // Only a quote at the start of a cell opens anything, so the one in 5" doesn't. A doubled quote
 // closes and opens again.
@@ -33,50 +25,82 @@ fn skip_cell(edit scanner: Scanner) {
   _ = scanner.eat_until_one_of(cell_ends)
 }
 
-fn starts_with_lone_cr(text: Str) -> Bool {
-  text.starts_with("\r") and not text.starts_with("\r\n")
-}
-
 // Reads up to the end of a row.
-fn read_marks(edit scanner: Scanner, cr_ends_row: Bool) -> List<Mark> {
-  var marks = List<Mark>()
+fn read_joints(edit scanner: Scanner, cr_ends_row: Bool) -> List<Joint> {
+  var joints = List<Joint>()
   loop {
     skip_cell(edit scanner)
     if not cr_ends_row and scanner.eat("\r") { continue }
-    separator = separators.first_where(mark => scanner.peek_byte() == mark) else return marks
+    separator = separators.first_where(each => scanner.peek_byte() == each) else return joints
     _ = scanner.next()
-    marks.push(Mark { separator, is_spaced: scanner.rest.starts_with(" ") })
+    joints.push(Joint { separator, is_spaced: scanner.rest.starts_with(" ") })
 
     // Tabs straight after a comma only line the columns up.
     if separator == ',' { scanner.skip_while("\t") }
   }
 }
 
-pub fn Header.new(text: Str) -> Header {
-  var scanner = scan.new(text.trim_prefix("\u{feff}"))
-  above = scanner.eat_while(line_ends)
-
-  // A lone CR only ends a row if the first row ends with one.
-  cr_ends_row = above.is_empty() or starts_with_lone_cr(above)
-  Header { marks: read_marks(edit scanner, cr_ends_row) }
+// The separator can't be chosen until the header is found, so any of them will do here.
+fn is_empty_row(row: Str) -> Bool {
+  separators.any(separator => {
+    records = split_records(row, separator) catch _ { return false }
+    records.all(record => record.is_empty())
+  })
 }
 
-// Rewrites the rows above the header as empty lines. A row with a line break in a cell becomes
-// several, so this also returns how many rows it has added.
-pub fn blank_empty_rows(file: Str, is_empty_row: fn(Str) -> Bool) -> (Text, Int) {
-  var scanner = scan.new(file.trim_prefix("\u{feff}"))
-  var blanked = "", rows = 0, cr_ends_row = true
+// The empty rows above a header. They have more lines than rows if a cell has a line break. A lone
+// CR ends the file's first row, but it only ends the others if that one ended with it.
+data Margin { rows: Int = 0, lines: Int = 0, cr_ends_row: Bool = true }
+
+// Returns the margin, and the text from the header on.
+fn skip_margin(text: Str) -> (Margin, Str) {
+  var scanner = scan.new(text), margin = Margin {}
   loop {
     (start, rest) = (scanner.offset(), scanner.rest)
-    _ = read_marks(edit scanner, cr_ends_row)
-    if rows == 0 { cr_ends_row = starts_with_lone_cr(scanner.rest) }
+    _ = read_joints(edit scanner, margin.cr_ends_row)
     row = scanner.text_since(start)
-    is_ended = scanner.eat("\r\n") or scanner.eat("\n") or scanner.eat("\r")
-    if not (is_ended and is_empty_row(row)) { return (blanked + rest, blanked.size - rows) }
+    ends_with_lf = scanner.eat("\r\n") or scanner.eat("\n")
+    is_ended = ends_with_lf or scanner.eat("\r")
+    if not (is_ended and is_empty_row(row)) { return (margin, rest) }
 
     taken = scanner.text_since(start)
-    lines = taken.count("\n") + taken.count("\r") - taken.count("\r\n")
-    blanked.add((if cr_ends_row { "\r" } else { "\n" }).repeat(lines))
-    rows += 1
+    if margin.rows == 0 { margin.cr_ends_row = not ends_with_lf }
+    margin.rows += 1
+    margin.lines += taken.count("\n") + taken.count("\r") - taken.count("\r\n")
   }
+}
+
+// `text` is the file as the CSV library is to see it, with just a line end for each line of the
+// margin. So the library counts the file's own lines, and treats a lone CR as the margin does.
+pub type Header { margin: Margin, joints: List<Joint>, pub readonly text: Text }
+
+pub fn Header.new(file: Str) -> Header {
+  (margin, rest) = skip_margin(file.trim_prefix(byte_order_mark))
+  line_end = if margin.cr_ends_row { "\r" } else { "\n" }
+
+  // If the file begins with two byte-order marks, the library drops the second.
+  var scanner = scan.new(if margin.rows == 0 { rest.trim_prefix(byte_order_mark) } else { rest })
+  Header {
+    margin,
+    joints: read_joints(edit scanner, margin.cr_ends_row),
+    text: line_end.repeat(margin.lines) + rest,
+  }
+}
+
+pub fn Header.has(self, separator: csv.Separator) -> Bool {
+  @joints.any(joint => joint.separator == separator)
+}
+
+pub fn Header.always_spaces(self, separator: csv.Separator) -> Bool {
+  @joints.all(joint => joint.separator != separator or joint.is_spaced)
+}
+
+// This is the whole header, unless it runs over several lines.
+pub fn Header.first_line(self) -> Str {
+  @text.split_in(line_ends).first_where(line => not line.is_empty()) else ""
+}
+
+// Returns the header's record, and then those under it.
+pub fn Header.split_at(self, separator: csv.Separator) -> List<Record> {
+  split_records(@text, separator, surplus_rows: @margin.lines - @margin.rows)
 }

@@ -29,7 +29,11 @@ pub fn tidy(cell: Str) -> Text {
 
 // The reader only counts the lines that end in LF, but a lone CR ends one too. So this returns the
 // lines of the file within each of the reader's, without any empty ones at either end.
-fn file_lines(text: Str) -> List<Lines> {
+fn file_lines(original: Str, repaired: Str) -> List<Lines> {
+  // The repair either turns each lone CR outside quotes into LF, which keeps the file's lines, or
+  // blanks them all out. The header can't say which, since where its quotes close may depend on the
+  // separator.
+  text = if repaired.count("\n") > original.count("\n") { repaired } else { original }
   var found = List<Lines>(), first = 1
   for stretch in text.split('\n') {
     parts = stretch.trim_suffix("\r").split('\r').list()
@@ -42,18 +46,17 @@ fn file_lines(text: Str) -> List<Lines> {
   found
 }
 
-pub fn split_records(text: Str, separator: csv.Separator) -> List<Record> {
+// `surplus_rows` is how many of the empty lines at the top of the text aren't rows of the file.
+pub fn split_records(text: Str, separator: csv.Separator, surplus_rows: Int = 0) -> List<Record> {
   leniency = csv.Leniency { quotes: :allow_stray, trim_around_quotes: true, allow_lone_cr: true }
   repaired = csv.repair(text, separator, leniency)
 
-  // The repair either turns each lone CR outside quotes into LF, which keeps the file's lines, or
-  // turns none of them, and then they're blanked out and have to be counted in the original.
-  places = file_lines(if repaired.count("\n") > text.count("\n") { repaired[..] } else { text })
+  places = file_lines(text, repaired)
   var reader = csv.reader(repaired, separator), records = List<Record>()
   while reader.next() catch error { fail Problem.bad_csv(error) } {
     (start, breaks) = (reader.line - 1, reader.row.sum(cell => cell.count("\n")))
     records.push(Record {
-      number: reader.row_number,
+      number: reader.row_number - surplus_rows,
       lines: Lines { first: places[start].first, last: places[start + breaks].last },
       cells: reader.row.map(cell => tidy(cell)),
     })

@@ -1,14 +1,14 @@
 import random
 import /src/numeral { is_number }
 import /src/sheet
-import ./record { Lines }
+import ./record { Lines, split_records }
 
-// Each joint begins with its mark. Whatever follows that is a space, or padding.
+// Each joint begins with its separator. Whatever follows that is a space, or padding.
 const odd_joints = [",", ",", ", ", ",\t", ",\t\t", ";", "; ", "\t", "\t ", "|", "| "]
 const odd_headings = ["x", "x", "5\"", "\"a,b\"", "\"a;b\"", "\"a\tb|c\"", "\"\"\"a\"\",\nb|\""]
 const odd_cells = ["7", "7", "30", "1.5", "Al", "", "\"2,5\""]
 
-// Returns a table that may have several marks, and the joints between its headings.
+// Returns a table that may have several separators, and the joints between its headings.
 fn motley(edit rng: random.Rng) -> (Text, List<Text>) {
   own = List.filled_by(1 + rng.below(4), _ => "{odd_joints[rng.below(odd_joints.size)]}")
   var text = ""
@@ -24,8 +24,8 @@ fn motley(edit rng: random.Rng) -> (Text, List<Text>) {
   (text, own)
 }
 
-fn would_give_numbers(text: Str, mark: csv.Separator) -> Bool {
-  records = split_records(text, mark) catch _ { return false }
+fn would_give_numbers(text: Str, separator: csv.Separator) -> Bool {
+  records = split_records(text, separator) catch _ { return false }
   width = records[0].cells.size
   rows = records[1..].filter(row => row.fits(width) and row.cells.join("") != "")
   for column in 0..width {
@@ -38,18 +38,18 @@ fn would_give_numbers(text: Str, mark: csv.Separator) -> Bool {
   false
 }
 
-test "a table with any mix of marks is split at the one that the rule leaves, or refused" (
+test "a table with any mix of separators is split at the one that the rule leaves, or refused" (
   seed: u64,
 ) {
   var rng = random.new(seed)
-  all_marks: List<csv.Separator> = [',', ';', '\t', '|']
+  all_separators: List<csv.Separator> = [',', ';', '\t', '|']
   for _ in 0..20 {
     (text, own) = motley(edit rng)
-    candidates = all_marks.filter(
-      mark => own.any(joint => joint[0] == mark) and would_give_numbers(text, mark)
+    candidates = all_separators.filter(
+      separator => own.any(joint => joint[0] == separator) and would_give_numbers(text, separator)
     )
-    left = candidates.filter(mark => {
-      candidates.size == 1 or own.any(joint => joint[0] == mark and not joint.ends_with(" "))
+    left = candidates.filter(separator => {
+      candidates.size == 1 or own.any(joint => joint[0] == separator and not joint.ends_with(" "))
     })
 
     if candidates.is_empty() {
@@ -57,8 +57,8 @@ test "a table with any mix of marks is split at the one that the rule leaves, or
         | :wrong_widths(_, _)
         | :bad_csv(_)
         | :no_rows
-    } else if left is [mark] {
-      expect read_records(text) == split_records(text, mark)
+    } else if left is [separator] {
+      expect read_records(text) == split_records(text, separator)
     } else {
       expect sheet.read(text) fails :unclear_separator
     }
@@ -67,7 +67,7 @@ test "a table with any mix of marks is split at the one that the rule leaves, or
 
 const empty_cells = ["", "", "", " ", "\u{a0}\u{200e}", "\"\"", " \" \" ", "\"\n\"", "\"\r \r\n\""]
 
-// Returns a row that has no words, with any one mark between its cells.
+// Returns a row that has no words, with any one separator between its cells.
 fn empty_row(edit rng: random.Rng) -> Text {
   cells = List.filled_by(1 + rng.below(4), _ => empty_cells[rng.below(empty_cells.size)])
   cells.join(odd_joints[rng.below(odd_joints.size)])
