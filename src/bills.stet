@@ -6,7 +6,7 @@ import ./geometry { point }
 import ./lettering { line }
 import ./ornament
 import ./paint
-import ./sheet { Entry, Row }
+import ./rows { Entry, Row }
 import ./show { Show }
 import ./svg { Area }
 

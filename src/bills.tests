@@ -1,5 +1,6 @@
 import /test/audience { elements, within, words }
 import /test/font
+import ./choices { Choices }
 import ./poster
 import ./sheet
 
@@ -82,7 +83,7 @@ test "a long number is only cut short if the rest of the evidence would be" {
 }
 
 fn filled_page(text: Str) -> List<audience.Element> {
-  elements(poster.draw(Show(sheet.read(text, sheet.Choices { fill: true }), :first)))
+  elements(poster.draw(Show(sheet.read(text, Choices { fill: true }), :first)))
 }
 
 test "however long a filled row's name, a star follows it everywhere on the poster" {

@@ -4,7 +4,7 @@ import markup
 import math { pi }
 import ./geometry { Circle, Point, distance, point, step }
 import ./pose { pose }
-import ./sheet { Row }
+import ./rows { Row }
 import ./show { Show }
 import ./svg
 

@@ -3,6 +3,7 @@ import cli
 import file_details
 import io
 import system
+import ./choices { Choices }
 import ./numeral { DecimalMark }
 import ./poster
 import ./sample
@@ -46,14 +47,8 @@ fn Options.chosen_tap(self) -> show.Tap {
   if @row is some(number) { :number(number) } else { :first }
 }
 
-fn Options.choices(self) -> sheet.Choices {
-  sheet.Choices {
-    label: @label,
-    ignored: @ignore,
-    by_ratio: @ratio,
-    decimal: @decimal,
-    fill: @fill,
-  }
+fn Options.choices(self) -> Choices {
+  Choices { label: @label, ignored: @ignore, by_ratio: @ratio, decimal: @decimal, fill: @fill }
 }
 
 table WouldOverwrite | message: Str {

@@ -3,6 +3,7 @@ import /test/audience { elements, within }
 import /test/referee
 import /test/tables { Table }
 import /test/tailor
+import ./choices { Choices }
 import ./geometry { distance, step }
 import ./numeral { DecimalMark }
 import ./sheet
@@ -145,7 +146,7 @@ type ColumnCount = Int where 1 <= it <= 8
 
 fn poster_of(table: Table, tapped: Int, separator: Str = ",") -> Text {
   by_ratio = table.by_ratio.map(column => table.columns[column])
-  choices = sheet.Choices { by_ratio, fill: not table.medians.is_empty() }
+  choices = Choices { by_ratio, fill: not table.medians.is_empty() }
   draw(Show(sheet.read(table.csv(separator), choices), :number(tapped)))
 }
 
@@ -262,11 +263,11 @@ test "the same numbers give the same crystal and acts, however they're dressed" 
   }
 
   separator = [",", ";", "\t", "|"][Int(seed % 4)]
-  bare = sheet.read(table.csv(separator), sheet.Choices { fill })
+  bare = sheet.read(table.csv(separator), Choices { fill })
 
   // A table's cells may not show that its mark is the comma, but they never hide that it's the
   // point.
-  choices = sheet.Choices { fill, decimal: if decimal is :comma { decimal } else { none } }
+  choices = Choices { fill, decimal: if decimal is :comma { decimal } else { none } }
   dressed = sheet.read(tailor.dress(seed, table, decimal.symbol, separator).csv(separator), choices)
   expect dressed.rows.map(row => row.values()) == bare.rows.map(row => row.values())
   expect substance(draw(Show(dressed, :first))) == substance(draw(Show(bare, :first)))

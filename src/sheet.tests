@@ -1,3 +1,5 @@
+import ./rows { Entry, Flaw }
+
 fn names(sheet: Sheet) -> List<Text> { sheet.rows.map(row => row.name) }
 
 fn entry(value: F64, text: Str) -> Entry { Entry { value, text, is_filled: false } }

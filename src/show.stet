@@ -3,11 +3,13 @@ import ./freeze {
   Drop, freeze, froze_closest_first, has_each_row_once, has_needle, needle_is_shared,
 }
 import ./likeness { Likeness }
-import ./sheet { Row, Sheet }
+import ./names { name_key }
+import ./rows { LeftOut, Row }
+import ./sheet { Sheet }
 
 pub type Tap = first | name(Text) | number(Int)
 
-pub type BadTap = unknown(Tap) | ambiguous(name: Text, numbers: List<Int>) | left_out(sheet.LeftOut)
+pub type BadTap = unknown(Tap) | ambiguous(name: Text, numbers: List<Int>) | left_out(LeftOut)
 
 pub fn BadTap.message(self) -> Text {
   match self {
@@ -24,7 +26,7 @@ pub fn BadTap.message(self) -> Text {
 
 // Case and spacing only matter if some row's name matches exactly.
 fn answers_to(own_name: Str, name: Str, is_exact: Bool) -> Bool {
-  if is_exact { own_name == name } else { sheet.name_key(own_name) == sheet.name_key(name) }
+  if is_exact { own_name == name } else { name_key(own_name) == name_key(name) }
 }
 
 fn find_named(cast: Sheet, name: Str) -> Size {
@@ -72,7 +74,7 @@ pub spec fn is_meant(cast: Sheet, own: Str, name: Str) -> Bool {
       or (any row in cast.left_out { row.name == name }) {
     own == name
   } else {
-    sheet.name_key(own) == sheet.name_key(name)
+    name_key(own) == name_key(name)
   }
 }
 

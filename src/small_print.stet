@@ -5,7 +5,8 @@ import ./geometry { point }
 import ./ice
 import ./lettering { line }
 import ./paint
-import ./sheet { LeftOut, RunOn, Sheet }
+import ./rows { LeftOut }
+import ./sheet { RunOn, Sheet }
 import ./show { Show }
 import ./svg { Area, number }
 

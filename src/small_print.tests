@@ -1,11 +1,12 @@
 import /test/audience { elements, within, words }
 import /test/tables
+import ./choices { Choices }
 import ./geometry { distance }
 import ./poster
 import ./specimens { Points, show_of }
 
 fn printed(text: Str, fill: Bool = false) -> Text {
-  cast = sheet.read(text, sheet.Choices { fill })
+  cast = sheet.read(text, Choices { fill })
   words(elements(poster.draw(Show(cast, :first))), "small-print").join(" ")
 }
 
@@ -22,7 +23,7 @@ test "the small print names the columns, the twins and the rows that were left o
 
 test "a heading that's cut short is still said to be judged by ratio" {
   heading = "population ".repeat(20)
-  cast = sheet.read("x,{heading}\n1,2\n", sheet.Choices { by_ratio: [heading] })
+  cast = sheet.read("x,{heading}\n1,2\n", Choices { by_ratio: [heading] })
   expect method(cast).contains("across x, population ") and method(cast).ends_with("… (by ratio).")
 }
 
@@ -152,7 +153,7 @@ test "every line that isn't empty begins a row on the poster, or is listed as pa
   (body, filled) = file_of(lines)
   var text = if has_byte_order_mark { "\u{feff}{body}" } else { body }
   if is_cut_short { text = "{text.trim_end()}" }
-  cast = sheet.read(text, sheet.Choices { label: "name" }) catch _ { return }
+  cast = sheet.read(text, Choices { label: "name" }) catch _ { return }
   page = elements(poster.draw(Show(cast, :first)))
   (before, paragraph) = words(page, "small-print").join(" ").cut_text(" Quotes run ")
 

@@ -1,0 +1,199 @@
+// Sorts the records into the rows that can be used and those that can't, and fills their holes.
+import ./columns { Roles }
+import ./numeral { DecimalMark, is_number }
+import ./problem { Problem }
+import ./split/record { Record }
+
+// A row's number in one judged column, and how its cell writes it. One that's filled is the
+// column's median, and comes from another row's cell.
+pub data Entry { value: F64, text: Text, is_filled: Bool }
+
+// What follows a number on the poster.
+pub fn Entry.mark(self) -> Str {
+  if @is_filled { "*" } else { "" }
+}
+
+// `number` is the one that a spreadsheet shows beside the row, so the header counts.
+pub data Row { number: Int, name: Text, entries: List<Entry> }
+
+pub fn Row.values(self) -> List<F64> { @entries.map(entry => entry.value) }
+
+pub fn Row.is_filled(self) -> Bool { @entries.any(entry => entry.is_filled) }
+
+// What follows a row's name, wherever the poster gives it.
+pub fn Row.mark(self) -> Str {
+  if @is_filled() { "*" } else { "" }
+}
+
+pub type Flaw = wrong_width | no_number(column: Text) | none_above_zero(column: Text)
+
+pub fn Flaw.description(self) -> Text {
+  match self {
+    :wrong_width => "the wrong number of cells"
+    :no_number(column) => "no number for {column}"
+    :none_above_zero(column) => "no number above zero for {column}"
+  }
+}
+
+pub data LeftOut { number: Int, name: Text, flaw: Flaw }
+
+pub fn name_of(record: Record, label: Size?) -> Text {
+  if label is some(column) and record.cells.get(column) is some(cell) and not cell.is_empty() {
+    return cell
+  }
+
+  "Row {record.number}"
+}
+
+fn own_entry(record: Record, column: Size, decimal: DecimalMark) -> Entry? {
+  own = try numeral.read(record.cells[column], decimal)
+  Entry { value: own.value, text: record.cells[column], is_filled: false }
+}
+
+// Only the numbers that will do count. Of two middle ones this takes the lower, and of equal ones
+// the first in the table.
+fn median(records: [Record], column: Size, roles: Roles) -> Entry {
+  // It's never made up: some cell of the column has just that number, written just that way.
+  claim if succeeds {
+    any record in records {
+      numeral.read(record.cells[column], roles.decimal) is some(own)
+        and identical(own.value, result.value)
+        and result.text == record.cells[column]
+    }
+  }
+
+  claim if succeeds and roles.by_ratio.has(column) { result.value > 0 }
+
+  // There's always a median, unless no number in the column will do.
+  claim succeeds == any record in records {
+    numeral.read(record.cells[column], roles.decimal) is some(own)
+      and (own.value > 0 or not roles.by_ratio.has(column))
+  }
+
+  entries = records
+    .filter_map(record => own_entry(record, column, roles.decimal))
+    .filter(entry => roles.will_do(column, entry.value))
+
+  // A judged column always has numbers, but perhaps none above zero.
+  if entries.is_empty() { fail Problem.no_usable_row_by_ratio }
+  middle = entries.map(entry => entry.value).sorted()[(entries.size - 1) / 2]
+  entries.first_where(entry => entry.value == middle) else panic("the median is one of the numbers")
+}
+
+// Returns the median of each judged column. Rows that will be left out count too.
+pub fn find_medians(records: [Record], width: Size, roles: Roles) -> List<Entry> {
+  whole = records.filter(record => record.fits(width))
+  roles.judged.map(column => median(whole, column, roles))
+}
+
+// A usable row has as many cells as the header, apart from empty ones at its end, and a number in
+// every judged column. If holes may be filled, half of them are enough. Either way, it has no
+// zero or negative number in a column that's judged by ratio.
+spec fn is_usable(record: Record, width: Size, roles: Roles, may_fill: Bool) -> Bool {
+  record.cells.size >= width
+    and (every column in width..record.cells.size { record.cells[column].size == 0 })
+    and (every column in roles.judged {
+      if roles.by_ratio.has(column)
+          and column < record.cells.size
+          and numeral.read(record.cells[column], roles.decimal) is some(own) {
+        own.value > 0
+      }
+    })
+    and if may_fill {
+      2 * roles.judged.count(column => is_number(record.cells[column], roles.decimal))
+        >= roles.judged.size
+    } else {
+      every column in roles.judged {
+        column < record.cells.size and is_number(record.cells[column], roles.decimal)
+      }
+    }
+}
+
+// Each of the record's own numbers is kept as it is. Any other entry is its column's median, and
+// says that it's filled.
+spec fn holds(record: Record, roles: Roles, medians: List<Entry>?, entries: [Entry]) -> Bool {
+  entries.size == roles.judged.size and every at, column in roles.judged {
+    column < record.cells.size and match numeral.read(record.cells[column], roles.decimal) {
+      some(own) => not entries[at].is_filled
+        and identical(own.value, entries[at].value)
+        and entries[at].text == record.cells[column]
+      none => entries[at].is_filled
+        and medians is some(stand_ins)
+        and at < stand_ins.size
+        and identical(stand_ins[at].value, entries[at].value)
+        and entries[at].text == stand_ins[at].text
+    }
+  }
+}
+
+// There are no `medians` unless holes may be filled.
+fn entries_of(
+  record: Record,
+  headings: [Text],
+  roles: Roles,
+  medians: List<Entry>?,
+) -> List<Entry> {
+  claim succeeds == is_usable(record, headings.size, roles, medians is not none)
+  claim if succeeds { holds(record, roles, medians, result) }
+
+  if not record.fits(headings.size) { fail Flaw.wrong_width }
+  numbers = roles.judged.count(column => is_number(record.cells[column], roles.decimal))
+  var entries = List<Entry>()
+  for at, column in roles.judged {
+    if own_entry(record, column, roles.decimal) is some(own) {
+      // Even one that won't do is the user's own number, and so is never filled over.
+      if not roles.will_do(column, own.value) { fail Flaw.none_above_zero(headings[column]) }
+      entries.push(own)
+    } else if medians is some(stand_ins) and 2 * numbers >= roles.judged.size {
+      entries.push(Entry { ..stand_ins[at], is_filled: true })
+    } else if roles.by_ratio.has(column) {
+      fail Flaw.none_above_zero(headings[column])
+    } else {
+      fail Flaw.no_number(headings[column])
+    }
+  }
+
+  entries
+}
+
+pub fn sort_out(
+  headings: [Text],
+  records: [Record],
+  roles: Roles,
+  medians: List<Entry>?,
+) -> (List<Row>, List<LeftOut>) {
+  // Each record ends up in one list or the other, and nothing else does.
+  claim every number: Int {
+    result.0.count(row => row.number == number) + result.1.count(row => row.number == number)
+      == records.count(record => record.number == number)
+  }
+
+  // Only a record that can't be used is left out, and the others keep their own numbers.
+  claim every row in result.0 {
+    any record in records {
+      record.number == row.number
+        and is_usable(record, headings.size, roles, medians is not none)
+        and holds(record, roles, medians, row.entries)
+    }
+  }
+
+  claim every row in result.1 {
+    any record in records {
+      record.number == row.number
+        and not is_usable(record, headings.size, roles, medians is not none)
+    }
+  }
+
+  var rows = List<Row>(), left_out = List<LeftOut>()
+  for record in records {
+    name = name_of(record, roles.label)
+    entries = entries_of(record, headings, roles, medians) catch flaw {
+      left_out.push(LeftOut { number: record.number, name, flaw })
+      continue
+    }
+
+    rows.push(Row { number: record.number, name, entries })
+  }
+
+  (rows, left_out)
+}
