@@ -64,5 +64,5 @@ test "the first performance has three different acts" {
   acts = acts_of(show)
   expect ends(show, acts.pair) == ["Pip Tuppence", "Pop Tuppence"]
   expect show.row(acts.last).name == "Baron von Splat" and acts.leap != acts.last
-  expect acts.oddity.map(oddity => show.cast.columns[oddity.column]) == "custard pies"
+  expect acts.oddity.map(oddity => show.cast.columns[oddity.column].heading) == "custard pies"
 }

@@ -91,7 +91,7 @@ fn strangeness(show: Show, found: Acts, ems: F64) -> (Text, Text) {
   kin = if show.drops[found.last].bond.gap() == 0 { "but its twins" } else { "of all" }
 
   // Capitals can't tell t from T, so the evidence has the heading as it's written.
-  heading = show.cast.columns[oddity.column]
+  heading = show.cast.columns[oddity.column].heading
   opening = "Its {lettering.shorten(heading, 1, 22)} is"
   closing = "for the most alike {kin}, {lettering.shorten(rival.name, 1, 22, rival.mark())} (row {rival.number}). "
     + "That's {(100 * oddity.share).round()}% of their difference!"

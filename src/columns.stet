@@ -1,34 +1,50 @@
 // Chooses the columns that are judged, and the one that names the rows.
 import ./choices { Choices }
+import ./likeness { Measure }
 import ./names { name_key }
 import ./numeral { DecimalMark }
 import ./problem { Problem }
 import ./split/record { Record, count_numbers, is_numeric, whole_rows }
 
-fn guess_decimal(records: [Record], columns: [Size]) -> DecimalMark {
-  with_comma = columns.sum(column => count_numbers(records, column, :comma))
-  with_point = columns.sum(column => count_numbers(records, column, :point))
+// A column that's judged. `place` is its position among all of the file's columns.
+pub data Column { heading: Text, place: Size, measure: Measure }
+
+// Only a number above zero has a logarithm.
+pub fn Column.will_do(self, value: F64) -> Bool { @measure is :plain or value > 0 }
+
+// What each of the header's `width` columns is for, and how the judged ones write their numbers.
+pub data Roles {
+  width: Size,
+  judged: List<Column>,
+  unjudged: List<Text>,  // The headings of the others.
+  label: Size?,          // The place of the one that names the rows.
+  decimal: DecimalMark,
+}
+
+fn guess_decimal(records: [Record], places: [Size]) -> DecimalMark {
+  with_comma = places.sum(place => count_numbers(records, place, :comma))
+  with_point = places.sum(place => count_numbers(records, place, :point))
   if with_comma > with_point { :comma } else { :point }
 }
 
-fn count_distinct(records: [Record], column: Size) -> Int {
-  Set.of(records.map(record => record.cells[column]).filter(cell => not cell.is_empty())).size
+fn count_distinct(records: [Record], place: Size) -> Int {
+  Set.of(records.map(record => record.cells[place]).filter(cell => not cell.is_empty())).size
 }
 
 // A unit doesn't change a value, so numbers in two of them can't be compared.
-fn check_units(heading: Str, records: [Record], column: Size, decimal: DecimalMark) {
+fn check_units(column: Column, records: [Record], decimal: DecimalMark) {
   claim fails == any one in records {
     any other in records {
-      numeral.read(one.cells[column], decimal)?.unit is some(first)
-        and numeral.read(other.cells[column], decimal)?.unit is some(second)
+      numeral.read(one.cells[column.place], decimal)?.unit is some(first)
+        and numeral.read(other.cells[column.place], decimal)?.unit is some(second)
         and first != second
     }
   }
 
-  units = records.filter_map(record => numeral.read(record.cells[column], decimal)?.unit)
+  units = records.filter_map(record => numeral.read(record.cells[column.place], decimal)?.unit)
   first = units.first() else return
   if units.first_where(unit => unit != first) is some(second) {
-    fail Problem.mixed_units(heading, first, second)
+    fail Problem.mixed_units(column.heading, first, second)
   }
 }
 
@@ -45,65 +61,54 @@ fn columns_called(headings: [Text], name: Str) -> List<Size> {
   found
 }
 
-// Returns the judged columns that the names mean. Each name has to mean at least one.
-fn ratio_columns(headings: [Text], names: [Text], judged: Set<Size>) -> Set<Size> {
-  var found = Set<Size>()
-  for name in names {
-    meant = columns_called(headings, name).filter(column => judged.has(column))
-    if meant.is_empty() { fail Problem.ratio_not_judged(name) }
-    found.extend(meant)
+// Gives each judged column its measure. Each of `ratio_names` has to mean at least one of them.
+fn measure_columns(headings: [Text], judged: [Size], ratio_names: [Text]) -> List<Column> {
+  var columns = judged.map(place => Column { heading: headings[place], place, measure: :plain })
+  for name in ratio_names {
+    meant = Set.of(columns_called(headings, name))
+    if not judged.any(place => meant.has(place)) { fail Problem.ratio_not_judged(name) }
+    for edit column in columns {
+      if meant.has(column.place) { column.measure = :by_ratio }
+    }
   }
 
-  found
-}
-
-// What each column is for, by its position, and how the judged ones write their numbers.
-pub data Roles {
-  judged: List<Size>,
-  by_ratio: Set<Size>,
-  unjudged: List<Size>,
-  label: Size?,
-  decimal: DecimalMark,
-}
-
-pub fn Roles.will_do(self, column: Size, value: F64) -> Bool {
-  not @by_ratio.has(column) or value > 0
+  columns
 }
 
 pub fn assign_roles(headings: [Text], records: [Record], choices: Choices) -> Roles {
-  whole = whole_rows(records, headings.size)
+  width = headings.size
+  whole = whole_rows(records, width)
   var ignored = List<Size>(), label: Size? = none
   for name in choices.ignored { ignored.append(columns_called(headings, name)) }
   if choices.label is some(name) { label = columns_called(headings, name)[0] }
 
   var eligible = Set<Size>()
-  for column in 0..headings.size {
-    if label != column and not ignored.has(column) { eligible.add(column) }
+  for place in 0..width {
+    if label != place and not ignored.has(place) { eligible.add(place) }
   }
 
   decimal = choices.decimal else guess_decimal(whole, eligible.keys())
-  var judged = List<Size>(), unjudged = List<Size>()
-  for column in 0..headings.size {
-    is_judged = eligible.has(column) and is_numeric(whole, column, decimal)
-    if is_judged { judged.push(column) } else { unjudged.push(column) }
+  var numeric = List<Size>(), others = List<Size>()
+  for place in 0..width {
+    is_judged = eligible.has(place) and is_numeric(whole, place, decimal)
+    if is_judged { numeric.push(place) } else { others.push(place) }
   }
 
-  by_ratio = ratio_columns(headings, choices.by_ratio, Set.of(judged))
+  judged = measure_columns(headings, numeric, choices.ratio_names)
   if judged.is_empty() {
-    if unjudged.any(column => is_numeric(whole, column, decimal)) { fail Problem.numbers_set_aside }
-
-    misfits = records.count(record => not record.fits(headings.size))
-    if misfits > 0 { fail Problem.wrong_widths(misfits, headings.size) }
+    if others.any(place => is_numeric(whole, place, decimal)) { fail Problem.numbers_set_aside }
+    misfits = records.count(record => not record.fits(width))
+    if misfits > 0 { fail Problem.wrong_widths(misfits, width) }
     fail Problem.no_numeric_column
   }
 
-  for column in judged { check_units(headings[column], whole, column, decimal) }
+  for column in judged { check_units(column, whole, decimal) }
 
   // The column that tells the most rows apart makes the best names.
-  candidates = unjudged.filter(column => not ignored.has(column))
-  if label is none and candidates.min_by(column => -count_distinct(whole, column)) is some(best) {
+  candidates = others.filter(place => not ignored.has(place))
+  if label is none and candidates.min_by(place => -count_distinct(whole, place)) is some(best) {
     label = best
   }
 
-  Roles { judged, by_ratio, unjudged, label, decimal }
+  Roles { width, judged, unjudged: others.map(place => headings[place]), label, decimal }
 }

@@ -1,7 +1,7 @@
-import ./specimens { Points, likeness_of }
+import ./specimens { Points, likeness_of, plain_likeness }
 
 test "the ice takes the drop most like any that's frozen, not just the latest" {
-  drops = freeze(Likeness([[0.0], [10.0], [12.0], [7.0], [30.0]]), 1)
+  drops = freeze(plain_likeness([[0.0], [10.0], [12.0], [7.0], [30.0]]), 1)
   expect drops.map(drop => drop.row) == [1, 2, 3, 0, 4]
   expect drops.map(drop => drops[drop.anchor].row) == [1, 1, 1, 3, 2]
 }

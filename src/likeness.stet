@@ -3,6 +3,8 @@
 // judged by ratio is measured by its logarithms.
 import math
 
+pub type Measure = plain | by_ratio
+
 pub type Likeness { points: List<List<F64>>, weights: List<F64> }
   where every point in points { point.size == weights.size }
 
@@ -33,14 +35,14 @@ fn weight(column: [F64]) -> F64 {
   1 / variance.sqrt()
 }
 
-// `by_ratio` has the places of the columns that are judged by ratio.
-pub fn Likeness.new(rows: [List<F64>], by_ratio: Set<Size> = Set()) -> Likeness {
-  require rows.size > 0 and rows.all(row => row.size == rows[0].size)
+// There's a measure for each column.
+pub fn Likeness.new(rows: [List<F64>], measures: [Measure]) -> Likeness {
+  require rows.size > 0 and rows.all(row => row.size == measures.size)
   claim result.size() == rows.size
 
-  columns = List.filled_by(rows[0].size, column => {
+  columns = List.filled_by(measures.size, column => {
     values = rows.map(row => row[column])
-    near_unit_size(if by_ratio.has(column) { logarithms(values) } else { values })
+    near_unit_size(if measures[column] is :by_ratio { logarithms(values) } else { values })
   })
 
   Likeness {

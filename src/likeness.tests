@@ -1,5 +1,7 @@
+import ./specimens { plain_likeness }
+
 test "a gap is counted in standard deviations, across all the columns" {
-  likeness = Likeness([[0.0, 100.0], [2.0, 100.0], [0.0, 700.0], [2.0, 700.0]])
+  likeness = plain_likeness([[0.0, 100.0], [2.0, 100.0], [0.0, 700.0], [2.0, 700.0]])
   expect likeness.bond(0, 1).gap() == 2 and likeness.bond(2, 0).gap() == 2
   expect likeness.bond(0, 3).gap() == 8.0.sqrt()
   expect likeness.shares(0, 2) == [0.0, 4.0]
@@ -7,17 +9,17 @@ test "a gap is counted in standard deviations, across all the columns" {
 
 test "a column's units and its zero don't matter" {
   (unit, zero) = each((1e-320, 0.0), (1e308, 0.0), (-3.0, 0.0), (1.0, 1e15))
-  likeness = Likeness([[zero - unit], [zero + unit]])
+  likeness = plain_likeness([[zero - unit], [zero + unit]])
   expect likeness.bond(0, 1).gap().is_near(2, 1e-12)
 }
 
 test "a column that never varies adds nothing" {
-  expect Likeness([[0.1, 1.0], [0.1, 3.0], [0.1, 3.0]]).shares(0, 1)[0] == 0
-  expect Likeness([[0.0], [0.0]]).bond(0, 1).gap() == 0
+  expect plain_likeness([[0.1, 1.0], [0.1, 3.0], [0.1, 3.0]]).shares(0, 1)[0] == 0
+  expect plain_likeness([[0.0], [0.0]]).bond(0, 1).gap() == 0
 }
 
 test "equal gaps go by the rows' places in the table" {
-  likeness = Likeness([[1.0], [2.0], [3.0]])
+  likeness = plain_likeness([[1.0], [2.0], [3.0]])
   expect likeness.bond(1, 0).is_closer_than(likeness.bond(1, 2))
   expect not likeness.bond(1, 0).is_closer_than(likeness.bond(0, 1))
 }
@@ -27,7 +29,7 @@ type Cell { first: Whole, second: Whole, step: Whole, is_flipped: Bool, bystande
 type Cells = List<Cell> where 1 <= it.size <= 6
 
 test "pairs of whole numbers that differ alike in each column have equal gaps" (cells: Cells) {
-  likeness = Likeness([
+  likeness = plain_likeness([
     cells.map(cell => F64(cell.first)),
     cells.map(cell => F64(cell.first + cell.step)),
     cells.map(cell => F64(cell.second)),
@@ -44,7 +46,7 @@ test "any finite numbers give finite gaps, and bonds sort as their gaps do" (
   c: F64,
 ) {
   if not [a, b, c].all(value => value.is_finite()) { return }
-  likeness = Likeness([[a], [b], [c]])
+  likeness = plain_likeness([[a], [b], [c]])
   (first, second) = (likeness.bond(0, 1), likeness.bond(1, 2))
   expect first.gap().is_finite() and second.gap().is_finite()
   if first.gap() < second.gap() { expect first.is_closer_than(second) }
@@ -52,11 +54,11 @@ test "any finite numbers give finite gaps, and bonds sort as their gaps do" (
 
 // Measures a table of one column by ratio.
 fn by_ratio(column: [F64]) -> Likeness {
-  Likeness(column.map(value => copy [value][..]), Set.of([Size(0)]))
+  Likeness(column.map(value => copy [value][..]), [:by_ratio])
 }
 
 test "only a column that's judged by ratio is measured by its logarithms" {
-  likeness = Likeness([[1.0, 1.0], [10.0, 10.0], [100.0, 100.0]], Set.of([Size(1)]))
+  likeness = Likeness([[1.0, 1.0], [10.0, 10.0], [100.0, 100.0]], [:plain, :by_ratio])
   expect likeness.shares(0, 1)[0].is_near(81.0 / 1998, 1e-12)
   expect likeness.shares(0, 1)[1].is_near(1.5, 1e-12)
     and likeness.shares(1, 2)[1].is_near(1.5, 1e-12)

@@ -48,7 +48,7 @@ fn Options.chosen_tap(self) -> show.Tap {
 }
 
 fn Options.choices(self) -> Choices {
-  Choices { label: @label, ignored: @ignore, by_ratio: @ratio, decimal: @decimal, fill: @fill }
+  Choices { label: @label, ignored: @ignore, ratio_names: @ratio, decimal: @decimal, fill: @fill }
 }
 
 table WouldOverwrite | message: Str {

@@ -2,10 +2,10 @@ import random
 import /test/audience { degrees_between }
 import /test/tables
 import ./freeze { freeze }
-import ./likeness { Bond, Likeness }
+import ./likeness { Bond }
 import ./sample
 import ./sheet
-import ./specimens { Points, likeness_of }
+import ./specimens { Points, likeness_of, plain_likeness }
 
 test "every needle is as long as its gap" (points: Points, choice: u8) {
   drops = freeze(likeness_of(points), Int(choice) % points.size)
@@ -19,7 +19,7 @@ test "even a needle that's too short to see isn't stretched" (seed: u64) {
   table = tables.made_up(seed, 40, 1 + Int(seed % 3))
   gaps = tables.Gaps(table)
   rows = table.usable_rows()
-  drops = freeze(Likeness(rows.filter_map(row => table.values(row))), 0)
+  drops = freeze(plain_likeness(rows.filter_map(row => table.values(row))), 0)
   spots = pose(drops)
   for turn, drop in drops {
     gap = gaps.between(rows[drop.row], rows[drops[drop.anchor].row])
@@ -87,7 +87,7 @@ test "in any crystal of up to 20 drops, needles that meet are 10 degrees apart" 
 
 test "nineteen needles from one drop are 10 degrees apart, whichever drop is tapped" {
   rows = List.filled_by(20, row => List.filled_by(19, column => F64(Int(row == column))))
-  expect_needles_apart(freeze(Likeness(rows), each(0..20)))
+  expect_needles_apart(freeze(plain_likeness(rows), each(0..20)))
 }
 
 test "sixty needles from one drop each get their own direction" {
@@ -97,14 +97,14 @@ test "sixty needles from one drop each get their own direction" {
     0.0
   }))
 
-  spots = pose(freeze(Likeness(rows), 0))
+  spots = pose(freeze(plain_likeness(rows), 0))
   for turn in 1..61 {
     for other in 1..turn { expect distance(spots[turn], spots[other]) > 0.1 }
   }
 }
 
 test "no needles cross in the first performance" {
-  drops = freeze(Likeness(sheet.read(sample.table_text()).rows.map(row => row.values())), 0)
+  drops = freeze(plain_likeness(sheet.read(sample.table_text()).rows.map(row => row.values())), 0)
   spots = pose(drops)
   needles =
     List.filled_by(drops.size, turn => Segment { from: spots[drops[turn].anchor], to: spots[turn] })

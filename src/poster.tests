@@ -145,8 +145,8 @@ type LineCount = Int where 1 <= it <= 60
 type ColumnCount = Int where 1 <= it <= 8
 
 fn poster_of(table: Table, tapped: Int, separator: Str = ",") -> Text {
-  by_ratio = table.by_ratio.map(column => table.columns[column])
-  choices = Choices { by_ratio, fill: not table.medians.is_empty() }
+  ratio_names = table.by_ratio.map(column => table.columns[column])
+  choices = Choices { ratio_names, fill: not table.medians.is_empty() }
   draw(Show(sheet.read(table.csv(separator), choices), :number(tapped)))
 }
 

@@ -1,5 +1,5 @@
 // Sorts the records into the rows that can be used and those that can't, and fills their holes.
-import ./columns { Roles }
+import ./columns { Column, Roles }
 import ./numeral { DecimalMark, is_number }
 import ./problem { Problem }
 import ./split/record { Record }
@@ -45,34 +45,34 @@ pub fn name_of(record: Record, label: Size?) -> Text {
   "Row {record.number}"
 }
 
-fn own_entry(record: Record, column: Size, decimal: DecimalMark) -> Entry? {
-  own = try numeral.read(record.cells[column], decimal)
-  Entry { value: own.value, text: record.cells[column], is_filled: false }
+fn own_entry(record: Record, column: Column, decimal: DecimalMark) -> Entry? {
+  own = try numeral.read(record.cells[column.place], decimal)
+  Entry { value: own.value, text: record.cells[column.place], is_filled: false }
 }
 
 // Only the numbers that will do count. Of two middle ones this takes the lower, and of equal ones
 // the first in the table.
-fn median(records: [Record], column: Size, roles: Roles) -> Entry {
+fn median(records: [Record], column: Column, roles: Roles) -> Entry {
   // It's never made up: some cell of the column has just that number, written just that way.
   claim if succeeds {
     any record in records {
-      numeral.read(record.cells[column], roles.decimal) is some(own)
+      numeral.read(record.cells[column.place], roles.decimal) is some(own)
         and identical(own.value, result.value)
-        and result.text == record.cells[column]
+        and result.text == record.cells[column.place]
     }
   }
 
-  claim if succeeds and roles.by_ratio.has(column) { result.value > 0 }
+  claim if succeeds and column.measure is :by_ratio { result.value > 0 }
 
   // There's always a median, unless no number in the column will do.
   claim succeeds == any record in records {
-    numeral.read(record.cells[column], roles.decimal) is some(own)
-      and (own.value > 0 or not roles.by_ratio.has(column))
+    numeral.read(record.cells[column.place], roles.decimal) is some(own)
+      and (own.value > 0 or column.measure is not :by_ratio)
   }
 
   entries = records
     .filter_map(record => own_entry(record, column, roles.decimal))
-    .filter(entry => roles.will_do(column, entry.value))
+    .filter(entry => column.will_do(entry.value))
 
   // A judged column always has numbers, but perhaps none above zero.
   if entries.is_empty() { fail Problem.no_usable_row_by_ratio }
@@ -81,30 +81,30 @@ fn median(records: [Record], column: Size, roles: Roles) -> Entry {
 }
 
 // Returns the median of each judged column. Rows that will be left out count too.
-pub fn find_medians(records: [Record], width: Size, roles: Roles) -> List<Entry> {
-  whole = records.filter(record => record.fits(width))
+pub fn find_medians(records: [Record], roles: Roles) -> List<Entry> {
+  whole = records.filter(record => record.fits(roles.width))
   roles.judged.map(column => median(whole, column, roles))
 }
 
 // A usable row has as many cells as the header, apart from empty ones at its end, and a number in
 // every judged column. If holes may be filled, half of them are enough. Either way, it has no
 // zero or negative number in a column that's judged by ratio.
-spec fn is_usable(record: Record, width: Size, roles: Roles, may_fill: Bool) -> Bool {
-  record.cells.size >= width
-    and (every column in width..record.cells.size { record.cells[column].size == 0 })
+spec fn is_usable(record: Record, roles: Roles, may_fill: Bool) -> Bool {
+  record.cells.size >= roles.width
+    and (every place in roles.width..record.cells.size { record.cells[place].size == 0 })
     and (every column in roles.judged {
-      if roles.by_ratio.has(column)
-          and column < record.cells.size
-          and numeral.read(record.cells[column], roles.decimal) is some(own) {
+      if column.measure is :by_ratio
+          and column.place < record.cells.size
+          and numeral.read(record.cells[column.place], roles.decimal) is some(own) {
         own.value > 0
       }
     })
     and if may_fill {
-      2 * roles.judged.count(column => is_number(record.cells[column], roles.decimal))
+      2 * roles.judged.count(column => is_number(record.cells[column.place], roles.decimal))
         >= roles.judged.size
     } else {
       every column in roles.judged {
-        column < record.cells.size and is_number(record.cells[column], roles.decimal)
+        column.place < record.cells.size and is_number(record.cells[column.place], roles.decimal)
       }
     }
 }
@@ -113,43 +113,39 @@ spec fn is_usable(record: Record, width: Size, roles: Roles, may_fill: Bool) -> 
 // says that it's filled.
 spec fn holds(record: Record, roles: Roles, medians: List<Entry>?, entries: [Entry]) -> Bool {
   entries.size == roles.judged.size and every at, column in roles.judged {
-    column < record.cells.size and match numeral.read(record.cells[column], roles.decimal) {
-      some(own) => not entries[at].is_filled
-        and identical(own.value, entries[at].value)
-        and entries[at].text == record.cells[column]
-      none => entries[at].is_filled
-        and medians is some(stand_ins)
-        and at < stand_ins.size
-        and identical(stand_ins[at].value, entries[at].value)
-        and entries[at].text == stand_ins[at].text
-    }
+    column.place < record.cells.size
+      and match numeral.read(record.cells[column.place], roles.decimal) {
+        some(own) => not entries[at].is_filled
+          and identical(own.value, entries[at].value)
+          and entries[at].text == record.cells[column.place]
+        none => entries[at].is_filled
+          and medians is some(stand_ins)
+          and at < stand_ins.size
+          and identical(stand_ins[at].value, entries[at].value)
+          and entries[at].text == stand_ins[at].text
+      }
   }
 }
 
 // There are no `medians` unless holes may be filled.
-fn entries_of(
-  record: Record,
-  headings: [Text],
-  roles: Roles,
-  medians: List<Entry>?,
-) -> List<Entry> {
-  claim succeeds == is_usable(record, headings.size, roles, medians is not none)
+fn entries_of(record: Record, roles: Roles, medians: List<Entry>?) -> List<Entry> {
+  claim succeeds == is_usable(record, roles, medians is not none)
   claim if succeeds { holds(record, roles, medians, result) }
 
-  if not record.fits(headings.size) { fail Flaw.wrong_width }
-  numbers = roles.judged.count(column => is_number(record.cells[column], roles.decimal))
+  if not record.fits(roles.width) { fail Flaw.wrong_width }
+  numbers = roles.judged.count(column => is_number(record.cells[column.place], roles.decimal))
   var entries = List<Entry>()
   for at, column in roles.judged {
     if own_entry(record, column, roles.decimal) is some(own) {
       // Even one that won't do is the user's own number, and so is never filled over.
-      if not roles.will_do(column, own.value) { fail Flaw.none_above_zero(headings[column]) }
+      if not column.will_do(own.value) { fail Flaw.none_above_zero(column.heading) }
       entries.push(own)
     } else if medians is some(stand_ins) and 2 * numbers >= roles.judged.size {
       entries.push(Entry { ..stand_ins[at], is_filled: true })
-    } else if roles.by_ratio.has(column) {
-      fail Flaw.none_above_zero(headings[column])
+    } else if column.measure is :by_ratio {
+      fail Flaw.none_above_zero(column.heading)
     } else {
-      fail Flaw.no_number(headings[column])
+      fail Flaw.no_number(column.heading)
     }
   }
 
@@ -157,7 +153,6 @@ fn entries_of(
 }
 
 pub fn sort_out(
-  headings: [Text],
   records: [Record],
   roles: Roles,
   medians: List<Entry>?,
@@ -172,22 +167,21 @@ pub fn sort_out(
   claim every row in result.0 {
     any record in records {
       record.number == row.number
-        and is_usable(record, headings.size, roles, medians is not none)
+        and is_usable(record, roles, medians is not none)
         and holds(record, roles, medians, row.entries)
     }
   }
 
   claim every row in result.1 {
     any record in records {
-      record.number == row.number
-        and not is_usable(record, headings.size, roles, medians is not none)
+      record.number == row.number and not is_usable(record, roles, medians is not none)
     }
   }
 
   var rows = List<Row>(), left_out = List<LeftOut>()
   for record in records {
     name = name_of(record, roles.label)
-    entries = entries_of(record, headings, roles, medians) catch flaw {
+    entries = entries_of(record, roles, medians) catch flaw {
       left_out.push(LeftOut { number: record.number, name, flaw })
       continue
     }

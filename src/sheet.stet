@@ -1,6 +1,6 @@
 // Reads a CSV table into a sheet. It splits the file, chooses the columns, and sorts out the rows.
 import ./choices { Choices }
-import ./columns { assign_roles }
+import ./columns { Column, assign_roles }
 import ./numeral { DecimalMark }
 import ./problem { Problem }
 import ./rows { LeftOut, Row, find_medians, name_of, sort_out }
@@ -11,9 +11,8 @@ import ./split/separator { read_records }
 pub data RunOn { number: Int, name: Text?, lines: Lines }
 
 pub data Sheet {
-  columns: List<Text>,   // The headings of each row's values.
-  by_ratio: Set<Size>,   // Which of those are judged by ratio, by their places.
-  unjudged: List<Text>,  // All the other headings.
+  columns: List<Column>,  // Each row has an entry for each of these.
+  unjudged: List<Text>,   // The headings of all the others.
   decimal: DecimalMark,
   rows: List<Row>,
   left_out: List<LeftOut>,
@@ -46,7 +45,7 @@ pub fn read(bytes: [u8], choices: Choices = Choices {}) -> Sheet {
   claim if succeeds {
     every row in result.rows {
       every at, entry in row.entries {
-        if result.by_ratio.has(at) { entry.value > 0 }
+        at < result.columns.size and if result.columns[at].measure is :by_ratio { entry.value > 0 }
       }
     }
   }
@@ -60,25 +59,19 @@ pub fn read(bytes: [u8], choices: Choices = Choices {}) -> Sheet {
   }
 
   roles = assign_roles(headings, records[1..], choices)
-  medians = if choices.fill { some(find_medians(records[1..], headings.size, roles)) } else { none }
-  (rows, left_out) = sort_out(headings, records[1..], roles, medians)
+  medians = if choices.fill { some(find_medians(records[1..], roles)) } else { none }
+  (rows, left_out) = sort_out(records[1..], roles, medians)
   if rows.is_empty() {
-    fail if roles.by_ratio.is_empty() {
+    fail if roles.judged.all(column => column.measure is :plain) {
       Problem.no_usable_row
     } else {
       Problem.no_usable_row_by_ratio
     }
   }
 
-  var by_ratio = Set<Size>()
-  for at, column in roles.judged {
-    if roles.by_ratio.has(column) { by_ratio.add(at) }
-  }
-
   Sheet {
-    columns: roles.judged.map(column => headings[column]),
-    by_ratio,
-    unjudged: roles.unjudged.map(column => headings[column]),
+    columns: roles.judged,
+    unjudged: roles.unjudged,
     decimal: roles.decimal,
     rows,
     left_out,

@@ -2,11 +2,13 @@ import ./rows { Entry, Flaw }
 
 fn names(sheet: Sheet) -> List<Text> { sheet.rows.map(row => row.name) }
 
+fn Sheet.judged(self) -> List<Text> { @columns.map(column => column.heading) }
+
 fn entry(value: F64, text: Str) -> Entry { Entry { value, text, is_filled: false } }
 
 test "numeric columns are judged, and the most varied of the others names the rows" {
   sheet = read("kind,name,age,mass\ncat, Tom ,3,4.5\ncat,\"Cy,\n Jr\",-1e2, 7\n")
-  expect sheet.columns == ["age", "mass"] and sheet.unjudged == ["kind", "name"]
+  expect sheet.judged() == ["age", "mass"] and sheet.unjudged == ["kind", "name"]
   expect sheet.rows == [
     Row { number: 2, name: "Tom", entries: [entry(3, "3"), entry(4.5, "4.5")] },
     Row { number: 3, name: "Cy, Jr", entries: [entry(-100, "-1e2"), entry(7, "7")] },
@@ -35,7 +37,7 @@ test "a judged column can't mix units, even in a row that would be left out" {
   text = "n,x,y\na,1%,5\nb,2,£6\nc,3%,£7\nd,?,8¥\ne,4%,$9\n"
   expect read(text) fails :mixed_units("y", :pound, :yen)
   expect read(text + "f,$5,1\n") fails :mixed_units("x", :percent, :dollar)
-  expect read(text, each(Choices { ignored: ["y"] }, Choices { label: "y" })).columns == ["x"]
+  expect read(text, each(Choices { ignored: ["y"] }, Choices { label: "y" })).judged() == ["x"]
 }
 
 test "units don't clash in a column of words, or from a row of the wrong width" {
@@ -61,7 +63,7 @@ test "the header, rows of the wrong width and named columns have no say in the d
 
 test "a column that's mostly empty doesn't cost the other rows their place" {
   sheet = read("x,bonus\n1,\n2,\n3,5\n")
-  expect sheet.columns == ["x"] and sheet.rows.size == 3
+  expect sheet.judged() == ["x"] and sheet.rows.size == 3
 }
 
 test "empty rows are left out, and don't stop a column from being numeric" {
@@ -93,7 +95,7 @@ test "filling doesn't make a column judged" {
   expect read("x,bonus\n1,\n2,\n3,5\n", filling) == read("x,bonus\n1,\n2,\n3,5\n")
 }
 
-const ratio = Choices { by_ratio: ["x"] }
+const ratio = Choices { ratio_names: ["x"] }
 const ratio_filling = Choices { ..ratio, fill: true }
 
 test "by ratio, only a number above zero will do, and other columns keep their own rule" {
@@ -105,7 +107,7 @@ test "by ratio, only a number above zero will do, and other columns keep their o
 
 test "numbers that won't do by ratio still make a column numeric, and count for marks and units" {
   sheet = read("x;y\n0;1\n-1,5;2\n-2;3\n4;4\n", ratio)
-  expect sheet.columns == ["x", "y"] and sheet.decimal == :comma and names(sheet) == ["Row 5"]
+  expect sheet.judged() == ["x", "y"] and sheet.decimal == :comma and names(sheet) == ["Row 5"]
   expect read("x\n$1\n€0\n", ratio) fails :mixed_units("x", :dollar, :euro)
 }
 
@@ -124,18 +126,19 @@ test "judging by ratio never changes which columns are judged, or the decimal ma
   text = "x;y\n1;1\n" + body.map(((x, y)) => "{x.text};{y.text}\n").join("")
   plain = read(text, Choices { fill }) catch :no_numeric_column { return }
   choices = Choices { ..ratio, fill }
-  if not plain.columns.has("x") {
+  if not plain.judged().has("x") {
     expect read(text, choices) fails :ratio_not_judged("x")
     return
   }
 
   sheet = read(text, choices)
-  expect sheet.columns == plain.columns and sheet.decimal == plain.decimal
+  expect sheet.judged() == plain.judged() and sheet.decimal == plain.decimal
 }
 
-// Returns the places of the columns that are judged by ratio.
-fn ratio_places(text: Str, by_ratio: List<Text>) -> List<Size> {
-  read(text, Choices { by_ratio }).by_ratio.keys()
+// Returns which of the judged columns are judged by ratio, counting from 0.
+fn ratio_places(text: Str, ratio_names: List<Text>) -> List<Int> {
+  judged = read(text, Choices { ratio_names }).columns
+  List.filled_by(judged.size, at => at).filter(at => judged[at].measure is :by_ratio)
 }
 
 test "columns to judge by ratio are found as ignored ones are" {
@@ -166,21 +169,21 @@ test "a table is refused if no row will do by ratio, even if there's no median t
 
 test "rows and columns with no names are called by their numbers" {
   expect names(read("x\n5\n6\n")) == ["Row 2", "Row 3"]
-  expect read(",x\n1,2\n").columns == ["column 1", "x"]
+  expect read(",x\n1,2\n").judged() == ["column 1", "x"]
 }
 
 test "the user can choose the label, and ignore columns" {
   sheet = read("id,who,x,y\n7,a,1,2\n", Choices { label: "ID", ignored: ["y"] })
-  expect names(sheet) == ["7"] and sheet.columns == ["x"]
+  expect names(sheet) == ["7"] and sheet.judged() == ["x"]
   expect read("x\n1\n", Choices { ignored: ["z"] }) fails :no_such_column("z")
 }
 
 test "a column's exact name wins, and otherwise all that are alike are meant" {
   text = "T,t,x\n1,2,3\n"
-  expect read(text, Choices { ignored: ["t"] }).columns == ["T", "x"]
+  expect read(text, Choices { ignored: ["t"] }).judged() == ["T", "x"]
   expect read(text, Choices { label: "t" }).rows
     == [Row { number: 2, name: "2", entries: [entry(1, "1"), entry(3, "3")] }]
-  expect read(text, Choices { ignored: [" t"] }).columns == ["x"]
+  expect read(text, Choices { ignored: [" t"] }).judged() == ["x"]
   expect names(read(text, Choices { label: " t" })) == ["1"]
 }
 
@@ -193,13 +196,13 @@ test "a short row and another separator in the names don't hide the header's own
   (separator, other) = (each(",", ";", "\t", "|"), each(",", ";", "\t", "|"))
   if separator == other { return }
   sheet = read(["n", "x\nshort\na{other}b", "1\nc{other}d", "2\n"].join(separator))
-  expect sheet.columns == ["x"] and sheet.rows.map(row => row.number) == [3, 4]
+  expect sheet.judged() == ["x"] and sheet.rows.map(row => row.number) == [3, 4]
   expect sheet.left_out == [LeftOut { number: 2, name: "short", flaw: :wrong_width }]
 }
 
 test "commas in the headings and the names don't hide a table's tabs" {
   sheet = read("last, first\tmass, kg\nOx, Al\t93\nLee, Bo\t67\n")
-  expect sheet.columns == ["mass, kg"] and names(sheet) == ["Ox, Al", "Lee, Bo"]
+  expect sheet.judged() == ["mass, kg"] and names(sheet) == ["Ox, Al", "Lee, Bo"]
 }
 
 type SeparatorIndex = Int where 0 <= it <= 3
@@ -229,9 +232,9 @@ test "a table is split at its own separator, whichever others are in its words" 
 }
 
 test "commas in the numbers don't hide a table's separator, though the headings have them too" {
-  expect read("name\tpeople, 2020, est\nA\t1,200,000\nB\t3,400,000\n").columns
+  expect read("name\tpeople, 2020, est\nA\t1,200,000\nB\t3,400,000\n").judged()
     == ["people, 2020, est"]
-  expect read("last, first;mass, kg\nOx, Al;93,5\nLee, Bo;67,2\n").columns == ["mass, kg"]
+  expect read("last, first;mass, kg\nOx, Al;93,5\nLee, Bo;67,2\n").judged() == ["mass, kg"]
 }
 
 table Outfit    | cell: Str         | value: F64 {
@@ -263,7 +266,7 @@ test "a first row with anything in a cell is the header, even if that's a title 
   (first, heading) =
     each((",,Sales", "Sales"), (",,\",\"", ","), (",,\"\"\"\"", "\""), (",,;", ";"))
   sheet = read(",,\n{first}\nname,x,2024\nAnn,1,2\n")
-  expect sheet.columns == ["column 2", heading] and sheet.left_out.map(row => row.number) == [3]
+  expect sheet.judged() == ["column 2", heading] and sheet.left_out.map(row => row.number) == [3]
 }
 
 test "a file of empty rows has no header" {
@@ -284,7 +287,7 @@ test "in a table of one column, a decimal comma needs quotes" {
 }
 
 test "a heading may run over two lines" {
-  expect read("\"mass,\nin kg\";x\n1;2\n").columns == ["mass, in kg", "x"]
+  expect read("\"mass,\nin kg\";x\n1;2\n").judged() == ["mass, in kg", "x"]
 }
 
 test "a lone CR counts as a line, even where it doesn't end a row" {

@@ -64,7 +64,10 @@ pub type Show {
   pub readonly drops: List<Drop>,
 }
   // The gaps are those of its own rows, so they owe nothing to the tap.
-  claim identical(@likeness, Likeness(@cast.rows.map(row => row.values()), @cast.by_ratio))
+  claim identical(
+    @likeness,
+    Likeness(@cast.rows.map(row => row.values()), @cast.columns.map(column => column.measure)),
+  )
   claim @likeness.size() == @cast.rows.size and has_each_row_once(@likeness, @drops)
   claim froze_closest_first(@likeness, @drops, @drops.size)
 
@@ -98,7 +101,8 @@ pub fn Show.new(take cast: Sheet, tap: Tap) -> Show {
   }
 
   tapped = find_tapped(cast, tap)
-  likeness = Likeness(cast.rows.map(row => row.values()), cast.by_ratio)
+  likeness =
+    Likeness(cast.rows.map(row => row.values()), cast.columns.map(column => column.measure))
   drops = freeze(likeness, tapped)
   Show { cast, likeness, drops }
 }

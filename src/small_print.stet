@@ -103,20 +103,22 @@ fn admissions(left_out: [LeftOut]) -> List<Text> {
 }
 
 fn footnote(cast: Sheet) -> Text? {
-  // These are places and not rows, so that a wide row isn't copied for each of its holes.
-  places = List.filled_by(cast.rows.size, at => at).filter(at => cast.rows[at].is_filled())
-  if places.is_empty() { return none }
+  // These are positions and not rows, so that a wide row isn't copied for each of its holes.
+  filled = List.filled_by(cast.rows.size, at => at).filter(at => cast.rows[at].is_filled())
+  if filled.is_empty() { return none }
   var text = "* Filled with the column's median."
-  for column, heading in cast.columns {
-    holes = places.filter(at => cast.rows[at].entries[column].is_filled)
+  for place, column in cast.columns {
+    holes = filled.filter(at => cast.rows[at].entries[place].is_filled)
     first = holes.first() else continue
-    listed = if places.size <= most_named {
+    listed = if filled.size <= most_named {
       holes.map(at => "{brief(cast.rows[at].name, "*")} (row {cast.rows[at].number})").join(", ")
     } else {
       by_number(holes.map(at => cast.rows[at].number))
     }
 
-    text.add(" {brief(heading)} is {brief(cast.rows[first].entries[column].text)} for {listed}.")
+    text.add(
+      " {brief(column.heading)} is {brief(cast.rows[first].entries[place].text)} for {listed}."
+    )
   }
 
   text
@@ -141,8 +143,8 @@ fn run_on_warning(cast: Sheet) -> Text? {
 }
 
 fn method(cast: Sheet) -> Text {
-  judged = List.filled_by(cast.columns.size, column => {
-    brief(cast.columns[column]) + if cast.by_ratio.has(column) { " (by ratio)" } else { "" }
+  judged = cast.columns.map(column => {
+    brief(column.heading) + if column.measure is :by_ratio { " (by ratio)" } else { "" }
   })
 
   var text = "A gap is the straight-line distance between two rows, in standard deviations, across "

@@ -23,7 +23,7 @@ test "the small print names the columns, the twins and the rows that were left o
 
 test "a heading that's cut short is still said to be judged by ratio" {
   heading = "population ".repeat(20)
-  cast = sheet.read("x,{heading}\n1,2\n", Choices { by_ratio: [heading] })
+  cast = sheet.read("x,{heading}\n1,2\n", Choices { ratio_names: [heading] })
   expect method(cast).contains("across x, population ") and method(cast).ends_with("… (by ratio).")
 }
 

@@ -1,13 +1,18 @@
 // Small tables for generated tests. They have few values, so that ties and twins are common.
-import ./likeness { Likeness }
+import ./likeness { Likeness, Measure }
 import ./sheet
 import ./show { Show }
 
 type Value = Int where 0 <= it <= 4
 pub type Points = List<(Value, Value)> where 1 <= it.size <= 24
 
+// Measures rows in which no column is judged by ratio.
+pub fn plain_likeness(rows: [List<F64>]) -> Likeness {
+  Likeness(rows, List.filled(rows[0].size, Measure.plain))
+}
+
 pub fn likeness_of(points: Points) -> Likeness {
-  Likeness(points.map(((x, y)) => copy [F64(x), F64(y * y)][..]))
+  plain_likeness(points.map(((x, y)) => copy [F64(x), F64(y * y)][..]))
 }
 
 pub fn show_of(points: Points, choice: u8) -> Show {
