@@ -1,8 +1,7 @@
 // Sorts the records into the rows that can be used and those that can't, and fills their holes.
 import ./columns { Column, Roles }
 import ./numeral { DecimalMark, is_number }
-import ./problem { Problem }
-import ./split/record { Record }
+import ./split/record { Record, whole_rows }
 
 // A row's number in one judged column, and how its cell writes it. One that's filled is the
 // column's median, and comes from another row's cell.
@@ -38,7 +37,7 @@ pub fn Flaw.description(self) -> Text {
 pub data LeftOut { number: Int, name: Text, flaw: Flaw }
 
 pub fn name_of(record: Record, label: Size?) -> Text {
-  if label is some(column) and record.cells.get(column) is some(cell) and not cell.is_empty() {
+  if label is some(place) and record.cells.get(place) is some(cell) and not cell.is_empty() {
     return cell
   }
 
@@ -52,39 +51,44 @@ fn own_entry(record: Record, column: Column, decimal: DecimalMark) -> Entry? {
 
 // Only the numbers that will do count. Of two middle ones this takes the lower, and of equal ones
 // the first in the table.
-fn median(records: [Record], column: Column, roles: Roles) -> Entry {
+fn median(records: [Record], column: Column, decimal: DecimalMark) -> Entry? {
   // It's never made up: some cell of the column has just that number, written just that way.
-  claim if succeeds {
+  claim if result is some(middle) {
     any record in records {
-      numeral.read(record.cells[column.place], roles.decimal) is some(own)
-        and identical(own.value, result.value)
-        and result.text == record.cells[column.place]
+      numeral.read(record.cells[column.place], decimal) is some(own)
+        and identical(own.value, middle.value)
+        and middle.text == record.cells[column.place]
     }
   }
 
-  claim if succeeds and column.measure is :by_ratio { result.value > 0 }
+  claim if result is some(middle) and column.measure is :by_ratio { middle.value > 0 }
 
   // There's always a median, unless no number in the column will do.
-  claim succeeds == any record in records {
-    numeral.read(record.cells[column.place], roles.decimal) is some(own)
+  claim (result is not none) == any record in records {
+    numeral.read(record.cells[column.place], decimal) is some(own)
       and (own.value > 0 or column.measure is not :by_ratio)
   }
 
   entries = records
-    .filter_map(record => own_entry(record, column, roles.decimal))
+    .filter_map(record => own_entry(record, column, decimal))
     .filter(entry => column.will_do(entry.value))
 
-  // A judged column always has numbers, but perhaps none above zero.
-  if entries.is_empty() { fail Problem.no_usable_row_by_ratio }
-  middle = entries.map(entry => entry.value).sorted()[(entries.size - 1) / 2]
-  entries.first_where(entry => entry.value == middle) else panic("the median is one of the numbers")
+  if entries.is_empty() { return none }
+  value = entries.map(entry => entry.value).sorted()[(entries.size - 1) / 2]
+  entries.first_where(entry => entry.value == value) else panic("the median is one of the numbers")
 }
 
-// Returns the median of each judged column. Rows that will be left out count too.
-pub fn find_medians(records: [Record], roles: Roles) -> List<Entry> {
-  whole = records.filter(record => record.fits(roles.width))
-  roles.judged.map(column => median(whole, column, roles))
+// Returns the median of each judged column, or none if one of them has no number that will do. Rows
+// that will be left out count too.
+pub fn find_medians(records: [Record], roles: Roles) -> List<Entry>? {
+  whole = whole_rows(records, roles.width)
+  var medians = List<Entry>()
+  for column in roles.judged { medians.push(try median(whole, column, roles.decimal)) }
+  medians
 }
+
+// What to do with a row that lacks a number. There's a median for each judged column.
+pub type OnHole = leave_out | fill(medians: List<Entry>)
 
 // A usable row has as many cells as the header, apart from empty ones at its end, and a number in
 // every judged column. If holes may be filled, half of them are enough. Either way, it has no
@@ -111,7 +115,7 @@ spec fn is_usable(record: Record, roles: Roles, may_fill: Bool) -> Bool {
 
 // Each of the record's own numbers is kept as it is. Any other entry is its column's median, and
 // says that it's filled.
-spec fn holds(record: Record, roles: Roles, medians: List<Entry>?, entries: [Entry]) -> Bool {
+spec fn holds(record: Record, roles: Roles, on_hole: OnHole, entries: [Entry]) -> Bool {
   entries.size == roles.judged.size and every at, column in roles.judged {
     column.place < record.cells.size
       and match numeral.read(record.cells[column.place], roles.decimal) {
@@ -119,18 +123,17 @@ spec fn holds(record: Record, roles: Roles, medians: List<Entry>?, entries: [Ent
           and identical(own.value, entries[at].value)
           and entries[at].text == record.cells[column.place]
         none => entries[at].is_filled
-          and medians is some(stand_ins)
-          and at < stand_ins.size
-          and identical(stand_ins[at].value, entries[at].value)
-          and entries[at].text == stand_ins[at].text
+          and on_hole is :fill(medians)
+          and at < medians.size
+          and identical(medians[at].value, entries[at].value)
+          and entries[at].text == medians[at].text
       }
   }
 }
 
-// There are no `medians` unless holes may be filled.
-fn entries_of(record: Record, roles: Roles, medians: List<Entry>?) -> List<Entry> {
-  claim succeeds == is_usable(record, roles, medians is not none)
-  claim if succeeds { holds(record, roles, medians, result) }
+fn entries_of(record: Record, roles: Roles, on_hole: OnHole) -> List<Entry> {
+  claim succeeds == is_usable(record, roles, on_hole is :fill(_))
+  claim if succeeds { holds(record, roles, on_hole, result) }
 
   if not record.fits(roles.width) { fail Flaw.wrong_width }
   numbers = roles.judged.count(column => is_number(record.cells[column.place], roles.decimal))
@@ -140,8 +143,8 @@ fn entries_of(record: Record, roles: Roles, medians: List<Entry>?) -> List<Entry
       // Even one that won't do is the user's own number, and so is never filled over.
       if not column.will_do(own.value) { fail Flaw.none_above_zero(column.heading) }
       entries.push(own)
-    } else if medians is some(stand_ins) and 2 * numbers >= roles.judged.size {
-      entries.push(Entry { ..stand_ins[at], is_filled: true })
+    } else if on_hole is :fill(medians) and 2 * numbers >= roles.judged.size {
+      entries.push(Entry { ..medians[at], is_filled: true })
     } else if column.measure is :by_ratio {
       fail Flaw.none_above_zero(column.heading)
     } else {
@@ -152,11 +155,7 @@ fn entries_of(record: Record, roles: Roles, medians: List<Entry>?) -> List<Entry
   entries
 }
 
-pub fn sort_out(
-  records: [Record],
-  roles: Roles,
-  medians: List<Entry>?,
-) -> (List<Row>, List<LeftOut>) {
+pub fn sort_out(records: [Record], roles: Roles, on_hole: OnHole) -> (List<Row>, List<LeftOut>) {
   // Each record ends up in one list or the other, and nothing else does.
   claim every number: Int {
     result.0.count(row => row.number == number) + result.1.count(row => row.number == number)
@@ -167,21 +166,21 @@ pub fn sort_out(
   claim every row in result.0 {
     any record in records {
       record.number == row.number
-        and is_usable(record, roles, medians is not none)
-        and holds(record, roles, medians, row.entries)
+        and is_usable(record, roles, on_hole is :fill(_))
+        and holds(record, roles, on_hole, row.entries)
     }
   }
 
   claim every row in result.1 {
     any record in records {
-      record.number == row.number and not is_usable(record, roles, medians is not none)
+      record.number == row.number and not is_usable(record, roles, on_hole is :fill(_))
     }
   }
 
   var rows = List<Row>(), left_out = List<LeftOut>()
   for record in records {
     name = name_of(record, roles.label)
-    entries = entries_of(record, roles, medians) catch flaw {
+    entries = entries_of(record, roles, on_hole) catch flaw {
       left_out.push(LeftOut { number: record.number, name, flaw })
       continue
     }

@@ -1,9 +1,9 @@
 // Reads a CSV table into a sheet. It splits the file, chooses the columns, and sorts out the rows.
 import ./choices { Choices }
-import ./columns { Column, assign_roles }
+import ./columns { Column, Roles, assign_roles }
 import ./numeral { DecimalMark }
 import ./problem { Problem }
-import ./rows { LeftOut, Row, find_medians, name_of, sort_out }
+import ./rows { LeftOut, OnHole, Row, find_medians, name_of, sort_out }
 import ./split/record { Lines, Record }
 import ./split/separator { read_records }
 
@@ -31,6 +31,20 @@ fn find_run_ons(records: [Record], label: Size?) -> List<RunOn> {
   found
 }
 
+fn headings_of(header: Record) -> List<Text> {
+  var headings = List<Text>()
+  for place, cell in header.cells {
+    headings.push(if cell.is_empty() { "column {place + 1}" } else { cell })
+  }
+
+  headings
+}
+
+fn no_usable_row(roles: Roles) -> Problem {
+  has_ratios = roles.judged.any(column => column.measure is :by_ratio)
+  if has_ratios { :no_usable_row_by_ratio } else { :no_usable_row }
+}
+
 pub fn read(bytes: [u8], choices: Choices = Choices {}) -> Sheet {
   // Each record under the header reaches the sheet, as a usable row or as one that's left out.
   claim if succeeds and read_records(bytes) returns parsed {
@@ -53,21 +67,16 @@ pub fn read(bytes: [u8], choices: Choices = Choices {}) -> Sheet {
   records = read_records(bytes)
   if records.size < 2 { fail Problem.no_rows }
 
-  var headings = List<Text>()
-  for column, cell in records[0].cells {
-    headings.push(if cell.is_empty() { "column {column + 1}" } else { cell })
+  body = records[1..]
+  roles = assign_roles(headings_of(records[0]), body, choices)
+  on_hole: OnHole = if choices.fill {
+    :fill(find_medians(body, roles) else fail no_usable_row(roles))
+  } else {
+    :leave_out
   }
 
-  roles = assign_roles(headings, records[1..], choices)
-  medians = if choices.fill { some(find_medians(records[1..], roles)) } else { none }
-  (rows, left_out) = sort_out(records[1..], roles, medians)
-  if rows.is_empty() {
-    fail if roles.judged.all(column => column.measure is :plain) {
-      Problem.no_usable_row
-    } else {
-      Problem.no_usable_row_by_ratio
-    }
-  }
+  (rows, left_out) = sort_out(body, roles, on_hole)
+  if rows.is_empty() { fail no_usable_row(roles) }
 
   Sheet {
     columns: roles.judged,
