@@ -1,7 +1,7 @@
 // Chooses the columns that are judged, and the one that names the rows.
 import ./choices { Choices }
 import ./likeness { Measure }
-import ./names { name_key }
+import ./names
 import ./numeral { DecimalMark }
 import ./problem { Problem }
 import ./split/record { Record, count_numbers, is_numeric, whole_rows }
@@ -48,13 +48,11 @@ fn check_units(column: Column, records: [Record], decimal: DecimalMark) {
   }
 }
 
-// Case and spacing only matter if a heading matches exactly.
 fn columns_called(headings: [Text], name: Str) -> List<Size> {
-  is_exact = headings.any(heading => heading == name)
+  wanted = names.wanted(name, headings)
   var found = List<Size>()
-  for column, heading in headings {
-    is_meant = if is_exact { heading == name } else { name_key(heading) == name_key(name) }
-    if is_meant { found.push(column) }
+  for place, heading in headings {
+    if wanted.means(heading) { found.push(place) }
   }
 
   if found.is_empty() { fail Problem.no_such_column(name) }

@@ -24,23 +24,17 @@ pub fn BadTap.message(self) -> Text {
   }
 }
 
-// Case and spacing only matter if some row's name matches exactly.
-fn answers_to(own_name: Str, name: Str, is_exact: Bool) -> Bool {
-  if is_exact { own_name == name } else { name_key(own_name) == name_key(name) }
-}
-
 fn find_named(cast: Sheet, name: Str) -> Size {
-  is_exact = cast.rows.any(row => row.name == name) or cast.left_out.any(row => row.name == name)
-  usable = cast.rows.filter(row => answers_to(row.name, name, is_exact))
-  unusable = cast.left_out.filter(row => answers_to(row.name, name, is_exact))
+  wanted = names.wanted(name, cast.rows.map(row => row.name) + cast.left_out.map(row => row.name))
+  usable = cast.rows.filter(row => wanted.means(row.name))
+  unusable = cast.left_out.filter(row => wanted.means(row.name))
   if usable.size + unusable.size > 1 {
     numbers = usable.map(row => row.number) + unusable.map(row => row.number)
     fail BadTap.ambiguous(name, numbers.sorted())
   }
 
   if unusable.first() is some(row) { fail BadTap.left_out(row) }
-  cast.rows.find_where(row => answers_to(row.name, name, is_exact))
-    else fail BadTap.unknown(:name(name))
+  cast.rows.find_where(row => wanted.means(row.name)) else fail BadTap.unknown(:name(name))
 }
 
 fn find_numbered(cast: Sheet, number: Int) -> Size {
