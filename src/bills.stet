@@ -3,10 +3,11 @@ import markup
 import unicode
 import ./acts { Acts }
 import ./geometry { point }
-import ./lettering { line }
+import ./lettering { line, phrase_line }
+import ./mention { Mention }
 import ./ornament
 import ./paint
-import ./rows { Entry, Row }
+import ./phrase { Phrase }
 import ./show { Show }
 import ./svg { Area }
 
@@ -24,29 +25,23 @@ pub fn figure(gap: F64) -> Text {
 }
 
 pub fn tapped(show: Show, area: Area) -> Html {
-  row = show.row(0)
-  words = "ALL FROZEN BY ONE TAP UPON {unicode.upper(row.name)}"
+  words = show.row(0).billed_name().in_capitals().after("ALL FROZEN BY ONE TAP UPON ")
   svg.lines([
     ornament.ribbon(area),
-    line(words, :gold, 40, area.middle(51), area.width - 50, row.mark()),
+    phrase_line(words, :gold, 40, area.middle(51), area.width - 50),
   ])
 }
 
-// A line that ends with a row's name, and the mark that follows it.
-data Credit { words: Text, mark: Text }
-
-fn credit(lead: Str, row: Row) -> Credit { Credit { words: lead + row.name, mark: row.mark() } }
-
 // The words on a card for two performers.
-data Duet { title: Str, first: Credit, second: Credit, patter: Text }
+data Duet { title: Str, first: Phrase, second: Phrase, patter: Text }
 
 fn card(id: Str, duet: Duet, area: Area) -> Html {
   room = area.width - 70
   parts = [
     ornament.placard(area, paint.cream, paint.red),
     line(duet.title, :red_wood, 54, area.middle(78), room),
-    line(duet.first.words, :red, 36, area.middle(130), room, duet.first.mark),
-    line(duet.second.words, :red, 36, area.middle(172), room, duet.second.mark),
+    phrase_line(duet.first, :red, 36, area.middle(130), room),
+    phrase_line(duet.second, :red, 36, area.middle(172), room),
     line(duet.patter, :ink, 20, area.middle(208), room),
   ]
 
@@ -60,8 +55,8 @@ fn pair(show: Show, turn: Size) -> Duet {
   marvel = if gap == 0 { "no gap at all" } else { "a gap of only {figure(gap)}" }
   Duet {
     title: "THE INSEPARABLE PAIR",
-    first: credit("", first),
-    second: credit("& ", second),
+    first: first.billed_name(),
+    second: second.billed_name().after("& "),
     patter: "Rows {first.number} and {second.number}: {marvel}. No two are closer!",
   }
 }
@@ -71,17 +66,19 @@ fn leap(show: Show, turn: Size) -> Duet {
   (from, to) = (show.row(drop.anchor), show.row(turn))
   Duet {
     title: "THE DEATH-DEFYING LEAP",
-    first: credit("from ", from),
-    second: credit("to ", to),
+    first: from.billed_name().after("from "),
+    second: to.billed_name().after("to "),
     patter: "Row {from.number} to row {to.number}: a gap of {figure(drop.bond.gap())}, without a net!",
   }
 }
 
 // Quotes one of two numbers that share `spare` ems. Neither is cut unless they can't both fit.
-fn quote(entry: Entry, beside: Entry, spare: F64) -> Text {
-  room = max(spare / 2, spare - lettering.width(beside.text + beside.mark(), 1))
-  lettering.shorten(entry.text, 1, room, entry.mark())
+fn quote(number: Phrase, beside: Phrase, spare: F64) -> Text {
+  lettering.shorten(number, 1, max(spare / 2, spare - lettering.width(beside.text(), 1)))
 }
+
+// The heading and the rival's name each get this many ems of the evidence.
+const name_room = 22.0
 
 // Returns a headline for the column that set the last drop apart, and the evidence, which has to
 // fit in `ems`.
@@ -92,11 +89,12 @@ fn strangeness(show: Show, found: Acts, ems: F64) -> (Text, Text) {
 
   // Capitals can't tell t from T, so the evidence has the heading as it's written.
   heading = show.cast.columns[oddity.column].heading
-  opening = "Its {lettering.shorten(heading, 1, 22)} is"
-  closing = "for the most alike {kin}, {lettering.shorten(rival.name, 1, 22, rival.mark())} (row {rival.number}). "
+  opening = "Its {lettering.shorten(Phrase { words: heading }, 1, name_room)} is"
+  closing = "for the most alike {kin}, {Mention(rival).shortened(name_room)}. "
     + "That's {(100 * oddity.share).round()}% of their difference!"
   spare = (ems - lettering.width("{opening} , against  {closing}", 1)).floor()
-  (own, other) = (last.entries[oddity.column], rival.entries[oddity.column])
+  own = last.entries[oddity.column].billed_text()
+  other = rival.entries[oddity.column].billed_text()
   (
     "MADE STRANGE BY {unicode.upper(heading)}",
     "{opening} {quote(own, other, spare)}, against {quote(other, own, spare)} {closing}",
@@ -112,7 +110,7 @@ fn finale(show: Show, found: Acts, area: Area) -> Html {
     ornament.placard(area, paint.red, paint.gold),
     line("AND FINALLY, ALL THE WAY FROM ROW {last.number}", :cream, 26, area.middle(60), room),
     line("THE LAST DROP TO FREEZE", :gold_wood, top_billing - 10, area.middle(168), room),
-    line(unicode.upper(last.name), :cream_wood, top_billing, area.middle(292), room, last.mark()),
+    phrase_line(last.billed_name().in_capitals(), :cream_wood, top_billing, area.middle(292), room),
     line(headline, :gold, 46, area.middle(360), room - 140),
     line(evidence, :cream, evidence_size, area.middle(400), room),
     ornament.star(area.middle(344) - point(room / 2 - 28, 0), 24, paint.gold),
@@ -128,7 +126,7 @@ fn solo(show: Show, area: Area) -> Html {
     ornament.placard(area, paint.red, paint.gold),
     line("THE FIRST AND", :gold, 60, area.middle(170), room),
     line("LAST DROP TO FREEZE", :gold_wood, top_billing - 10, area.middle(300), room),
-    line(unicode.upper(only.name), :cream_wood, top_billing, area.middle(440), room, only.mark()),
+    phrase_line(only.billed_name().in_capitals(), :cream_wood, top_billing, area.middle(440), room),
     line(
       "The Pair and the Leap are cancelled, for want of a second row.",
       :cream,

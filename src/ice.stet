@@ -1,10 +1,10 @@
-// Draws the crystal. Every mark made here is a row or the needle that seized one, and nothing else
+// Draws the crystal. Every shape made here is a row or the needle that seized one, and nothing else
 // in the ring may have these colours.
 import markup
 import math { pi }
 import ./geometry { Circle, Point, distance, point, step }
+import ./mention { Mention }
 import ./pose { pose }
-import ./rows { Row }
 import ./show { Show }
 import ./svg
 
@@ -115,13 +115,13 @@ fn painting_order(nests: [Nest]) -> List<Int> {
   List.filled_by(nests.size, turn => turn).sorted_by(turn => -nests[turn].size)
 }
 
-// A painted drop has its colour within the hexagon of radius `inner`, and its edge ends at `outer`.
-data Mark { center: Point, inner: F64, outer: F64 }
+// It has its colour within the hexagon of radius `inner`, and its edge ends at `outer`.
+data PaintedDrop { center: Point, inner: F64, outer: F64 }
 
 // Corners are written to a hundredth of a pixel, so a sliver this thin may not be painted at all.
 const sliver = 0.02
 
-fn Mark.covers(self, spot: Point) -> Bool {
+fn PaintedDrop.covers(self, spot: Point) -> Bool {
   (across, down) = ((spot.x - @center.x).abs(), (spot.y - @center.y).abs() / 3.0.sqrt())
   max(across + down, 2 * down) < @outer + sliver
 }
@@ -130,27 +130,25 @@ fn Mark.covers(self, spot: Point) -> Bool {
 // have every corner covered, which takes in all that can't be seen.
 pub fn count_hidden(show: Show, chart: Chart) -> Int {
   nests = nesting(show, chart)
-  marks = painting_order(nests).map(turn => {
+  painted = painting_order(nests).map(turn => {
     radius = nests[turn].size * chart.drop_radius
     rim = nests[turn].edge * chart.drop_radius / 3.0.sqrt()
-    Mark { center: chart.spots[turn], inner: radius - rim, outer: radius + rim }
+    PaintedDrop { center: chart.spots[turn], inner: radius - rim, outer: radius + rim }
   })
 
   var hidden = 0
-  for at, mark in marks {
-    corners = hexagon(mark.center, mark.inner)
-    if corners.all(corner => marks[at + 1..].any(above => above.covers(corner))) { hidden += 1 }
+  for at, drop in painted {
+    corners = hexagon(drop.center, drop.inner)
+    if corners.all(corner => painted[at + 1..].any(above => above.covers(corner))) { hidden += 1 }
   }
 
   hidden
 }
 
-fn billing(row: Row) -> Text { "{row.name}{row.mark()} (row {row.number})" }
-
 fn caption(show: Show, turn: Size) -> Text {
-  (row, drop) = (show.row(turn), show.drops[turn])
-  if turn == 0 { return "{billing(row)}: tapped" }
-  "{billing(row)}: drop {turn + 1}, seized by {billing(show.row(drop.anchor))}"
+  own = Mention(show.row(turn)).in_full()
+  if turn == 0 { return "{own}: tapped" }
+  "{own}: drop {turn + 1}, seized by {Mention(show.row(show.drops[turn].anchor)).in_full()}"
 }
 
 // `floor` is the colour behind the crystal.
@@ -164,10 +162,10 @@ pub fn draw(show: Show, chart: Chart, floor: Str) -> Html {
       needles.push(needle(from, to, 0.85 * chart.drop_radius, tint))
     }
 
-    mark = svg.polygon(hexagon(to, nest.size * chart.drop_radius), tint.hex())
+    face = svg.polygon(hexagon(to, nest.size * chart.drop_radius), tint.hex())
     rim = svg.number(nest.edge * chart.drop_radius)
     drops.push(
-      "<g class='drop' stroke-width='{rim}'><title>{caption(show, turn)}</title>{mark}</g>"
+      "<g class='drop' stroke-width='{rim}'><title>{caption(show, turn)}</title>{face}</g>"
     )
   }
 

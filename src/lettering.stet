@@ -4,6 +4,7 @@ import math { pi }
 import unicode
 import ./geometry { Point, point, step }
 import ./paint
+import ./phrase { Phrase }
 import ./svg { number }
 
 pub const fonts = "Rockwell, Georgia, DejaVu Serif, serif"
@@ -34,19 +35,19 @@ pub fn width(text: Str, size: F64) -> F64 {
   size * text.char_list().sum(letter => char_width(letter))
 }
 
-// Cuts a text short, with an ellipsis, if it's too wide. The `mark` follows it either way.
-pub fn shorten(text: Str, size: F64, room: F64, mark: Str = "") -> Text {
-  claim result.ends_with(mark)
+// Cuts a phrase short, with an ellipsis, if it's too wide.
+pub fn shorten(phrase: Phrase, size: F64, room: F64) -> Text {
+  claim if phrase.has_star { result.ends_with("*") }
 
-  if width(text + mark, size) <= room { return text + mark }
-  var kept = "", used = width("…" + mark, size)
-  for letter in unicode.graphemes(text) {
+  if width(phrase.text(), size) <= room { return phrase.text() }
+  var kept = "", used = width("…" + phrase.ending(), size)
+  for letter in unicode.graphemes(phrase.words) {
     used += width(letter, size)
     if used > room { break }
     kept.add(letter)
   }
 
-  kept + "…" + mark
+  kept + "…" + phrase.ending()
 }
 
 // Wood type has an outline and a block shadow.
@@ -83,10 +84,9 @@ const smallest = 0.6
 // Returns how many ems of text a line can take before it's cut.
 pub fn capacity(size: F64, room: F64) -> F64 { room / (size * narrowest * smallest) }
 
-// Centers one line in `room`. If it's too wide, it's condensed, then made smaller, and then cut,
-// though never at the cost of its `mark`.
-pub fn line(text: Str, face: Face, size: F64, baseline: Point, room: F64, mark: Str = "") -> Html {
-  shown = shorten(text, size * narrowest * smallest, room, mark)
+// Centers one line in `room`. If it's too wide, it's condensed, then made smaller, and then cut.
+pub fn phrase_line(phrase: Phrase, face: Face, size: F64, baseline: Point, room: F64) -> Html {
+  shown = shorten(phrase, size * narrowest * smallest, room)
   fit = min(room / width(shown, size), 1)
   squeeze = max(fit, narrowest)
   set(
@@ -95,6 +95,11 @@ pub fn line(text: Str, face: Face, size: F64, baseline: Point, room: F64, mark: 
     size * fit / squeeze,
     "translate({svg.pair(baseline)}) scale({number(squeeze)},1)",
   )
+}
+
+// Sets a line that can't have a star.
+pub fn line(words: Str, face: Face, size: F64, baseline: Point, room: F64) -> Html {
+  phrase_line(Phrase { words }, face, size, baseline, room)
 }
 
 // Bends a line over the top of a circle.

@@ -1,11 +1,11 @@
 test "a text is only cut if it's too wide, and then it fits" (text: Text) {
-  shown = shorten(text, 10, 60)
+  shown = shorten(Phrase { words: text }, 10, 60)
   expect width(shown, 10) <= 60.000001
   if width(text, 10) <= 60 { expect shown == text } else { expect shown.ends_with("…") }
 }
 
-test "a mark follows a text even if it's cut, and fits too" (text: Text) {
-  shown = shorten(text, 10, 60, "*")
+test "a star follows a text even if it's cut, and fits too" (text: Text) {
+  shown = shorten(Phrase { words: text, has_star: true }, 10, 60)
   expect width(shown, 10) <= 60.000001 and (shown == text + "*" or shown.ends_with("…*"))
 }
 

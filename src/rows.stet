@@ -1,16 +1,14 @@
 // Sorts the records into the rows that can be used and those that can't, and fills their holes.
 import ./columns { Column, Roles }
 import ./numeral { DecimalMark, is_number }
+import ./phrase { Phrase }
 import ./split/record { Record, whole_rows }
 
 // A row's number in one judged column, and how its cell writes it. One that's filled is the
 // column's median, and comes from another row's cell.
 pub data Entry { value: F64, text: Text, is_filled: Bool }
 
-// What follows a number on the poster.
-pub fn Entry.mark(self) -> Str {
-  if @is_filled { "*" } else { "" }
-}
+pub fn Entry.billed_text(self) -> Phrase { Phrase { words: @text, has_star: @is_filled } }
 
 // `number` is the one that a spreadsheet shows beside the row, so the header counts.
 pub data Row { number: Int, name: Text, entries: List<Entry> }
@@ -19,10 +17,8 @@ pub fn Row.values(self) -> List<F64> { @entries.map(entry => entry.value) }
 
 pub fn Row.is_filled(self) -> Bool { @entries.any(entry => entry.is_filled) }
 
-// What follows a row's name, wherever the poster gives it.
-pub fn Row.mark(self) -> Str {
-  if @is_filled() { "*" } else { "" }
-}
+// The row's name, wherever the poster gives it.
+pub fn Row.billed_name(self) -> Phrase { Phrase { words: @name, has_star: @is_filled() } }
 
 pub type Flaw = wrong_width | no_number(column: Text) | none_above_zero(column: Text)
 

@@ -4,7 +4,9 @@ import unicode/wrapping
 import ./geometry { point }
 import ./ice
 import ./lettering { line }
+import ./mention { Mention }
 import ./paint
+import ./phrase { Phrase, star }
 import ./rows { LeftOut }
 import ./sheet { RunOn, Sheet }
 import ./show { Show }
@@ -73,15 +75,26 @@ fn runs(numbers: [Int]) -> Text {
   parts.join(", ")
 }
 
-// No word may be too long for a line.
-fn brief(name: Str, mark: Str = "") -> Text { lettering.shorten(name, 1, 40, mark) }
+// In ems. No word may be too long for a line.
+const longest_name = 40.0
 
-// Beyond this many, the rows that are left out are given by number alone. So are those that were
-// filled, and those that run on.
+fn brief(words: Str) -> Text { lettering.shorten(Phrase { words }, 1, longest_name) }
+
 const most_named = 30
 
-fn by_number(numbers: [Int]) -> Text {
-  "{if numbers.size == 1 { "row" } else { "rows" }} {runs(numbers)}"
+// Lists some of the `total` rows that a paragraph is about. If there are too many to name them all,
+// it gives only their numbers.
+fn list_rows<T>(
+  rows: [T],
+  total: Size,
+  number_of: fn(T) -> Int,
+  mention: fn(T) -> Mention,
+) -> Text {
+  if total <= most_named {
+    return rows.map(row => mention(row).shortened(longest_name)).join(", ")
+  }
+
+  "{if rows.size == 1 { "row" } else { "rows" }} {runs(rows.map(row => number_of(row)))}"
 }
 
 fn admissions(left_out: [LeftOut]) -> List<Text> {
@@ -90,11 +103,14 @@ fn admissions(left_out: [LeftOut]) -> List<Text> {
     "THE MANAGEMENT REGRETS that it left out {left_out.size.with_noun("row", "rows")}.",
   ]
   for reason, rows in left_out.group_by(row => row.flaw.description()) {
-    listed = if left_out.size <= most_named {
-      rows.map(row => "{brief(row.name)} (row {row.number})").join(", ")
-    } else {
-      by_number(rows.map(row => row.number))
-    }
+    listed = list_rows(
+      rows,
+      left_out.size,
+      row => row.number,
+      row => {
+        Mention { name: Phrase { words: row.name }, number: row.number }
+      },
+    )
 
     paragraphs.push("With {brief(reason)}: {listed}.")
   }
@@ -106,39 +122,29 @@ fn footnote(cast: Sheet) -> Text? {
   // These are positions and not rows, so that a wide row isn't copied for each of its holes.
   filled = List.filled_by(cast.rows.size, at => at).filter(at => cast.rows[at].is_filled())
   if filled.is_empty() { return none }
-  var text = "* Filled with the column's median."
+  var text = "{star} Filled with the column's median."
   for place, column in cast.columns {
     holes = filled.filter(at => cast.rows[at].entries[place].is_filled)
     first = holes.first() else continue
-    listed = if filled.size <= most_named {
-      holes.map(at => "{brief(cast.rows[at].name, "*")} (row {cast.rows[at].number})").join(", ")
-    } else {
-      by_number(holes.map(at => cast.rows[at].number))
-    }
-
-    text.add(
-      " {brief(column.heading)} is {brief(cast.rows[first].entries[place].text)} for {listed}."
-    )
+    median = cast.rows[first].entries[place].text
+    listed = list_rows(holes, filled.size, at => cast.rows[at].number, at => Mention(cast.rows[at]))
+    text.add(" {brief(column.heading)} is {brief(median)} for {listed}.")
   }
 
   text
 }
 
-fn billing(cast: Sheet, row: RunOn) -> Text {
-  mark = cast.rows.first_where(usable => usable.number == row.number)?.mark() else ""
-  "{brief(row.name else "the header", mark)} (row {row.number}, lines {row.lines.first}–{row.lines.last})"
+fn mention_run_on(cast: Sheet, row: RunOn) -> Mention {
+  name = cast.rows.first_where(usable => usable.number == row.number)?.billed_name()
+    else Phrase { words: row.name else "the header" }
+  Mention { name, number: row.number, lines: row.lines }
 }
 
 // A table can't say whether such a row is a long note, or a slip that has swallowed other rows.
 fn run_on_warning(cast: Sheet) -> Text? {
   rows = cast.run_ons
   if rows.is_empty() { return none }
-  listed = if rows.size <= most_named {
-    rows.map(row => billing(cast, row)).join(", ")
-  } else {
-    by_number(rows.map(row => row.number))
-  }
-
+  listed = list_rows(rows, rows.size, row => row.number, row => mention_run_on(cast, row))
   "Quotes run {rows.size.with_noun("row", "rows")} over several lines of the file: {listed}."
 }
 
