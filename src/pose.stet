@@ -166,13 +166,20 @@ const small_crystal = 20
 // Drops may touch on the page if their gap is this part of the crystal's longest chain.
 const touching = 0.02
 
-// A crystal that's being laid out. It tries to keep its `extent` within `ring_radius`, and never
-// lets one of its `meetings` be too narrow.
+// A small crystal keeps to its grid, and never lets one of its meetings be too narrow. A large one
+// may use any angle.
+type Discipline = small(meetings: List<Meeting>) | large
+
+fn choose_discipline(drops: [Drop], longest_chain: F64) -> Discipline {
+  if drops.size > small_crystal { return :large }
+  :small(find_meetings(drops, touching * longest_chain))
+}
+
+// A crystal that's being laid out. It tries to keep its `extent` within `ring_radius`.
 type Layout {
   ring_radius: F64,
-  meetings: List<Meeting>,
-  placements: List<Placement>,
-  is_placed: List<Bool>,
+  discipline: Discipline,
+  placements: List<Placement?>,  // By turn. A drop has none until its frond is placed.
   extent: Circle,
   strokes: List<Segment> = [],
   crowding: F64 = 0,
@@ -181,30 +188,32 @@ type Layout {
 // Each tapped row starts off in a direction of its own.
 const golden_angle = pi * (3 - 5.0.sqrt())
 
-fn Layout.new(drops: [Drop], ring_radius: F64, meetings: [Meeting]) -> Layout {
+fn Layout.new(drops: [Drop], ring_radius: F64, discipline: Discipline) -> Layout {
   start = Placement {
     spot: point(0, 0),
     heading: (F64(drops[0].row) * golden_angle).floor_mod(tau),
   }
 
-  extent = Circle { center: start.spot, radius: 0 }
   Layout {
     ring_radius,
-    meetings,
-    placements: List.filled(drops.size, start),
-    is_placed: List.filled(drops.size, false),
-    extent,
+    discipline,
+    placements: List.filled_by(drops.size, turn => if turn == 0 { some(start) } else { none }),
+    extent: Circle { center: start.spot, radius: 0 },
   }
+}
+
+fn Layout.base_of(self, frond: Frond) -> Placement {
+  @placements[frond.base] else panic("a frond comes after the one that it grows from")
 }
 
 // Returns the heading that a needle would have if a frond took this path, unless it's yet to come.
 fn Layout.heading(self, turn: Size, frond: Frond, path: [Placement]) -> F64? {
-  if @is_placed[turn] { return @placements[turn].heading }
+  if @placements[turn] is some(placement) { return placement.heading }
   path[try frond.turns.find(turn)].heading
 }
 
 fn Layout.would_lie_along(self, frond: Frond, path: [Placement]) -> Bool {
-  @meetings.any(meeting => {
+  @discipline is :small(meetings) and meetings.any(meeting => {
     @heading(meeting.earlier, frond, path) is some(earlier)
       and @heading(meeting.later, frond, path) is some(later)
       and meeting.is_too_narrow(earlier, later)
@@ -220,7 +229,7 @@ fn Layout.audition(self, frond: Frond, shape: Shape, neighbors: [Neighbor], edit
   var cost = shape.ugliness(frond)
   if cost + bushiness > best.cost { return }
 
-  base = @placements[frond.base]
+  base = @base_of(frond)
   path = frond.follow(base, shape)
   if @would_lie_along(frond, path) { return }
   overflow = frond.widen(@extent, path).radius - max(@ring_radius, @extent.radius)
@@ -239,7 +248,7 @@ fn Layout.choose_shape(self, frond: Frond) -> Trial {
   var best = Trial { shape: Shape { fork: 0, curl: 0 } }
   if frond.reach() == 0 { return best }
 
-  base = @placements[frond.base].spot
+  base = @base_of(frond).spot
   var neighbors = List<Neighbor>()
   for stroke in @strokes {
     away = stroke.distance_to(base)
@@ -257,7 +266,7 @@ fn Layout.choose_shape(self, frond: Frond) -> Trial {
 
   // Around a busy drop the usual angles run out, so look between them. A small crystal has to
   // stay on its grid.
-  if best.crowding > 6 and @placements.size > small_crystal {
+  if best.crowding > 6 and @discipline is :large {
     for attempt in 0..48 {
       fork = (F64(frond.turns[0] + attempt) * golden_angle).floor_mod(tau) - pi
       @audition(frond, Shape { fork, curl: 0 }, neighbors, edit best)
@@ -269,13 +278,9 @@ fn Layout.choose_shape(self, frond: Frond) -> Trial {
 
 fn Layout.place(edit self, frond: Frond) {
   best = @choose_shape(frond)
-  base = @placements[frond.base]
+  base = @base_of(frond)
   path = frond.follow(base, best.shape)
-  for at, turn in frond.turns {
-    @placements[turn] = path[at]
-    @is_placed[turn] = true
-  }
-
+  for at, turn in frond.turns { @placements[turn] = path[at] }
   if frond.reach() > 0 { @strokes.append(frond.strokes(base.spot, path)) }
   @extent = frond.widen(@extent, path)
   @crowding += min(best.crowding, 30) * frond.bulk()
@@ -293,15 +298,10 @@ pub fn pose(drops: [Drop]) -> List<Point> {
   longest_chain = growths.map(growth => growth.reach - growth.length + growth.side_reach).max()
     else panic("a crystal has its tapped drop")
 
-  meetings = if drops.size <= small_crystal {
-    find_meetings(drops, touching * longest_chain)
-  } else {
-    []
-  }
-
+  discipline = choose_discipline(drops, longest_chain)
   leading = fronds.first_items(rehearsed_fronds)
   var rehearsals = ring_sizes.map(size => {
-    var rehearsal = Layout(drops, size * longest_chain, meetings)
+    var rehearsal = Layout(drops, size * longest_chain, discipline)
     for frond in leading { rehearsal.place(frond) }
     rehearsal
   })
@@ -310,5 +310,5 @@ pub fn pose(drops: [Drop]) -> List<Point> {
   edit layout = rehearsals.min_by(rehearsal => rehearsal.extent.radius * rehearsal.crowding)
     else panic("there was a rehearsal")
   for frond in fronds[leading.size..] { layout.place(frond) }
-  layout.placements.map(placement => placement.spot)
+  layout.placements.map(placement => placement?.spot else panic("each drop is in a frond"))
 }
