@@ -89,7 +89,8 @@ fn hexagon(center: Point, radius: F64) -> List<Point> {
 // A drop's size and the width of its dark edge, as parts of the usual radius.
 data Nest { size: F64, edge: F64 }
 
-// Twins and near twins share a spot, so each is drawn inside the one before it.
+// Twins and near twins share a spot, so each is drawn inside the one before it. Here, a near twin
+// is within half a radius of the eldest. `touching` in pose.stet has to take in all such drops.
 fn nesting(show: Show, chart: Chart) -> List<Nest> {
   var eldest = List<Size>(), remaining = List.filled(show.drops.size, 0)
   for turn, drop in show.drops {

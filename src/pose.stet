@@ -33,6 +33,12 @@ fn survey(drops: [Drop]) -> List<Growth> {
   growths
 }
 
+// Returns the length of the longest way through the crystal, from tip to tip.
+fn measure_longest_chain(growths: [Growth]) -> F64 {
+  growths.map(growth => growth.reach - growth.length + growth.side_reach).max()
+    else panic("a crystal has its tapped drop")
+}
+
 // A chain of drops, by their turns, which grows from the drop at turn `base`.
 data Frond { base: Size, turns: List<Size>, growths: List<Growth> }
 
@@ -65,6 +71,10 @@ const facet = pi / 6
 // Ice likes to branch at 60 degrees. The likeliest shapes come first, to cut the search short.
 const fork_degrees = [60.0, 120.0, 30.0, 90.0, 150.0, 180.0, 45.0, 75.0, 15.0, 105.0, 135.0, 165.0]
 const curls = [0.0, 0.4, -0.4, 0.8, -0.8, 1.3, -1.3, 1.9, -1.9, 2.6, -2.6, 3.4, -3.4, 4.2, -4.2]
+
+// A lone needle can't bend. Each drop along a frond is a joint, and lets it curl two steps further
+// to either side.
+fn Frond.possible_curls(self) -> [F64] { curls.first_items(1 + 4 * (@turns.size - 1)) }
 
 // How unlike ice a shape looks. From the tapped drop, fronds would rather point away from the
 // first.
@@ -163,7 +173,10 @@ fn Frond.crowding(self, strokes: [Segment], neighbors: [Neighbor], limit: F64) -
 // straight frond's 23 forks, and some shape is always left.
 const small_crystal = 20
 
-// Drops may touch on the page if their gap is this part of the crystal's longest chain.
+// Needles meet across a gap of up to this part of the crystal's longest chain. It stands in for the
+// near twins that ice.stet nests, which it finds in pixels, once there's a pose and so a scale. The
+// longest chain spans the stage at least, so this comes to about 24 pixels or more, and a drop is
+// at most 22 wide. So it takes in any drops that are nested, or even touch.
 const touching = 0.02
 
 // A small crystal keeps to its grid, and never lets one of its meetings be too narrow. A large one
@@ -244,6 +257,10 @@ fn Layout.audition(self, frond: Frond, shape: Shape, neighbors: [Neighbor], edit
   }
 }
 
+// A needle that forks from another has a pinch of 1 over the sine of their angle, which is about 4
+// at the grid's 15 degrees. This is the pinch at about 10, so the grid has left no good angle.
+const cramped = 6.0
+
 fn Layout.choose_shape(self, frond: Frond) -> Trial {
   var best = Trial { shape: Shape { fork: 0, curl: 0 } }
   if frond.reach() == 0 { return best }
@@ -256,7 +273,7 @@ fn Layout.choose_shape(self, frond: Frond) -> Trial {
   }
 
   neighbors.sort_by(neighbor => neighbor.away)
-  for curl in curls.first_items(4 * frond.turns.size - 3) {
+  for curl in frond.possible_curls() {
     for degrees in fork_degrees {
       for side in [1.0, -1.0] {
         @audition(frond, Shape { fork: side * degrees.to_radians(), curl }, neighbors, edit best)
@@ -266,7 +283,7 @@ fn Layout.choose_shape(self, frond: Frond) -> Trial {
 
   // Around a busy drop the usual angles run out, so look between them. A small crystal has to
   // stay on its grid.
-  if best.crowding > 6 and @discipline is :large {
+  if best.crowding > cramped and @discipline is :large {
     for attempt in 0..48 {
       fork = (F64(frond.turns[0] + attempt) * golden_angle).floor_mod(tau) - pi
       @audition(frond, Shape { fork, curl: 0 }, neighbors, edit best)
@@ -276,6 +293,10 @@ fn Layout.choose_shape(self, frond: Frond) -> Trial {
   best
 }
 
+// A frond's crowding counts for no more than this when rehearsals are compared. It's a tenth of
+// `crossing_cost`, or one crossed twig would outweigh the room that all the other fronds have.
+const most_crowding = 30.0
+
 fn Layout.place(edit self, frond: Frond) {
   best = @choose_shape(frond)
   base = @base_of(frond)
@@ -283,7 +304,7 @@ fn Layout.place(edit self, frond: Frond) {
   for at, turn in frond.turns { @placements[turn] = path[at] }
   if frond.reach() > 0 { @strokes.append(frond.strokes(base.spot, path)) }
   @extent = frond.widen(@extent, path)
-  @crowding += min(best.crowding, 30) * frond.bulk()
+  @crowding += min(best.crowding, most_crowding) * frond.bulk()
 }
 
 // The bulkiest fronds are rehearsed in rings of these radii, as parts of the crystal's longest
@@ -295,9 +316,7 @@ const rehearsed_fronds = 300
 pub fn pose(drops: [Drop]) -> List<Point> {
   growths = survey(drops)
   fronds = cut_fronds(drops, growths)
-  longest_chain = growths.map(growth => growth.reach - growth.length + growth.side_reach).max()
-    else panic("a crystal has its tapped drop")
-
+  longest_chain = measure_longest_chain(growths)
   discipline = choose_discipline(drops, longest_chain)
   leading = fronds.first_items(rehearsed_fronds)
   var rehearsals = ring_sizes.map(size => {

@@ -1,11 +1,12 @@
 import random
-import /test/audience { degrees_between }
+import /test/audience { degrees_between, elements }
 import /test/tables
 import ./freeze { freeze }
 import ./likeness { Bond }
+import ./poster
 import ./sample
 import ./sheet
-import ./specimens { Points, likeness_of, plain_likeness }
+import ./specimens { Points, likeness_of, plain_likeness, show_of }
 
 test "every needle is as long as its gap" (points: Points, choice: u8) {
   drops = freeze(likeness_of(points), Int(choice) % points.size)
@@ -83,6 +84,18 @@ fn expect_needles_apart(drops: [Drop]) {
 test "in any crystal of up to 20 drops, needles that meet are 10 degrees apart" (seed: u64) {
   var rng = random.new(seed)
   for size in 3..=20 { expect_needles_apart(any_crystal(edit rng, size)) }
+}
+
+test "in a small crystal, needles meet across any gap at which two drops would touch" (
+  points: Points,
+  choice: u8,
+) {
+  show = show_of(copy points.first_items(small_crystal), choice)
+  longest_chain = measure_longest_chain(survey(show.drops))
+  if longest_chain == 0 { return }
+  page = elements(poster.draw(show))
+  radius = audience.drops(page).map(drop => drop.radius).min() else panic("a poster has drops")
+  expect touching * longest_chain * audience.scale(page) > 2 * radius
 }
 
 test "nineteen needles from one drop are 10 degrees apart, whichever drop is tapped" {
