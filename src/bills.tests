@@ -1,12 +1,6 @@
-import /test/audience { elements, within, words }
+import /test/audience { within, words }
 import /test/font
-import ./choices { Choices }
-import ./poster
-import ./sheet
-
-fn page_for(text: Str) -> List<audience.Element> {
-  elements(poster.draw(Show(sheet.read(text), :first)))
-}
+import ./stagehands { filling, page_for }
 
 test "gaps are written to three figures" {
   expect [0.0, 123.4, 2.418, 0.01234, 3e-9].map(gap => figure(gap))
@@ -82,14 +76,10 @@ test "a long number is only cut short if the rest of the evidence would be" {
   )
 }
 
-fn filled_page(text: Str) -> List<audience.Element> {
-  elements(poster.draw(Show(sheet.read(text, Choices { fill: true }), :first)))
-}
-
 test "however long a filled row's name, a star follows it everywhere on the poster" {
   name = "Ж".repeat(each(1, 15, 19, 20, 30, 31, 34, 35, 500))
   rows = each("\"{name}\n\",1,,2\n{name},,9,5\n", "{name},1,2,\n,,,3\n")
-  page = filled_page("n,x,y,z\n{rows}")
+  page = page_for("n,x,y,z\n{rows}", filling)
   mentions = page.map(element => element.text).filter(text => text.contains("Ж"))
   expect mentions.size >= 4
   for text in mentions {
@@ -101,7 +91,7 @@ test "however long a filled row's name, a star follows it everywhere on the post
 
 test "a star follows a filled number, even if everything on its line is cut short" {
   (long, one) = ("W".repeat(500), "1." + "0".repeat(500))
-  page = filled_page("n,{long},y\n{long},,1\n{long},9{one},1\n{long},{one},\n")
+  page = page_for("n,{long},y\n{long},,1\n{long},9{one},1\n{long},{one},\n", filling)
   evidence = words(page, "last")[4]
   expect evidence.contains("0…, against 1.00") and evidence.contains("0…* for the most alike")
   expect evidence.ends_with("W…* (row 2). That's 100% of their difference!")

@@ -1,10 +1,9 @@
-import /test/audience { elements, within, words }
-import ./poster
-import ./sheet
+import /test/audience { within, words }
+import ./stagehands { page_for }
 
 test "each callout points at its act" {
   text = "n,x\nAl,0\nBo,1\nCy,50\nDi,53\nEd,60\n"
-  page = elements(poster.draw(Show(sheet.read(text), :first)))
+  page = page_for(text)
   expect words(page, "callouts") == ["THE LAST DROP", "THE LEAP", "THE PAIR", "THE TAP"]
 
   spots = audience.drops(page).map(mark => mark.center)

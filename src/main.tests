@@ -1,14 +1,13 @@
 // These tests run the real main on a simulated machine.
 import server/scenarios { CommandResult, read_file, read_file_bytes, run_command, write_file }
 import /test/audience { elements, words }
+import ./stagehands { poster_for }
 
 const pets = "name,age,mass\nAnn,1,2\nBo,2,2\nCy,9,\nDee,3,30\n"
 
 fn with_tool(scene: fn()) {
   scenarios.run(main, autostart: false, files: [("pets.csv", pets)], scene)
 }
-
-fn pets_poster(tap: show.Tap) -> Text { poster.draw(show.Show(sheet.read(pets), tap)) }
 
 fn refusal(exit_code: u8, message: Str) -> CommandResult {
   CommandResult { exit_code, stderr: "ice-chart: {message}\n" }
@@ -23,8 +22,7 @@ const pets_tally = tally(4, 1)
 
 test "a table is read from a file or from standard input" with scenarios {
   with_tool(() => {
-    expect run_command("pets.csv")
-      == CommandResult { stdout: pets_poster(:first), stderr: pets_tally }
+    expect run_command("pets.csv") == CommandResult { stdout: poster_for(pets), stderr: pets_tally }
     expect run_command("-", input: pets) == run_command("pets.csv")
   })
 }
@@ -441,7 +439,7 @@ test "a tap that doesn't name one usable row is refused" with scenarios {
 test "a poster can be saved, but never over its own table" with scenarios {
   with_tool(() => {
     expect run_command("pets.csv --tap dee -o dee.svg") == CommandResult { stderr: pets_tally }
-    expect read_file("dee.svg") == pets_poster(:number(5))
+    expect read_file("dee.svg") == poster_for(pets, tap: :number(5))
     expect run_command("pets.csv -o ./pets.csv") == refusal(2, "--out is the table itself")
     expect read_file("pets.csv") == pets
   })
@@ -471,7 +469,7 @@ test "a slip with --out doesn't destroy a table or a note" with scenarios {
     // A poster can still be saved over an earlier one.
     expect run_command("t.csv --tap Cat -o p.svg") == CommandResult {}
     expect run_command("t.csv --tap Ann -o p.svg") == CommandResult {}
-    expect read_file("p.svg") == poster.draw(show.Show(sheet.read(trio), :name("Ann")))
+    expect read_file("p.svg") == poster_for(trio, tap: :name("Ann"))
     expect read_file("t.csv") == trio and read_file("notes.txt") == note
   })
 }
@@ -485,7 +483,7 @@ table Source | arguments: Str {
 
 // Checks what a command does when --out names a file that holds `before`.
 fn expect_only_spare_files_replaced(source: Source, before: [u8]) {
-  output = if source is :sample { sample.table_text() } else { pets_poster(:first) }
+  output = if source is :sample { sample.table_text() } else { poster_for(pets) }
   write_file("out", before)
   outcome = run_command("{source.arguments} -o out", input: pets)
   if before.is_empty() or before.starts_with("<svg") or before == output.bytes {

@@ -8,6 +8,7 @@ import ./geometry { distance, step }
 import ./numeral { DecimalMark }
 import ./sheet
 import ./specimens { Points, show_of }
+import ./stagehands { page_for, poster_for }
 
 test "every row is drawn once, on the stage, in the colour of its turn" (
   points: Points,
@@ -50,13 +51,13 @@ test "each needle runs from a drop to the one it seized, on one scale" (
 }
 
 test "twins and near twins are nested, so that none hides another" {
-  page = elements(draw(Show(sheet.read("x\n1\n5\n5\n{each("5", "5.001")}\n"), :first)))
+  page = page_for("x\n1\n5\n5\n{each("5", "5.001")}\n")
   radii = audience.drops(page).map(mark => mark.radius)
   expect radii[1] > radii[2] + 1 and radii[2] > radii[3] + 1 and radii[3].is_near(radii[0], 0.02)
 }
 
 test "a nest of many twins isn't blacked out by their edges" {
-  page = elements(draw(Show(sheet.read("x\n" + "5\n".repeat(40)), :first)))
+  page = page_for("x\n" + "5\n".repeat(40))
   radii = audience.drops(page).map(mark => mark.radius)
   expect within(page, "drop", "g").sum(drop => drop.number("stroke-width")) < radii[0] / 4
 }
@@ -64,7 +65,7 @@ test "a nest of many twins isn't blacked out by their edges" {
 test "in a crowded chain, no drop is wholly painted over" {
   var rng = random.new(each(u64(1), 2, 3)), text = "x\n"
   for _ in 0..each(100, 400) { text.add("{rng.normal()}\n") }
-  marks = audience.painted_drops(elements(draw(Show(sheet.read(text), :first))))
+  marks = audience.painted_drops(page_for(text))
   for at, mark in marks {
     corners = List.filled_by(6, corner => step(mark.center, F64(corner) * pi / 3, mark.radius))
     expect corners.any(corner => {
@@ -84,7 +85,7 @@ test "another tap gives another pose" {
 }
 
 test "a name can't inject markup" {
-  image = draw(Show(sheet.read("n,<i>\n<script>&'\u{1},1\nb,2\n"), :first))
+  image = poster_for("n,<i>\n<script>&'\u{1},1\nb,2\n")
   expect not image.contains("<script") and not image.contains("<i>") and not image.contains("\u{1}")
 }
 
@@ -98,9 +99,9 @@ test "no character from a table can steer the poster's own lettering" {
   }
 
   text = "n#,x#\nAl#,1\nBo#,2\nCy#,9\nDi#,?\n".replace("#", " {steering} z")
-  image = draw(Show(sheet.read(text), :first))
+  image = poster_for(text)
   expect image.char_list().filter(letter => letter != '\n' and letter.is_unsafe_to_print()) == []
-  expect image == draw(Show(sheet.read(text.replace(steering, "")), :first))
+  expect image == poster_for(text.replace(steering, ""))
 }
 
 fn is_cold(colour: Str) -> Bool {
@@ -119,7 +120,7 @@ test "the ice and its key are cold, and all the ornament is warm" (points: Point
 }
 
 test "no ornament is painted on the floor, and only dashes and labels go over the ice" {
-  page = elements(draw(Show(sheet.read(each("x\n1\n", "x\n1\n2\n9\n")), :first)))
+  page = page_for(each("x\n1\n", "x\n1\n2\n9\n"))
   ring = audience.floor(page)
   floor_at = page.find_where(element => element.is_floor()) else panic("there's a floor")
   ice_at = page.find_where(element => element.groups.has("ice")) else panic("there's ice")
@@ -147,7 +148,7 @@ type ColumnCount = Int where 1 <= it <= 8
 fn poster_of(table: Table, tapped: Int, separator: Str = ",") -> Text {
   ratio_names = table.by_ratio.map(column => table.columns[column])
   choices = Choices { ratio_names, fill: not table.medians.is_empty() }
-  draw(Show(sheet.read(table.csv(separator), choices), :number(tapped)))
+  poster_for(table.csv(separator), choices, :number(tapped))
 }
 
 test "a poster is true to the table as it was written" (

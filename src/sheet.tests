@@ -1,4 +1,5 @@
 import ./rows { Entry, Flaw }
+import ./stagehands { filling }
 
 fn names(sheet: Sheet) -> List<Text> { sheet.rows.map(row => row.name) }
 
@@ -70,8 +71,6 @@ test "empty rows are left out, and don't stop a column from being numeric" {
   sheet = read("n,x\na,1\n,\n,\n,\n")
   expect names(sheet) == ["a"] and sheet.left_out.size == 3
 }
-
-const filling = Choices { fill: true }
 
 fn filled(value: F64, text: Str) -> Entry { Entry { value, text, is_filled: true } }
 

@@ -1,24 +1,21 @@
-import /test/audience { elements, within, words }
+import /test/audience { elements, small_print, within, words }
 import /test/tables
 import ./choices { Choices }
 import ./geometry { distance }
 import ./poster
+import ./problem { Problem }
 import ./specimens { Points, show_of }
-
-fn printed(text: Str, fill: Bool = false) -> Text {
-  cast = sheet.read(text, Choices { fill })
-  words(elements(poster.draw(Show(cast, :first))), "small-print").join(" ")
-}
+import ./stagehands { filling, page_for }
 
 test "the small print names the columns, the twins and the rows that were left out" {
-  text = printed("n,x,y\nAl,1,2\nBo,,2\nCy,1\nDi,1,2\nEd,?,3\n")
+  text = small_print(page_for("n,x,y\nAl,1,2\nBo,,2\nCy,1\nDi,1,2\nEd,?,3\n"))
   expect text.contains("in standard deviations, across x, y. Not judged: n.")
   expect text.contains("1 row repeats another's numbers.")
   expect text.ends_with(
     "left out 3 rows. With no number for x: Bo (row 3), Ed (row 6). "
       + "With the wrong number of cells: Cy (row 4)."
   )
-  expect printed("x\n1\n2\n").ends_with("No row was left out.")
+  expect small_print(page_for("x\n1\n2\n")).ends_with("No row was left out.")
 }
 
 test "a heading that's cut short is still said to be judged by ratio" {
@@ -31,55 +28,53 @@ test "however many rows are left out, each is admitted" {
   var text = "x,y\n"
   for at in 0..400 { text.add("{at},1\n{at},\n") }
   expected = List.filled_by(400, at => "{2 * at + 3}").join(", ")
-  expect printed(text).ends_with("left out 400 rows. With no number for y: rows {expected}.")
+  expect small_print(page_for(text))
+    .ends_with("left out 400 rows. With no number for y: rows {expected}.")
 }
 
 test "thirty rows that are left out are named, and one more are only numbered" {
   usable = "n,x\n" + "Al,1\n".repeat(31)
-  expect printed(usable + "Bo,?\n".repeat(30)).ends_with("Bo (row 61), Bo (row 62).")
-  expect printed(usable + "Bo,?\n".repeat(31)).ends_with("With no number for x: rows 33–63.")
+  expect small_print(page_for(usable + "Bo,?\n".repeat(30))).ends_with("Bo (row 61), Bo (row 62).")
+  expect small_print(page_for(usable + "Bo,?\n".repeat(31)))
+    .ends_with("With no number for x: rows 33–63.")
 }
 
 test "filled rows are listed by column, between those that are left out and those that run on" {
   text = "n,x,y,z\nAl,$1,2,3\nBo,2,,3\n\"Cy\nOx\",,2,3\nDi,?,2,3\nEd,,,3\nFa,3,2,3\n"
-  expect printed(text, fill: true).ends_with(
+  expect small_print(page_for(text, filling)).ends_with(
     "With no number for x: Ed (row 6). * Filled with the column's median. "
       + "x is 2 for Cy Ox* (row 4), Di* (row 5). y is 2 for Bo* (row 3). "
       + "Quotes run 1 row over several lines of the file: Cy Ox* (row 4, lines 4–5)."
   )
-  expect printed("x\n1\n2\n", fill: true) == printed("x\n1\n2\n")
+  expect small_print(page_for("x\n1\n2\n", filling)) == small_print(page_for("x\n1\n2\n"))
 }
 
 test "thirty filled rows are named, however many holes they have, and one more are only numbered" {
   text = "n,w,x,y,z\n" + "Al,1,2,3,4\n".repeat(31) + "Bo,,,3,4\n".repeat(30)
-  expect printed(text, fill: true).ends_with("Bo* (row 61), Bo* (row 62).")
-  expect printed(text + "Cy,1,2,3,\n", fill: true)
+  expect small_print(page_for(text, filling)).ends_with("Bo* (row 61), Bo* (row 62).")
+  expect small_print(page_for(text + "Cy,1,2,3,\n", filling))
     .ends_with("median. w is 1 for rows 33–62. x is 2 for rows 33–62. z is 4 for row 63.")
-}
-
-fn count_drops(text: Str) -> Int {
-  poster.draw(Show(sheet.read(text), :first)).count("class='drop'")
 }
 
 test "rows that two ditto marks swallow are owned up to" {
   text = "name,town,x,y\nAnn,Leeds,1,2\nBob,\",3,5\nCat,York,4,4\nDan,Hull,9,1\nEve,\",7,7\nFay,Bath,2,8\n"
-  expect count_drops(text) == 3
-  expect printed(text).ends_with(
+  expect audience.drops(page_for(text)).size == 3
+  expect small_print(page_for(text)).ends_with(
     "No row was left out. Quotes run 1 row over several lines of the file: Bob (row 3, lines 3–6)."
   )
 }
 
 test "a row that runs on is listed even if it's left out, and empty lines are counted" {
   text = "name,x,y\r\nAnn,1,2\r\n\r\nBob,\",5\r\nCat,4,4\r\nDan,\",1\r\nEve,7,7\r\nFay,2,8\r\n"
-  expect count_drops(text) == 3
-  expect printed(text).ends_with(
+  expect audience.drops(page_for(text)).size == 3
+  expect small_print(page_for(text)).ends_with(
     "With no number for x: Bob (row 4). "
       + "Quotes run 1 row over several lines of the file: Bob (row 4, lines 4–6)."
   )
 }
 
 test "a header that runs on is listed first" {
-  expect printed("n,\"mass,\nin kg\"\nAl,1\n\"Bo\nOx\",2\n").ends_with(
+  expect small_print(page_for("n,\"mass,\nin kg\"\nAl,1\n\"Bo\nOx\",2\n")).ends_with(
     "Quotes run 2 rows over several lines of the file: "
       + "the header (row 1, lines 1–2), Bo Ox (row 3, lines 4–5)."
   )
@@ -87,9 +82,9 @@ test "a header that runs on is listed first" {
 
 test "thirty rows that run on are named, and one more are only numbered" {
   rows = "Al,,1\n" + "Bo,\"a\nb\",2\n".repeat(30)
-  expect printed("n,note,x\n" + rows)
+  expect small_print(page_for("n,note,x\n" + rows))
     .ends_with("Bo (row 31, lines 59–60), Bo (row 32, lines 61–62).")
-  expect printed("n,\"long\nnote\",x\n" + rows)
+  expect small_print(page_for("n,\"long\nnote\",x\n" + rows))
     .ends_with("Quotes run 31 rows over several lines of the file: rows 1, 3–32.")
 }
 
@@ -100,24 +95,24 @@ table Ending | text: Str {
 }
 
 // What follows the name on a line.
-table Filling | text: Str {
-  usable      | ",,1"
-  unusable    | ",,?"
-  ditto       | ",\",2"
-  quoted      | ", \"a,b\" ,3"
+table Stuffing | text: Str {
+  usable       | ",,1"
+  unusable     | ",,?"
+  ditto        | ",\",2"
+  quoted       | ", \"a,b\" ,3"
 }
 
-// A line with no filling is empty.
-type Lines = List<(Filling?, Ending)> where it.size <= 24
+// A line with no stuffing is empty.
+type Lines = List<(Stuffing?, Ending)> where it.size <= 24
 
 // Returns a file, and the numbers of its lines that aren't empty. The first of those is the header,
 // and the others are named for their numbers.
 fn file_of(lines: Lines) -> (Text, List<Int>) {
   var text = "", filled = List<Int>(), number = 0
-  for (filling, ending) in lines {
+  for (stuffing, ending) in lines {
     // An empty line that ends in LF only completes a CR before it.
-    if not (filling is none and ending is :lf and text.ends_with("\r")) { number += 1 }
-    if filling is some(cells) {
+    if not (stuffing is none and ending is :lf and text.ends_with("\r")) { number += 1 }
+    if stuffing is some(cells) {
       text.add(if filled.is_empty() { "name{cells.text}" } else { "L{number}{cells.text}" })
       filled.push(number)
     }
@@ -153,9 +148,8 @@ test "every line that isn't empty begins a row on the poster, or is listed as pa
   (body, filled) = file_of(lines)
   var text = if has_byte_order_mark { "\u{feff}{body}" } else { body }
   if is_cut_short { text = "{text.trim_end()}" }
-  cast = sheet.read(text, Choices { label: "name" }) catch _ { return }
-  page = elements(poster.draw(Show(cast, :first)))
-  (before, paragraph) = words(page, "small-print").join(" ").cut_text(" Quotes run ")
+  page = page_for(text, Choices { label: "name" }) catch Problem(_) { return }
+  (before, paragraph) = small_print(page).cut_text(" Quotes run ")
 
   var rows = billed_lines(before.cut_text("REGRETS").1 else "")
   for drop in audience.drops(page) { rows.push(billed_lines(" {drop.caption}")[0]) }
@@ -180,13 +174,14 @@ test "every line that isn't empty begins a row on the poster, or is listed as pa
 
 test "drops that are lost in a crowd are admitted" {
   text = tables.skewed(1, 200, 3).csv()
-  painted = audience.painted_drops(elements(poster.draw(Show(sheet.read(text), :first))))
+  painted = audience.painted_drops(page_for(text))
   expect audience.count_buried(painted, (corner, above) => above.covers(corner)) > 0
-  expect printed(text).contains(" may be hidden under others.")
+  expect small_print(page_for(text)).contains(" may be hidden under others.")
 }
 
 test "a name can't turn the row numbers after it back to front" {
-  expect printed("n,x\n" + "Al,1\n".repeat(10) + "Bo\u{202e},?\n").ends_with(": Bo (row 12).")
+  expect small_print(page_for("n,x\n" + "Al,1\n".repeat(10) + "Bo\u{202e},?\n"))
+    .ends_with(": Bo (row 12).")
 }
 
 test "runs of numbers are joined" { expect runs([2, 5, 6, 7, 9, 10]) == "2, 5–7, 9–10" }

@@ -1,7 +1,7 @@
 // Small tables for generated tests. They have few values, so that ties and twins are common.
 import ./likeness { Likeness, Measure }
-import ./sheet
 import ./show { Show }
+import ./stagehands { show_for }
 
 type Value = Int where 0 <= it <= 4
 pub type Points = List<(Value, Value)> where 1 <= it.size <= 24
@@ -18,5 +18,5 @@ pub fn likeness_of(points: Points) -> Likeness {
 pub fn show_of(points: Points, choice: u8) -> Show {
   var text = "name,x,y\n"
   for at, (x, y) in points { text.add("drop{at},{x},{y * y}\n") }
-  Show(sheet.read(text), :number(2 + Int(choice) % points.size))
+  show_for(text, tap: :number(2 + Int(choice) % points.size))
 }

@@ -37,6 +37,8 @@ pub fn words(page: [Element], group: Str) -> List<Text> {
   lines
 }
 
+pub fn small_print(page: [Element]) -> Text { words(page, "small-print").join(" ") }
+
 fn float(text: Str?) -> F64 { text?.to_float() else panic("that should be a number") }
 
 pub fn Element.number(self, attribute: Str) -> F64 { float(@tag.get(attribute)) }

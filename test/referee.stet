@@ -238,7 +238,7 @@ fn Viewing.check_hidden(self) {
     distance(corner, above.center) < 1.2 * above.radius + 4 * blur
   })
 
-  text = words(@page, "small-print").join(" ").replace(",", "")
+  text = audience.small_print(@page).replace(",", "")
   admitted = integers_after(text, "In the crush ").first() else 0
   insist(least <= admitted <= most, "it admits {admitted} hidden drops, and not {least} to {most}")
 }
@@ -325,7 +325,7 @@ fn Viewing.check_footnote(self, footnote: Str?) {
 }
 
 fn Viewing.check_small_print(self) {
-  text = words(@page, "small-print").join(" ")
+  text = audience.small_print(@page)
   var listed = @table.columns
   for column in @table.by_ratio { listed[column].add(" (by ratio)") }
   insist(text.contains("across {listed.join(", ")}. "), "it lists other columns")
