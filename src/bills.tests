@@ -47,29 +47,30 @@ test "each act is billed with its rows and its evidence" {
 }
 
 test "time t isn't billed as if it were temperature T" {
-  expect words(page_for("run,t,T\na,1,20\nb,2,21\nc,3,20\nd,40,21\n"), "last")[3..] == [
-    "MADE STRANGE BY T",
-    "Its t is 40, against 2 for the most alike of all, b (row 3). That's 100% of their difference!",
-  ]
+  last = audience.finale(page_for("run,t,T\na,1,20\nb,2,21\nc,3,20\nd,40,21\n"))
+  expect last.headline == "MADE STRANGE BY T"
+  expect last.evidence
+    == "Its t is 40, against 2 for the most alike of all, b (row 3). That's 100% of their difference!"
 }
 
 test "a long heading is cut short, so that the rest of the evidence isn't" {
   (long, figure) = (each("W", "Ж", "i").repeat(500), each("9", "-1.2345678901234567e-10"))
-  evidence = words(page_for("n,{long}\n{long},{figure}1\n{long},{figure}\n"), "last")[4]
+  evidence = audience.finale(page_for("n,{long}\n{long},{figure}1\n{long},{figure}\n")).evidence
   expect evidence.starts_with("Its {long.first_bytes(16)}") and evidence.contains("… is ")
   expect evidence.ends_with("… (row 2). That's 100% of their difference!")
 }
 
 test "numbers are quoted as their cells have them" {
-  expect words(page_for("n;Revenue\nAl;1e2\nBo;$1,250.00\n"), "last")[4]
+  expect audience.finale(page_for("n;Revenue\nAl;1e2\nBo;$1,250.00\n")).evidence
     .starts_with("Its Revenue is $1,250.00, against 1e2 for the most alike of all")
 }
 
 test "a long number is only cut short if the rest of the evidence would be" {
   (long, endless) = ("9." + "0".repeat(80), "1." + "0".repeat(500))
-  expect words(page_for("n,x\nAl,1\nBo,{long}\n"), "last")[4].contains(" {long}, against 1 for")
+  expect audience.finale(page_for("n,x\nAl,1\nBo,{long}\n")).evidence
+    .contains(" {long}, against 1 for")
 
-  evidence = words(page_for("n,x\nAl,{endless}\nBo,{each(long, "9")}\n"), "last")[4]
+  evidence = audience.finale(page_for("n,x\nAl,{endless}\nBo,{each(long, "9")}\n")).evidence
   expect evidence.starts_with("Its x is 9")
   expect evidence.ends_with(
     "0… for the most alike of all, Al (row 2). That's 100% of their difference!"
@@ -92,13 +93,13 @@ test "however long a filled row's name, a star follows it everywhere on the post
 test "a star follows a filled number, even if everything on its line is cut short" {
   (long, one) = ("W".repeat(500), "1." + "0".repeat(500))
   page = page_for("n,{long},y\n{long},,1\n{long},9{one},1\n{long},{one},\n", filling)
-  evidence = words(page, "last")[4]
+  evidence = audience.finale(page).evidence
   expect evidence.contains("0…, against 1.00") and evidence.contains("0…* for the most alike")
   expect evidence.ends_with("W…* (row 2). That's 100% of their difference!")
 }
 
 test "a last drop that has a twin is compared with the nearest row that differs" {
-  expect words(page_for("x\n1\n2\n9\n9\n"), "last")[4]
+  expect audience.finale(page_for("x\n1\n2\n9\n9\n")).evidence
     .starts_with("Its x is 9, against 2 for the most alike but its twins")
   expect words(page_for("x\n1\n1\n"), "last").has("NOT STRANGE IN THE LEAST")
 }
@@ -112,25 +113,28 @@ test "the Last Drop has the largest type, however long its name" {
 }
 
 // Returns how wide a line of a group's lettering comes out in a real font, in pixels.
-fn printed_width(page: [audience.Element], group: Str, at: Size) -> F64? {
+fn printed_width(page: [audience.Element], group: Str, text: Str) -> F64? {
+  at = words(page, group).find_where(each => each == text) else panic("the group has that line")
   line = within(page, group, "g").filter(each => each.tag.get("font-size") is not none)[at]
   squeeze =
     audience.numbers_after((line.tag.get("transform") else "").replace(",", " "), "scale(")[0]
-  (try font.width(words(page, group)[at])) * line.number("font-size") * squeeze
+  (try font.width(text)) * line.number("font-size") * squeeze
 }
 
 test "a name in wide Cyrillic letters stays on its board" {
   page = page_for("n,x\nAl,1\nBo,2\nШишмаш Жижищев,30\n")
-  expect printed_width(page, "last", 2) is some(width) and width < 1480
+  expect printed_width(page, "last", audience.finale(page).name) is some(width) and width < 1480
 }
 
 test "a long name in any one letter of the font stays on its board" {
   for letter in font.letters() {
     name = "{letter}".repeat(60)
     page = page_for("n,x\n{name},1\nBo,2\n{name},30\n")
-    expect printed_width(page, "pair", 1) is some(width) and width < 728
+    expect printed_width(page, "pair", audience.pair(page).first) is some(width) and width < 728
 
     // A few letters have a capital that isn't listed.
-    if printed_width(page, "last", 2) is some(capitals) { expect capitals < 1480 }
+    if printed_width(page, "last", audience.finale(page).name) is some(capitals) {
+      expect capitals < 1480
+    }
   }
 }

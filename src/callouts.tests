@@ -6,7 +6,7 @@ test "each callout points at its act" {
   page = page_for(text)
   expect words(page, "callouts") == ["THE LAST DROP", "THE LEAP", "THE PAIR", "THE TAP"]
 
-  spots = audience.drops(page).map(mark => mark.center)
+  spots = audience.drops(page).map(drop => drop.center)
   expected = [spots[4], spots[1].mix(spots[2], 0.5), spots[0].mix(spots[1], 0.5), spots[0]]
   for at, hoop in within(page, "callouts", "circle") {
     expect distance(point(hoop.number("cx"), hoop.number("cy")), expected[at]) < 0.02

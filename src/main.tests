@@ -1,6 +1,6 @@
 // These tests run the real main on a simulated machine.
 import server/scenarios { CommandResult, read_file, read_file_bytes, run_command, write_file }
-import /test/audience { elements, words }
+import /test/audience { Card, Element, Finale, elements, finale, small_print, words }
 import ./stagehands { poster_for }
 
 const pets = "name,age,mass\nAnn,1,2\nBo,2,2\nCy,9,\nDee,3,30\n"
@@ -87,12 +87,8 @@ test "a table that's full of numbers isn't refused for having none" with scenari
   })
 }
 
-// Returns the lettering in one group of a poster that was saved.
-fn saved_words(file: Str, group: Str) -> List<Text> {
-  words(elements(read_file(file) else ""), group)
-}
-
-fn saved_drops(file: Str) -> Int { audience.drops(elements(read_file(file) else "")).size }
+// Returns the page of a poster that was saved.
+fn saved(file: Str) -> List<Element> { elements(read_file(file) else "") }
 
 test "shops perform with their dollars, thousands and percentages" with scenarios {
   with_tool(() => {
@@ -108,20 +104,18 @@ test "shops perform with their dollars, thousands and percentages" with scenario
         """,
     )
     expect run_command("shops.csv --tap Birch -o shops.svg") == CommandResult {}
-    expect saved_drops("shops.svg") == 5
-    last = saved_words("shops.svg", "last")
-    expect last[2] == "DALE" and last[4].starts_with("Its Margin is −4%, against 22% for")
+    expect audience.drops(saved("shops.svg")).size == 5
+    last = finale(saved("shops.svg"))
+    expect last.name == "DALE" and last.evidence.starts_with("Its Margin is −4%, against 22% for")
   })
 }
-
-fn saved_small_print(file: Str) -> Text { saved_words(file, "small-print").join(" ") }
 
 test "numbers that are badly dressed are left out" with scenarios {
   with_tool(() => {
     odd = "name,x\na,1.5\nb,\"12,34,567\"\nc,$-5\nd,5 kg\ne,-$7\nf,$5%\ng,$(9)\nh,(-5)\n"
       + "i,\"1,200\"\nj,\"0,125\"\nk,2.5\n"
     expect run_command("- -o odd.svg", input: odd) == CommandResult { stderr: tally(11, 5) }
-    expect saved_small_print("odd.svg")
+    expect small_print(saved("odd.svg"))
       .ends_with("for x: b (row 3), d (row 5), f (row 7), h (row 9), j (row 11).")
   })
 }
@@ -130,9 +124,9 @@ test "a curly apostrophe groups digits, as a straight one does" with scenarios {
   with_tool(() => {
     swiss = "name;x\na;1’200\nb;2’500\nc;700\nd;800\ne;12’34\n"
     expect run_command("- -o swiss.svg", input: swiss) == CommandResult { stderr: tally(5, 1) }
-    expect saved_drops("swiss.svg") == 4
-    last = saved_words("swiss.svg", "last")
-    expect last[2] == "B" and last[4].starts_with("Its x is 2’500, against 1’200 for")
+    expect audience.drops(saved("swiss.svg")).size == 4
+    last = finale(saved("swiss.svg"))
+    expect last.name == "B" and last.evidence.starts_with("Its x is 2’500, against 1’200 for")
   })
 }
 
@@ -145,13 +139,14 @@ test "an accounting zero is judged and quoted, and --fill doesn't replace it" wi
         + "Fir,$700.00,-\n",
     )
     expect run_command("ledger.csv -o ledger.svg") == CommandResult { stderr: tally(6, 1) }
-    last = saved_words("ledger.svg", "last")
-    expect last[2] == "CEDAR" and last[4].starts_with("Its Refunds is $800.00, against $ - for")
-    expect saved_small_print("ledger.svg").ends_with("With no number for Refunds: Fir (row 7).")
+    last = finale(saved("ledger.svg"))
+    expect last.name == "CEDAR"
+      and last.evidence.starts_with("Its Refunds is $800.00, against $ - for")
+    expect small_print(saved("ledger.svg")).ends_with("With no number for Refunds: Fir (row 7).")
 
     expect run_command("ledger.csv --ratio Refunds --fill -o ratio.svg")
       == CommandResult { stderr: tally(6, 3, 1) }
-    drops = audience.drops(elements(read_file("ratio.svg") else ""))
+    drops = audience.drops(saved("ratio.svg"))
     expect drops.map(drop => "{drop.caption.cut(' ').0}").sorted() == ["Cedar", "Elm", "Fir*"]
   })
 }
@@ -169,16 +164,18 @@ test "decimal commas are found and owned up to, unless --decimal says otherwise"
         """,
     )
     expect run_command("eu.csv --tap Anna -o eu.svg") == CommandResult {}
-    expect saved_drops("eu.svg") == 4
-    expect saved_words("eu.svg", "small-print").has("Commas are read as decimal marks.")
-    last = saved_words("eu.svg", "last")
-    expect last[2] == "DORA" and last[4].starts_with("Its Lohn is 9.800 €, against 2.400 € for")
+    expect audience.drops(saved("eu.svg")).size == 4
+    expect words(saved("eu.svg"), "small-print").has("Commas are read as decimal marks.")
+    last = finale(saved("eu.svg"))
+    expect last.name == "DORA"
+      and last.evidence.starts_with("Its Lohn is 9.800 €, against 2.400 € for")
     expect run_command("eu.csv --decimal comma").stdout == read_file("eu.svg")
 
     expect run_command("eu.csv --decimal point -o point.svg")
       == CommandResult { stderr: tally(4, 3) }
-    expect saved_drops("point.svg") == 1 and saved_words("point.svg", "last")[2] == "DORA"
-    expect saved_small_print("point.svg").contains("Not judged: Name, Größe. THE MANAGEMENT")
+    expect audience.drops(saved("point.svg")).size == 1
+      and audience.soloist(saved("point.svg")) == "DORA"
+    expect small_print(saved("point.svg")).contains("Not judged: Name, Größe. THE MANAGEMENT")
 
     for word in ["dot", "Comma", "c", ","] {
       expect run_command("eu.csv --decimal {word}")
@@ -191,8 +188,8 @@ test "an ignored column doesn't turn 1.200 into over a thousand" with scenarios 
   with_tool(() => {
     dots = "name;x;code\nAnn;1.200;1,5\nBob;900;2,5\nCat;850;3,5\n"
     expect run_command("- --ignore code --tap Bob -o dots.svg", input: dots) == CommandResult {}
-    last = saved_words("dots.svg", "last")
-    expect last[2] == "ANN" and last[4].starts_with("Its x is 1.200, against 850 for")
+    last = finale(saved("dots.svg"))
+    expect last.name == "ANN" and last.evidence.starts_with("Its x is 1.200, against 850 for")
   })
 }
 
@@ -204,13 +201,14 @@ test "a table that two marks could split is refused, until its headings are quot
     expect run_command("-", input: "name,home;away,pay{wages}") == unclear
     expect run_command("- -o pay.svg", input: "\"name\",\"home;away\",\"pay\"{wages}")
       == CommandResult {}
-    expect saved_words("pay.svg", "last")[2..4].join(", ") == "CAT, MADE STRANGE BY PAY"
+    expect finale(saved("pay.svg")) is Finale { name: "CAT", headline: "MADE STRANGE BY PAY", .. }
 
     teams = "\nAsh,10|2,30\nElm,9|3,27\nOak,2|10,6\n"
     expect run_command("-", input: "team,W|L,points{teams}") == unclear
     expect run_command("- --tap Ash -o teams.svg", input: "team,\"W|L\",points{teams}")
       == CommandResult {}
-    expect saved_words("teams.svg", "last")[2..4].join(", ") == "OAK, MADE STRANGE BY POINTS"
+    expect finale(saved("teams.svg"))
+      is Finale { name: "OAK", headline: "MADE STRANGE BY POINTS", .. }
   })
 }
 
@@ -219,7 +217,7 @@ test "a comma table that's lined up with tabs keeps all its columns" with scenar
     lined =
       "name,age,height\nAnn,30,1.65\nBob,31,1.70\nCat,90,1.66\nDan,32,1.76\n".replace(",", ",\t")
     expect run_command("- --tap Ann -o lined.svg", input: lined) == CommandResult {}
-    expect saved_words("lined.svg", "last")[2..4].join(", ") == "CAT, MADE STRANGE BY AGE"
+    expect finale(saved("lined.svg")) is Finale { name: "CAT", headline: "MADE STRANGE BY AGE", .. }
   })
 }
 
@@ -227,7 +225,7 @@ test "commas in a heading and in the names don't hide a table's bars" with scena
   with_tool(() => {
     films = "Title, year|score\nAlien, 1979|85\nJaws, 1975|81\nCats, 2019|28\n"
     expect run_command("- --tap 'Alien, 1979' -o films.svg", input: films) == CommandResult {}
-    expect saved_words("films.svg", "last")[2] == "CATS, 2019"
+    expect finale(saved("films.svg")).name == "CATS, 2019"
   })
 }
 
@@ -236,9 +234,10 @@ test "an empty row is skipped above the header, and admitted below it" with scen
     years = ",,\nname,2023,2024\nAnn,1,2\nBob,2,3\n,,\nCat,9,2\n"
     expect run_command("- --label name --row 3 -o years.svg", input: years)
       == CommandResult { stderr: tally(4, 1) }
-    last = saved_words("years.svg", "last")
-    expect last[0].ends_with("FROM ROW 6") and last[2..4].join(", ") == "CAT, MADE STRANGE BY 2023"
-    expect saved_small_print("years.svg").ends_with("With no number for 2023: Row 5 (row 5).")
+    last = finale(saved("years.svg"))
+    expect last.opening.ends_with("FROM ROW 6")
+    expect last.name == "CAT" and last.headline == "MADE STRANGE BY 2023"
+    expect small_print(saved("years.svg")).ends_with("With no number for 2023: Row 5 (row 5).")
   })
 }
 
@@ -247,8 +246,8 @@ test "the Leap doesn't double back along the needle before it" with scenarios {
     nine =
       "name,x,y\nAnn,7,6\nBob,6,9\nCat,6,6\nDan,9,4\nEve,5,4\nFay,2,3\nGus,5,3\nHal,9,3\nIvy,5,3\n"
     expect run_command("- -o nine.svg", input: nine) == CommandResult {}
-    expect saved_words("nine.svg", "leap")[1..3].join(" ") == "from Cat to Bob"
-    drops = audience.drops(elements(read_file("nine.svg") else "")).sorted_by(drop => drop.row)
+    expect audience.leap(saved("nine.svg")) is Card { first: "from Cat", second: "to Bob", .. }
+    drops = audience.drops(saved("nine.svg")).sorted_by(drop => drop.row)
     (ann, bob, cat) = (drops[0].center, drops[1].center, drops[2].center)
     expect audience.degrees_between(ann - cat, bob - cat) >= 10
   })
@@ -259,14 +258,16 @@ test "--fill brings back the rows that have half of their numbers, and says so" 
     write_file("holes.csv", "name,x,y\nAnn,10,1\nBob,,2\nCat,20,3\nDan,NA,?\nEve,90,\nFay,22,5\n")
     expect run_command("holes.csv --fill --tap Bob -o holes.svg")
       == CommandResult { stderr: "ice-chart: of 6 rows, 1 left out and 2 filled\n" }
-    expect saved_drops("holes.svg") == 5
-    expect saved_small_print("holes.svg").ends_with(
+    expect audience.drops(saved("holes.svg")).size == 5
+    expect small_print(saved("holes.svg")).ends_with(
       "With no number for x: Dan (row 5). "
         + "* Filled with the column's median. x is 20 for Bob* (row 3). y is 2 for Eve* (row 6)."
     )
-    last = saved_words("holes.svg", "last")
-    expect last[2] == "EVE*"
-    expect last[4].starts_with("Its x is 90, against 20* for the most alike of all, Bob* (row 3).")
+    last = finale(saved("holes.svg"))
+    expect last.name == "EVE*"
+    expect last.evidence.starts_with(
+      "Its x is 90, against 20* for the most alike of all, Bob* (row 3)."
+    )
 
     expect run_command("holes.csv --fill --tap Dan")
       == refusal(1, "row 5 can't be tapped, since it has no number for x")
@@ -282,15 +283,15 @@ test "--ratio changes the acts, and the Last Drop's line still quotes the cells"
   with_tool(() => {
     write_file("lands.csv", lands)
     expect run_command("lands.csv --ratio pop -o ratio.svg") == CommandResult {}
-    expect saved_words("ratio.svg", "pair")[1..3].join(" ") == "Cora & Elba"
-    last = saved_words("ratio.svg", "last")
-    expect last[2] == "DUNE" and last[4].starts_with("Its pop is 10, against 1,000 for")
-    expect saved_small_print("ratio.svg").contains("across pop (by ratio). Not judged: name.")
+    expect audience.pair(saved("ratio.svg")) is Card { first: "Cora", second: "& Elba", .. }
+    last = finale(saved("ratio.svg"))
+    expect last.name == "DUNE" and last.evidence.starts_with("Its pop is 10, against 1,000 for")
+    expect small_print(saved("ratio.svg")).contains("across pop (by ratio). Not judged: name.")
 
     expect run_command("lands.csv -o plain.svg") == CommandResult {}
-    expect saved_words("plain.svg", "pair")[1..3].join(" ") == "Alba & Dune"
-    expect saved_words("plain.svg", "last")[2] == "ELBA"
-    expect saved_small_print("plain.svg").contains("across pop. Not judged: name.")
+    expect audience.pair(saved("plain.svg")) is Card { first: "Alba", second: "& Dune", .. }
+    expect finale(saved("plain.svg")).name == "ELBA"
+    expect small_print(saved("plain.svg")).contains("across pop. Not judged: name.")
   })
 }
 
@@ -306,10 +307,11 @@ test "--ratio may be repeated, and its holes may be filled" with scenarios {
       """
     expect run_command("- --ratio sales --ratio Staff --fill -o shops.svg", input: shops)
       == CommandResult { stderr: tally(5, 0, 1) }
-    expect saved_drops("shops.svg") == 5
-    expect saved_small_print("shops.svg")
+    expect audience.drops(saved("shops.svg")).size == 5
+    expect small_print(saved("shops.svg"))
       .contains("across Sales (by ratio), Staff (by ratio), Growth.")
-    expect saved_words("shops.svg", "last")[2..4].join(", ") == "KIOSK, MADE STRANGE BY SALES"
+    expect finale(saved("shops.svg"))
+      is Finale { name: "KIOSK", headline: "MADE STRANGE BY SALES", .. }
   })
 }
 
@@ -318,14 +320,14 @@ test "--ratio leaves out rows with no number above zero, and --fill replaces no 
   with_tool(() => {
     write_file("holes.csv", "name,x,y\na,1,0\nb,0,2\nc,10,-1\nd,(5),4\ne,1000,1\nf,,3\n")
     expect run_command("holes.csv --ratio x -o holes.svg") == CommandResult { stderr: tally(6, 3) }
-    expect saved_small_print("holes.svg")
+    expect small_print(saved("holes.svg"))
       .ends_with("With no number above zero for x: b (row 3), d (row 5), f (row 7).")
     expect run_command("holes.csv --ratio x --tap b")
       == refusal(1, "row 3 can't be tapped, since it has no number above zero for x")
 
     expect run_command("holes.csv --ratio x --fill -o filled.svg")
       == CommandResult { stderr: tally(6, 2, 1) }
-    expect saved_small_print("filled.svg").ends_with(
+    expect small_print(saved("filled.svg")).ends_with(
       "With no number above zero for x: b (row 3), d (row 5). "
         + "* Filled with the column's median. x is 10 for f* (row 7)."
     )
@@ -357,8 +359,8 @@ test "--ratio and --fill find their column among others that aren't judged" with
     runs = "id,name,T,t\n1,Ann,20,1\n2,Bob,0,10\n3,Cat,21,\n4,Dan,22,0\n5,Eve,-5,1000\n"
     expect run_command("- --ignore ID --ratio t --fill -o runs.svg", input: runs)
       == CommandResult { stderr: tally(5, 1, 1) }
-    expect saved_small_print("runs.svg").contains("across T, t (by ratio).")
-    expect saved_small_print("runs.svg").ends_with(
+    expect small_print(saved("runs.svg")).contains("across T, t (by ratio).")
+    expect small_print(saved("runs.svg")).ends_with(
       "With no number above zero for t: Dan (row 5). "
         + "* Filled with the column's median. t is 10 for Cat* (row 4)."
     )
@@ -369,7 +371,7 @@ test "a filled row that runs on has its star in both lists" with scenarios {
   with_tool(() => {
     expect run_command("- --fill -o star.svg", input: "n,x,y\n\"Cy\nOx\",,2\nAl,1,3\nBo,3,5\n")
       == CommandResult { stderr: tally(3, 0, 1) }
-    expect saved_small_print("star.svg").ends_with(
+    expect small_print(saved("star.svg")).ends_with(
       "x is 1 for Cy Ox* (row 2). "
         + "Quotes run 1 row over several lines of the file: Cy Ox* (row 2, lines 2–3)."
     )
@@ -381,8 +383,8 @@ test "empty rows above the header count towards row numbers and lines" with scen
     old_mac = "\u{feff}\"\r\",\r;;\rname;\"mass,\rkg\"\rAnn;1,5\rBob;2,5\rCat;9\r"
     expect run_command("- --row 4 -o cr.svg", input: old_mac) == CommandResult {}
     expect captions(run_command("- --row 4", input: old_mac))[0] == "Ann (row 4): tapped"
-    expect saved_words("cr.svg", "last")[2] == "CAT"
-    expect saved_small_print("cr.svg").ends_with("the header (row 3, lines 4–5).")
+    expect finale(saved("cr.svg")).name == "CAT"
+    expect small_print(saved("cr.svg")).ends_with("the header (row 3, lines 4–5).")
 
     expect run_command("-", input: ",,\nname,x\nAnn,1\n\"Bob,2\n")
       == refusal(1, "line 4: a quote isn't closed")
@@ -393,9 +395,9 @@ test "an accounting zero shows no decimal mark" with scenarios {
   with_tool(() => {
     euros = "name;x\nAnn;- €\nBob;1.200 €\nCat;900 €\n"
     expect run_command("- -o euros.svg", input: euros) == CommandResult {}
-    expect saved_words("euros.svg", "last")[2] == "CAT"
+    expect finale(saved("euros.svg")).name == "CAT"
     expect run_command("- --decimal comma -o euros.svg", input: euros) == CommandResult {}
-    expect saved_words("euros.svg", "last")[2] == "BOB"
+    expect finale(saved("euros.svg")).name == "BOB"
   })
 }
 

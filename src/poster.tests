@@ -15,16 +15,16 @@ test "every row is drawn once, on the stage, in the colour of its turn" (
   choice: u8,
 ) {
   show = show_of(points, choice)
-  marks = audience.drops(elements(draw(show)))
-  expect marks.size == points.size
+  drops = audience.drops(elements(draw(show)))
+  expect drops.size == points.size
   for row in 0..points.size {
-    expect marks.count(mark => mark.caption.starts_with("drop{row} ")) == 1
+    expect drops.count(drop => drop.caption.starts_with("drop{row} ")) == 1
   }
 
-  for turn, mark in marks {
-    expect mark.caption.starts_with("{show.row(turn).name} ")
-    expect mark.colour == ice.colour(turn, points.size).hex()
-    expect distance(mark.center, stage.center) < stage.radius + 0.02
+  for turn, drop in drops {
+    expect drop.caption.starts_with("{show.row(turn).name} ")
+    expect drop.colour == ice.colour(turn, points.size).hex()
+    expect distance(drop.center, stage.center) < stage.radius + 0.02
   }
 }
 
@@ -35,13 +35,12 @@ test "each needle runs from a drop to the one it seized, on one scale" (
   show = show_of(points, choice)
   page = elements(draw(show))
   scale = Chart(show, stage).scale
-  spots = audience.drops(page).map(mark => mark.center)
-  needles =
-    within(page, "needle", "polygon").map(shard => shard.corners()).filter(ends => ends.size == 4)
+  spots = audience.drops(page).map(drop => drop.center)
+  needles = audience.needles(page)
   var drawn = 0
   for turn, drop in show.drops {
     if drop.bond.gap() == 0 { continue }
-    (from, to) = (needles[drawn][0], needles[drawn][2])
+    (from, to) = (needles[drawn].from, needles[drawn].to)
     expect distance(from, spots[drop.anchor]) < 0.02 and distance(to, spots[turn]) < 0.02
     expect distance(from, to).is_near(scale * drop.bond.gap(), 0.02)
     drawn += 1
@@ -52,24 +51,24 @@ test "each needle runs from a drop to the one it seized, on one scale" (
 
 test "twins and near twins are nested, so that none hides another" {
   page = page_for("x\n1\n5\n5\n{each("5", "5.001")}\n")
-  radii = audience.drops(page).map(mark => mark.radius)
+  radii = audience.drops(page).map(drop => drop.radius)
   expect radii[1] > radii[2] + 1 and radii[2] > radii[3] + 1 and radii[3].is_near(radii[0], 0.02)
 }
 
 test "a nest of many twins isn't blacked out by their edges" {
   page = page_for("x\n" + "5\n".repeat(40))
-  radii = audience.drops(page).map(mark => mark.radius)
+  radii = audience.drops(page).map(drop => drop.radius)
   expect within(page, "drop", "g").sum(drop => drop.number("stroke-width")) < radii[0] / 4
 }
 
 test "in a crowded chain, no drop is wholly painted over" {
   var rng = random.new(each(u64(1), 2, 3)), text = "x\n"
   for _ in 0..each(100, 400) { text.add("{rng.normal()}\n") }
-  marks = audience.painted_drops(page_for(text))
-  for at, mark in marks {
-    corners = List.filled_by(6, corner => step(mark.center, F64(corner) * pi / 3, mark.radius))
+  drops = audience.painted_drops(page_for(text))
+  for at, drop in drops {
+    corners = List.filled_by(6, corner => step(drop.center, F64(corner) * pi / 3, drop.radius))
     expect corners.any(corner => {
-      marks[at + 1..].all(above => distance(corner, above.center) > above.radius)
+      drops[at + 1..].all(above => distance(corner, above.center) > above.radius)
     })
   }
 }
@@ -77,8 +76,7 @@ test "in a crowded chain, no drop is wholly painted over" {
 test "another tap gives another pose" {
   points: Points = [(0, 0), (1, 1), (2, 1), (4, 4)]
   poses = [0, 1].map(choice => {
-    within(elements(draw(show_of(points, u8(choice)))), "drop", "polygon")
-      .map(mark => mark.center())
+    audience.drops(elements(draw(show_of(points, u8(choice))))).map(drop => drop.center)
   })
 
   expect poses[0].any(spot => poses[1].all(other => distance(spot, other) > 50))

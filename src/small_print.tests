@@ -1,4 +1,4 @@
-import /test/audience { elements, small_print, within, words }
+import /test/audience { elements, small_print }
 import /test/tables
 import ./choices { Choices }
 import ./geometry { distance }
@@ -189,14 +189,12 @@ test "runs of numbers are joined" { expect runs([2, 5, 6, 7, 9, 10]) == "2, 5–
 test "the ruler measures every needle truly" (points: Points, choice: u8) {
   show = show_of(points, choice)
   page = elements(poster.draw(show))
-  gap = words(page, "ruler")[0].words().last()?.to_float() else panic("the label ends in a gap")
-  outline = within(page, "ruler", "path")[0].tag.get("d") else ""
-  length = outline.cut('h').1?.cut('v').0.to_float() else panic("the ruler has a length")
-  expect 240 < length <= 620
+  expect 240 < audience.ruler_length(page) <= 620
 
-  spots = audience.drops(page).map(mark => mark.center)
+  scale = audience.scale(page)
+  spots = audience.drops(page).map(drop => drop.center)
   for turn, drop in show.drops {
     measured = distance(spots[turn], spots[drop.anchor])
-    expect measured.is_near(drop.bond.gap() * length / gap, 0.05)
+    expect measured.is_near(drop.bond.gap() * scale, 0.05)
   }
 }

@@ -37,6 +37,32 @@ pub fn words(page: [Element], group: Str) -> List<Text> {
   lines
 }
 
+// The lettering on the card of the Pair or the Leap, below its title.
+pub data Card { first: Text, second: Text, patter: Text }
+
+fn card(page: [Element], group: Str) -> Card {
+  [_title, first, second, patter] = words(page, group) else panic("a card has four lines")
+  Card { first, second, patter }
+}
+
+pub fn pair(page: [Element]) -> Card { card(page, "pair") }
+pub fn leap(page: [Element]) -> Card { card(page, "leap") }
+
+// The lettering on the Last Drop's board. The `headline` bills the strange column.
+pub data Finale { opening: Text, title: Text, name: Text, headline: Text, evidence: Text }
+
+pub fn finale(page: [Element]) -> Finale {
+  [opening, title, name, headline, evidence] =
+    words(page, "last") else panic("the finale has five lines")
+  Finale { opening, title, name, headline, evidence }
+}
+
+// Returns the name on the board of a poster that has only one drop.
+pub fn soloist(page: [Element]) -> Text {
+  [_opening, _title, name, _apology] = words(page, "last") else panic("a solo has four lines")
+  name
+}
+
 pub fn small_print(page: [Element]) -> Text { words(page, "small-print").join(" ") }
 
 fn float(text: Str?) -> F64 { text?.to_float() else panic("that should be a number") }
@@ -46,7 +72,7 @@ pub fn Element.fill(self) -> Text { @tag.get("fill") else "" }
 
 pub fn Element.corners(self) -> List<Point> {
   points = @tag.get("points") else panic("that should be a polygon")
-  points.words().map(pair => point(float(pair.cut(',').0), float(pair.cut(',').1)))
+  points.words().map(spot => point(float(spot.cut(',').0), float(spot.cut(',').1)))
 }
 
 // The center of a hexagon.
@@ -99,17 +125,17 @@ pub data Drop { caption: Text, row: Int, seizer: Int, center: Point, radius: F64
 
 // Returns the drops in the order that they're painted.
 pub fn painted_drops(page: [Element]) -> List<Drop> {
-  (captions, marks) = (within(page, "drop", "title"), within(page, "drop", "polygon"))
-  if captions.size != marks.size { panic("each drop should have one caption and one mark") }
-  List.filled_by(marks.size, at => {
-    (mark, rows) = (marks[at], integers_after(captions[at].text, "(row "))
+  (captions, hexagons) = (within(page, "drop", "title"), within(page, "drop", "polygon"))
+  if captions.size != hexagons.size { panic("each drop should have one caption and one hexagon") }
+  List.filled_by(hexagons.size, at => {
+    (hexagon, rows) = (hexagons[at], integers_after(captions[at].text, "(row "))
     Drop {
       caption: captions[at].text,
       row: rows[0],
       seizer: rows[rows.size - 1],
-      center: mark.center(),
-      radius: distance(mark.center(), mark.corners()[0]),
-      colour: mark.fill(),
+      center: hexagon.center(),
+      radius: distance(hexagon.center(), hexagon.corners()[0]),
+      colour: hexagon.fill(),
     }
   })
 }
@@ -159,10 +185,12 @@ pub fn degrees_between(one: Point, other: Point) -> F64 {
   one.cross(other).atan2(one.dot(other)).abs().to_degrees()
 }
 
+// In pixels.
+pub fn ruler_length(page: [Element]) -> F64 { within(page, "ruler", "path")[0].width() }
+
 // Returns the pixels in a gap of 1, by the ruler.
 pub fn scale(page: [Element]) -> F64 {
-  gap = numbers_after(words(page, "ruler")[0], "A NEEDLE THIS LONG IS A GAP OF ")[0]
-  within(page, "ruler", "path")[0].width() / gap
+  ruler_length(page) / numbers_after(words(page, "ruler")[0], "A NEEDLE THIS LONG IS A GAP OF ")[0]
 }
 
 // Reads a list such as "2, 5–9".

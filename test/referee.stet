@@ -117,11 +117,11 @@ fn Viewing.check_angles(self) {
 }
 
 fn Viewing.check_pair(self) {
-  lines = words(@page, "pair")
-  (first, second) = (integers_after(lines[3], "Rows ")[0], integers_after(lines[3], " and ")[0])
+  patter = audience.pair(@page).patter
+  (first, second) = (integers_after(patter, "Rows ")[0], integers_after(patter, " and ")[0])
   gap = @gaps.between(first, second)
-  marvel = if gap == 0 { "no gap at all" } else { "a gap of only {figure(lines[3], "only ", gap)}" }
-  insist_on_words(lines, [
+  marvel = if gap == 0 { "no gap at all" } else { "a gap of only {figure(patter, "only ", gap)}" }
+  insist_on_words(words(@page, "pair"), [
     "THE INSEPARABLE PAIR",
     @table.name(first),
     "& {@table.name(second)}",
@@ -137,14 +137,14 @@ fn Viewing.check_pair(self) {
 }
 
 fn Viewing.check_leap(self) {
-  lines = words(@page, "leap")
-  landing = @drop(integers_after(lines[3], "to row ")[0])
+  patter = audience.leap(@page).patter
+  landing = @drop(integers_after(patter, "to row ")[0])
   (from, to, gap) = (landing.seizer, landing.row, @gap(landing))
-  insist_on_words(lines, [
+  insist_on_words(words(@page, "leap"), [
     "THE DEATH-DEFYING LEAP",
     "from {@table.name(from)}",
     "to {@table.name(to)}",
-    "Row {from} to row {to}: a gap of {figure(lines[3], "a gap of ", gap)}, without a net!",
+    "Row {from} to row {to}: a gap of {figure(patter, "a gap of ", gap)}, without a net!",
   ])
 
   insist(from != to, "the Leap isn't a needle")
@@ -182,14 +182,17 @@ fn Viewing.check_strangeness(self, last: Int, headline: Text, evidence: Text) {
 }
 
 fn Viewing.check_last_drop(self) {
-  (lines, last) = (words(@page, "last"), @drops[@drops.size - 1].row)
-  insist_on_words(lines[..3], [
-    "AND FINALLY, ALL THE WAY FROM ROW {last}",
-    "THE LAST DROP TO FREEZE",
-    unicode.upper(@table.name(last)),
-  ])
+  (finale, last) = (audience.finale(@page), @drops[@drops.size - 1].row)
+  insist_on_words(
+    [finale.opening, finale.title, finale.name],
+    [
+      "AND FINALLY, ALL THE WAY FROM ROW {last}",
+      "THE LAST DROP TO FREEZE",
+      unicode.upper(@table.name(last)),
+    ],
+  )
 
-  @check_strangeness(last, lines[3], lines[4])
+  @check_strangeness(last, finale.headline, finale.evidence)
   @check_callout("THE LAST DROP", last, last)
 }
 
@@ -207,7 +210,7 @@ fn Viewing.check_acts(self) {
   @check_callout("THE TAP", @drops[0].row, @drops[0].row)
   if @drops.size == 1 {
     insist(words(@page, "pair").is_empty() and words(@page, "leap").is_empty(), "one row has acts")
-    return insist_on_words([words(@page, "last")[2]], [unicode.upper(@table.name(@drops[0].row))])
+    return insist_on_words([audience.soloist(@page)], [unicode.upper(@table.name(@drops[0].row))])
   }
 
   @check_pair()
