@@ -144,8 +144,7 @@ type LineCount = Int where 1 <= it <= 60
 type ColumnCount = Int where 1 <= it <= 8
 
 fn poster_of(table: Table, tapped: Int, separator: Str = ",") -> Text {
-  ratio_names = table.by_ratio.map(column => table.columns[column])
-  choices = Choices { ratio_names, fill: not table.medians.is_empty() }
+  choices = Choices { ratio_names: table.ratio_names(), fill: table.is_to_be_filled() }
   poster_for(table.csv(separator), choices, :number(tapped))
 }
 

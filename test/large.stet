@@ -17,16 +17,12 @@ fn table_of(rows: Size, columns: Size, cell: fn(Int, Int) -> F64) -> Table {
   }
 }
 
-// Only the first column of a table from `table_of` can be judged by ratio here.
 fn poster(table: Table, tapped: Int) -> Text {
   program = Env.get("PROGRAM") else panic("PROGRAM should name the built program")
-  _ = if not table.by_ratio.is_empty() {
-    exec.output("{program} table.csv --ratio c1 --row {tapped} -o poster.svg", timeout: 2m)
-  } else if table.medians.is_empty() {
-    exec.output("{program} table.csv --row {tapped} -o poster.svg", timeout: 2m)
-  } else {
-    exec.output("{program} table.csv --fill --row {tapped} -o poster.svg", timeout: 2m)
-  }
+  var command: List<Text> = ["{program}", "table.csv", "--row", "{tapped}", "-o", "poster.svg"]
+  for name in table.ratio_names() { command.push("--ratio={name}") }
+  if table.is_to_be_filled() { command.push("--fill") }
+  _ = exec.output(exec.any_command(command), timeout: 2m)
 
   image = io.read_text("poster.svg")
   if ["NaN", "Infinity", "inf"].any(word => image.contains(word)) {
@@ -69,4 +65,8 @@ fn main() {
   if untidy.usable_rows().size > 5000 { panic("over a thousand rows should be left out") }
   perform("every kind of number, and many rows left out", untidy)
   perform("most rows filled", tables.holed(6, 2000, 9).filled())
+  perform(
+    "several columns by ratio, with their holes filled",
+    tables.with_ratios(7, tables.holed(7, 500, 9).filled()),
+  )
 }

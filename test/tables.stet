@@ -36,6 +36,10 @@ pub fn Table.filled(self) -> Table {
   Table { ..self, medians }
 }
 
+pub fn Table.is_to_be_filled(self) -> Bool { not @medians.is_empty() }
+
+pub fn Table.ratio_names(self) -> List<Text> { @by_ratio.map(column => @columns[column]) }
+
 pub fn Table.csv(self, separator: Str = ",") -> Text {
   var text = "name{separator}{@columns.join(separator)}\n"
   for line in @lines {
@@ -60,7 +64,7 @@ pub fn Table.is_hole(self, row: Int, column: Int) -> Bool {
 fn Table.may_fill(self, row: Int) -> Bool {
   cells = @lines[row - 2].cells
   holes = cells.count(cell => cell.to_float() is none)
-  not @medians.is_empty() and cells.size == @columns.size and 0 < holes <= cells.size - holes
+  @is_to_be_filled() and cells.size == @columns.size and 0 < holes <= cells.size - holes
 }
 
 pub fn Table.is_filled(self, row: Int) -> Bool { @may_fill(row) and @flaw(row) is none }
@@ -247,7 +251,7 @@ pub fn with_ratios(seed: u64, take table: Table) -> Table {
     }
   }
 
-  if table.medians.is_empty() { table } else { table.filled() }
+  if table.is_to_be_filled() { table.filled() } else { table }
 }
 
 // Like the populations and areas of countries, most of these numbers are small and a few are huge.
