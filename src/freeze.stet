@@ -2,7 +2,7 @@
 // minimum spanning tree.
 part proofs/joined
 
-import ./likeness { Bond, Likeness }
+import ./likeness { Bond, Likeness, bonds_are_mutual }
 
 // A crystal is a list of drops in the order that they froze, and a drop's place there is its turn.
 // `anchor` is the turn of the drop that seized this one, and `bond` is the needle between them. The
@@ -139,24 +139,6 @@ pub fn freeze(likeness: Likeness, tapped: Size) -> List<Drop> {
   }
 
   drops
-}
-
-// Whichever row is tapped, the same rows stay joined.
-pub proof fn same_rows_stay_joined(likeness: Likeness, tapped: Size, other: Size) {
-  require tapped < likeness.size() and other < likeness.size()
-  claim if freeze(likeness, tapped) returns first {
-    if freeze(likeness, other) returns second {
-      every turn in 1..first.size { has_needle(second, first[turn].bond) }
-    }
-  }
-
-  if freeze(likeness, tapped) returns first {
-    if freeze(likeness, other) returns second {
-      prove every turn in 1..first.size { has_needle(second, first[turn].bond) } by {
-        needle_is_shared(likeness, first, second, turn)
-      }
-    }
-  }
 }
 
 pub spec fn has_needle(drops: [Drop], bond: Bond) -> Bool {

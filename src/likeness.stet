@@ -102,6 +102,7 @@ pub fn Bond.is_closer_than(self, other: Bond) -> Bool {
   if @low != other.low { @low < other.low } else { @high < other.high }
 }
 
+// Two rows have the same gap, to the last bit, whichever of them it's measured from.
 pub proof fn bonds_are_mutual(likeness: Likeness, first: Size, second: Size) {
   require first < likeness.size() and second < likeness.size()
   claim likeness.bond(first, second) == likeness.bond(second, first)

@@ -65,12 +65,12 @@ pub fn valance(width: F64) -> Html {
 // A curb of painted blocks, around an empty floor.
 pub fn ring(floor: Circle) -> Html {
   (center, radius) = (floor.center, floor.radius)
-  var parts = [
+  var parts: List<Html> = [
     svg.disc(center + point(7, 9), radius + 58, paint.ink),
     svg.disc(center, radius + 58, paint.deep_red),
     svg.disc(center, radius + 54, paint.gold),
     svg.disc(center, radius + 47, paint.red),
-  ].map(part => part)
+  ]
 
   for block in 0..48 {
     angle = F64(block) * tau / 48

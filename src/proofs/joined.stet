@@ -28,7 +28,7 @@ proof fn closer_bond_stays_on_its_side(
 
   if drops.find_where(drop => drop.row == a) is some(i)
       and drops.find_where(drop => drop.row == b) is some(j) {
-    prove between(likeness, drops, i, j) == between(likeness, drops, j, i)
+    bonds_are_mutual(likeness, drops[i].row, drops[j].row)
   }
 }
 
