@@ -74,6 +74,8 @@ pub proof fn needle_is_shared(likeness: Likeness, first: [Drop], second: [Drop],
   if second.find_where(drop => drop.row == inside) is some(i)
       and second.find_where(drop => drop.row == outside) is some(j) {
     (from, to) = (min(i, j), max(i, j))
+
+    // The second crystal has the same bond between those rows, whichever of them froze first.
     prove between(likeness, second, from, to) == first[turn].bond
 
     // The needle was on offer at each step between its two rows, and was always passed over.
