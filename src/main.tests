@@ -33,6 +33,26 @@ fn captions(printed: CommandResult, stderr: Str = "") -> List<Text> {
   audience.drops(elements(printed.stdout)).map(drop => drop.caption)
 }
 
+test "the animals in README.md perform as it says" with scenarios {
+  with_tool(() => {
+    write_file(
+      "animals.csv",
+      "name,height,weight\nCat,25,4\nFox,40,7\nTerrier,38,8\nSheep,80,70\nGoat,75,60\nPony,130,300\n",
+    )
+    expect run_command("animals.csv -o animals.svg") == CommandResult {}
+    page = saved("animals.svg")
+    expect audience.drops(page).map(drop => drop.caption.cut(' ').0).join(" ")
+      == "Cat Terrier Fox Goat Sheep Pony"
+    expect audience.pair(page) is Card { first: "Fox", second: "& Terrier", .. }
+    expect audience.leap(page) is Card { first: "from Sheep", second: "to Pony", .. }
+    last = finale(page)
+    expect last.name == "PONY" and last.headline == "MADE STRANGE BY WEIGHT"
+    expect last.evidence.starts_with(
+      "Its weight is 300, against 70 for the most alike of all, Sheep"
+    )
+  })
+}
+
 test "--row taps by the spreadsheet's number, past a row that was left out" with scenarios {
   with_tool(() => {
     expect captions(run_command("pets.csv --row 5"), pets_tally) == [
