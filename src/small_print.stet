@@ -97,21 +97,17 @@ fn list_rows<T>(
   "{if rows.size == 1 { "row" } else { "rows" }} {runs(rows.map(row => number_of(row)))}"
 }
 
+fn mention_left_out(row: LeftOut) -> Mention {
+  Mention { name: Phrase { words: row.name }, number: row.number }
+}
+
 fn admissions(left_out: [LeftOut]) -> List<Text> {
   if left_out.is_empty() { return ["No row was left out."] }
   var paragraphs: List<Text> = [
     "THE MANAGEMENT REGRETS that it left out {left_out.size.with_noun("row", "rows")}.",
   ]
   for reason, rows in left_out.group_by(row => row.flaw.description()) {
-    listed = list_rows(
-      rows,
-      left_out.size,
-      row => row.number,
-      row => {
-        Mention { name: Phrase { words: row.name }, number: row.number }
-      },
-    )
-
+    listed = list_rows(rows, left_out.size, row => row.number, row => mention_left_out(row))
     paragraphs.push("With {brief(reason)}: {listed}.")
   }
 

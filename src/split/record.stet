@@ -50,14 +50,13 @@ fn file_lines(original: Str, repaired: Str) -> List<Lines> {
 pub fn split_records(text: Str, separator: csv.Separator, surplus_rows: Int = 0) -> List<Record> {
   leniency = csv.Leniency { quotes: :allow_stray, trim_around_quotes: true, allow_lone_cr: true }
   repaired = csv.repair(text, separator, leniency)
-
-  places = file_lines(text, repaired)
+  lines = file_lines(text, repaired)
   var reader = csv.reader(repaired, separator), records = List<Record>()
   while reader.next() catch error { fail Problem.bad_csv(error) } {
     (start, breaks) = (reader.line - 1, reader.row.sum(cell => cell.count("\n")))
     records.push(Record {
       number: reader.row_number - surplus_rows,
-      lines: Lines { first: places[start].first, last: places[start + breaks].last },
+      lines: Lines { first: lines[start].first, last: lines[start + breaks].last },
       cells: reader.row.map(cell => tidy(cell)),
     })
   }
@@ -75,11 +74,11 @@ pub fn whole_rows(records: [Record], width: Size) -> List<Record> {
   records.filter(record => record.fits(width) and not record.is_empty())
 }
 
-pub fn count_numbers(records: [Record], column: Size, decimal: DecimalMark) -> Int {
-  records.count(record => is_number(record.cells[column], decimal))
+pub fn count_numbers(records: [Record], place: Size, decimal: DecimalMark) -> Int {
+  records.count(record => is_number(record.cells[place], decimal))
 }
 
-pub fn is_numeric(records: [Record], column: Size, decimal: DecimalMark) -> Bool {
-  numbers = count_numbers(records, column, decimal)
+pub fn is_numeric(records: [Record], place: Size, decimal: DecimalMark) -> Bool {
+  numbers = count_numbers(records, place, decimal)
   numbers > 0 and 2 * numbers >= records.size
 }

@@ -15,8 +15,8 @@ fn gives_numeric_column(header: Header, separator: csv.Separator) -> Bool {
   records = header.split_at(separator) catch _ { return false }
   width = records.first()?.cells.size else return false
   whole = whole_rows(records[1..], width)
-  for column in 0..width {
-    if DecimalMark.all.any(decimal => is_numeric(whole, column, decimal)) { return true }
+  for place in 0..width {
+    if DecimalMark.all.any(decimal => is_numeric(whole, place, decimal)) { return true }
   }
 
   false
