@@ -8,7 +8,7 @@
 5. Ornament can never be mistaken for data: ice is never red or gold, and nothing in the ring has the colour of ice but rows and their needles.
 6. The acts are true: no two rows are more alike than the Pair, no needle is longer than the Leap, and the Last Drop, in the largest type, froze last.
 7. `--out` never destroys a file that isn't a poster or other SVG.
-8. The same numbers give the same crystal, and the same rows and column in the acts, however they're dressed, so long as the separator and the decimal mark come out the same. That includes a zero that's written as `$-`. Empty rows above the header change only the numbers of rows and lines.
+8. The same numbers give the same crystal, and the same rows and column in the acts, however they're dressed, so long as the separator and the decimal mark come out the same. That includes writing a zero as `$-`. Nor do empty rows above the header change any join or act, but for row numbers.
 9. A filled number is never passed off as mine, and none of mine is ever replaced.
 10. In a column judged by ratio, a doubling counts the same at any size.
 11. My table is split by the rule in README.md, or refused.
@@ -33,7 +33,7 @@ These add to SPEC.md and README.md.
 - An accounting zero is a currency sign and one `-` or `−`, in either order and with or without a space, and it has that unit. `-%` and `($-)` aren't numbers.
 
 ### Columns and names
-- Only rows that have the right width and aren't empty have a say in the decimal mark, in whether a column is numeric, and in its units and its median. They have it even if they're left out. Columns named by `--label` or `--ignore` have no say in the decimal mark, and `--fill` has none in which columns are numeric.
+- Only the rows under the header that have the right width and aren't empty have a say in the decimal mark, in whether a column is numeric, and in its units and its median. They have it even if they're left out. Columns named by `--label` or `--ignore` have no say in the decimal mark, and `--fill` has none in which columns are numeric.
 - A bare number goes with any unit. If units are mixed, the refusal names the first such column, with its first two units.
 - Without `--label`, rows are named by the non-numeric column with the most different values. A row with no name is called "Row N".
 - A name or a column on the command line may differ in case and spacing, but an exact name wins. A name that several rows share is refused. If several columns share one, `--ignore` takes them all, `--ratio` all that are judged, and `--label` the first.

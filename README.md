@@ -96,7 +96,7 @@ These limits are in reading a table:
 
 These are in drawing it:
 - **Time grows with the square of the rows.** 20,000 take 5 to 10 seconds, and 60,000 a minute or more.
-- **Tables of ones and zeros are slower.** One with 16,384 rows and 14 such columns took about 30 seconds. The only way round is to draw fewer rows.
+- **Tables of ones and zeros are slower.** One with 16,384 rows and 14 such columns took about 30 seconds. If that's too long, draw fewer rows.
 - **In a crystal of more than 20 rows, one needle may lie along another,** so that a drop seems to hang from the wrong one. Its hover caption always names the row that seized it. In a crystal of up to 20, any two needles that meet at a drop or at twins, and reach beyond it, are at least 10 degrees apart.
 - **In a crowded crystal, some needles cross and drops overlap.** If any drops may be wholly hidden under others, the small print says how many.
 - **That count leaves out the drops under gold callouts.** Another tap gives another pose, which may uncover them.
